@@ -1,0 +1,79 @@
+// The names of groups, generations and files, and how people write them.
+
+// The name of a group, a job or a step.
+pub type Name = Text where is_name(it), "a name has only letters, digits, '.', '_', '-' and '$'"
+
+// Generations and versions are counted from 1.
+pub type Number = Int where it >= 1
+
+// Written as `trades#3`.
+pub data Generation { group: Name, number: Number }
+
+// One immutable file, written as `trades#3v1`. A rerun makes the next version of a generation.
+pub data FileName { generation: Generation, version: Number }
+
+// What a job or an operator calls a file.
+pub data Reference { group: Name, selector: Selector }
+
+pub type Selector =
+  | back(Size)             // `trades@0` is the current generation, and `trades@-1` the previous
+  | ahead(Number)          // `trades@+1` is the next one
+  | numbered(Number)       // `trades#3` is the latest version of that generation
+  | exact(Number, Number)  // `trades#3v1`
+
+pub data BadReference { text: Text }
+
+const name_bytes =
+  ascii_set_where(c => c is 'a'..='z' | 'A'..='Z' | '0'..='9' | '.' | '_' | '-' | '$')
+
+pub fn is_name(text: Str) -> Bool {
+  not text.is_empty() and text.bytes.all(byte => name_bytes.has(byte))
+}
+
+pub Generation is Shown {
+  fn text(self) -> Text { "{@group}#{@number}" }
+}
+
+pub FileName is Shown {
+  fn text(self) -> Text { "{@generation}v{@version}" }
+}
+
+pub Reference is Shown {
+  fn text(self) -> Text {
+    match @selector {
+      :back(0) => "{@group}@0"
+      :back(count) => "{@group}@-{count}"
+      :ahead(count) => "{@group}@+{count}"
+      :numbered(number) => "{@group}#{number}"
+      :exact(number, version) => "{@group}#{number}v{version}"
+    }
+  }
+}
+
+pub fn parse_reference(text: Str) -> Reference {
+  try_reference(text) else fail BadReference { text }
+}
+
+fn try_reference(text: Str) -> Reference? {
+  if text.cut('@') is (group, some(offset)) {
+    return Reference { group: try Name.of(group), selector: try parse_offset(offset) }
+  }
+
+  (group, some(rest)) = text.cut('#') else return none
+  Reference { group: try Name.of(group), selector: try parse_numbered(rest) }
+}
+
+fn parse_offset(text: Str) -> Selector? {
+  if text == "0" { return :back(0) }
+  if text.strip_prefix("+") is some(digits) { return :ahead(try parse_number(digits)) }
+  :back(try Size.of(try parse_number(try text.strip_prefix("-"))))
+}
+
+fn parse_numbered(text: Str) -> Selector? {
+  match text.cut('v') {
+    (number, none) => :numbered(try parse_number(number))
+    (number, some(version)) => :exact(try parse_number(number), try parse_number(version))
+  }
+}
+
+fn parse_number(digits: Str) -> Number? { Number.of(try digits.parse_digits(10)) }
