@@ -1,0 +1,86 @@
+// All that the engine knows, as one value, and every change to it. Nothing here touches the disk.
+import bytes { Bytes }
+import ./groups { Group }
+import ./history { History, Run }
+import ./names { FileName, Generation, Name, Number, Reference }
+import ./refusals { Refusal }
+
+// Stands for a file's bytes, which the store keeps.
+pub data Content { size: Size, sha256: [u8; 32] }
+
+pub type Catalog {
+  pub readonly groups: Map<Name, Group> = Map(),
+  pub readonly history: History = History.new(),
+  pub readonly stored: Map<FileName, Content> = Map(),  // the files that haven't rolled off
+}
+
+pub Catalog is Bytes { is_saved = true }
+
+pub fn Catalog.new() -> Catalog { Catalog {} }
+
+pub fn Catalog.define(edit self, name: Name, limit: Number) {
+  if @groups.has(name) { fail Refusal.group_exists(name) }
+  @groups[name] = Group.new(limit)
+}
+
+pub fn Catalog.set_limit(edit self, name: Name, limit: Number) {
+  edit group = @groups.get(name) else fail Refusal.unknown_group(name)
+  group.set_limit(limit)
+  @roll_off()
+}
+
+// Adds a file from outside as the group's next generation.
+pub fn Catalog.put(edit self, name: Name, content: Content) -> FileName {
+  edit group = @groups.get(name) else fail Refusal.unknown_group(name)
+  generation = Generation { group: name, number: group.reserve() }
+  file = FileName { generation, version: 1 }
+  _ = @history.add_step("{generation}", Run { job: none, inputs: [], outputs: [file] })
+  @admit(file, content)
+  @roll_off()
+  file
+}
+
+// Returns the file that a reference means now. It was sealed once, but may have rolled off.
+pub fn Catalog.resolve(self, reference: Reference) -> FileName {
+  group = @groups.get(reference.group) else fail Refusal.unknown_group(reference.group)
+  wanted = match reference.selector {
+    :back(count) => group.back(count)
+    :ahead(_) => none
+    :numbered(number) | :exact(number, _) => some(number)
+  }
+
+  number = wanted else fail Refusal.unknown_file(reference)
+  file = @history.latest(Generation { group: reference.group, number })
+    else fail Refusal.unknown_file(reference)
+  :exact(_, version) = reference.selector else return file
+  if version > file.version { fail Refusal.unknown_file(reference) }
+  FileName { ..file, version }
+}
+
+pub fn Catalog.content(self, file: FileName) -> Content {
+  @stored.get(file) else fail Refusal.rolled_off(file)
+}
+
+// Stores a file that was just sealed.
+fn Catalog.admit(edit self, file: FileName, content: Content) {
+  @stored[file] = content
+  @groups[file.generation.group].activate(file.generation.number)
+}
+
+// Returns the latest version of each generation that is within its group's limit.
+pub fn Catalog.active_files(self) -> Set<FileName> {
+  var files = Set<FileName>()
+  for name, group in @groups {
+    for number in group.active {
+      generation = Generation { group: name, number }
+      files.add(@history.latest(generation) else panic("an active generation was sealed"))
+    }
+  }
+
+  files
+}
+
+fn Catalog.roll_off(edit self) {
+  active = @active_files()
+  @stored.retain((file, _) => active.has(file))
+}

@@ -1,0 +1,41 @@
+// Which step made each file, and from what. This outlives the files themselves.
+import bytes { Bytes }
+import ./names { FileName, Generation, Name }
+
+// A position in `History.steps`.
+pub type StepId = Size
+
+pub data Run {
+  job: Name?,  // none for a file that was put
+  inputs: List<FileName>,
+  outputs: List<FileName>,
+}
+
+// A file that was put counts as a step that read nothing. Run n makes version n of the outputs.
+pub data Step { label: Text, runs: List<Run> } where runs.size > 0
+
+pub type History {
+  pub readonly steps: List<Step> = [],  // in the order in which they were first sealed
+  pub readonly makers: Map<Generation, StepId> = Map(),
+}
+
+pub History is Bytes
+
+pub fn History.new() -> History { History {} }
+
+// Returns the latest version of a generation, or none if it was never sealed.
+pub fn History.latest(self, generation: Generation) -> FileName? {
+  maker = try @makers.get(generation)
+  FileName { generation, version: @steps[maker].runs.size }
+}
+
+pub fn History.was_sealed(self, file: FileName) -> Bool {
+  @latest(file.generation) is some(latest) and file.version <= latest.version
+}
+
+pub fn History.add_step(edit self, label: Str, take run: Run) -> StepId {
+  id = @steps.size
+  for output in run.outputs { @makers[output.generation] = id }
+  @steps.push(Step { label, runs: [run] })
+  id
+}
