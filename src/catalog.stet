@@ -84,3 +84,6 @@ fn Catalog.roll_off(edit self) {
   active = @active_files()
   @stored.retain((file, _) => active.has(file))
 }
+
+// Returns the contents that the store has to keep.
+pub fn Catalog.contents(self) -> Set<Content> { Set.of(@stored.values()) }

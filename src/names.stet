@@ -1,4 +1,5 @@
 // The names of groups, generations and files, and how people write them.
+import bytes { Bytes }
 
 // The name of a group, a job or a step.
 pub type Name = Text where is_name(it), "a name has only letters, digits, '.', '_', '-' and '$'"
@@ -20,6 +21,10 @@ pub type Selector =
   | ahead(Number)          // `trades@+1` is the next one
   | numbered(Number)       // `trades#3` is the latest version of that generation
   | exact(Number, Number)  // `trades#3v1`
+
+pub Generation is Bytes
+pub FileName is Bytes
+pub Reference is Bytes
 
 pub data BadReference { text: Text }
 

@@ -1,0 +1,183 @@
+// Keeps a catalog and its files in a folder:
+//
+//     catalog     the whole Catalog and a checksum. Replacing it is what commits a command.
+//     files/      the files' bytes, each named by its SHA-256
+//     incoming/   bytes that are still arriving, each locked by its writer
+//
+// A file is put in files/ before the catalog that names it is saved, and is removed only after a
+// catalog that doesn't name it is. So a crash can leave spare files, but can't lose a needed one.
+//
+// Commands take turns by a lock on the folder. It's never held while a file's bytes are being
+// passed in or out, so commands on one catalog can be joined by pipes.
+import bytes
+import codec
+import crc
+import io
+import sha256 { Sha256 }
+import ./catalog { Catalog, Content }
+import ./names { FileName }
+import ./refusals { Refusal }
+
+pub type Problem = no_catalog | folder_in_use | damaged_catalog | damaged_file(FileName)
+
+pub fn Problem.message(self) -> Text {
+  match self {
+    :no_catalog => "there is no catalog in that folder (`init` makes one)"
+    :folder_in_use => "that folder already has a catalog or other files"
+    :damaged_catalog => "the catalog is damaged, or is from a later version of this program"
+    :damaged_file(file) => "the stored copy of {file} is lost or damaged"
+  }
+}
+
+// Makes an empty catalog. It refuses a folder with other files, which a sweep would remove.
+pub fn create(dir: Path) {
+  io.make_folders("{dir}/files")
+  io.make_folders("{dir}/incoming")
+  _lock = lock(dir)
+  if io.exists("{dir}/catalog")
+      or not io.list_names("{dir}/files").is_empty()
+      or not io.list_names("{dir}/incoming").is_empty() {
+    fail Problem.folder_in_use
+  }
+
+  save(dir, Catalog.new())
+}
+
+// This needs no lock, since the catalog is replaced in one step.
+pub fn load(dir: Path) -> Catalog {
+  saved = io.read("{dir}/catalog") catch io.Error { reason: :missing, .. } {
+    fail Problem.no_catalog
+  }
+
+  decode(saved) else fail Problem.damaged_catalog
+}
+
+// Applies a change, and saves the result unless the change fails.
+pub fn change<T: Owned, E>(
+  dir: Path,
+  apply: fn(edit Catalog) -> T fails E | io.Error | Problem,
+) -> T {
+  _lock = lock(dir)
+  var catalog = load(dir)
+  outcome = apply(edit catalog)
+
+  // This comes first, since what a killed writer left may be filling the disk.
+  sweep_incoming(dir) catch e { warn_of_spare_file(e) }
+
+  // Save even if nothing changed. A command that was killed may have left a catalog that isn't yet
+  // durable, and neither the sweep nor our caller may rely on that.
+  save(dir, catalog)
+  sweep_files(dir, catalog) catch e { warn_of_spare_file(e) }
+  outcome
+}
+
+// Like `change`, for a change that adds the bytes of `source`, or of standard input if it's none.
+pub fn change_with_file<T: Owned>(
+  dir: Path,
+  source: Path?,
+  apply: fn(edit Catalog, Content) -> T fails Refusal,
+) -> T {
+  path: Path = "{dir}/incoming/{codec.hex(Random.bytes(16))}"
+  file = create_incoming(dir, path)
+  {
+    content = receive(source, file)
+    change(dir, (edit catalog) => {
+      outcome = apply(edit catalog, content)
+      io.rename(path, content_path(dir, content))
+      outcome
+    })
+  } catch e {
+    io.remove(path, durable: false) catch _ {}  // If this fails too, a later sweep removes it.
+    fail e
+  }
+}
+
+// A stored file that stays readable even if it rolls off meanwhile.
+pub type Opened { name: FileName, content: Content, file: io.File }
+
+// Opens the file that `choose` names, and changes nothing.
+pub fn open_chosen<E>(dir: Path, choose: fn(Catalog) -> FileName fails E) -> Opened {
+  _lock = lock(dir)
+  catalog = load(dir)
+  open(dir, catalog, choose(catalog))
+}
+
+// Call this only while the folder is locked, as it is inside `change`.
+pub fn open(dir: Path, catalog: Catalog, name: FileName) -> Opened {
+  content = catalog.content(name)
+  file = io.open(content_path(dir, content)) catch io.Error { reason: :missing, .. } {
+    fail Problem.damaged_file(name)
+  }
+
+  Opened { name, content, file }
+}
+
+// Checks all of the file before printing any, since a pipeline may not notice an exit code.
+pub fn Opened.print(self) {
+  var hash = Sha256.new()
+  @file.read_with(chunk => hash.add(chunk))
+  if content_of(hash) != @content { fail Problem.damaged_file(@name) }
+  @file.read_with(chunk => io.write_stdout(chunk))
+}
+
+fn lock(dir: Path) -> io.Lock {
+  io.lock("{dir}/") catch io.Error { reason: :missing, .. } { fail Problem.no_catalog }
+}
+
+fn save(dir: Path, catalog: Catalog) { io.save("{dir}/catalog", encode(catalog)) }
+
+fn encode(catalog: Catalog) -> List<u8> {
+  var saved = bytes.encode(catalog)
+  saved.put_le32(crc.crc32c(0, saved))
+  saved
+}
+
+fn decode(saved: [u8]) -> Catalog? {
+  body = try saved.slice(0, saved.size - 4)
+  if saved.le32(body.size) != crc.crc32c(0, body) { return none }
+  bytes.try_decode<Catalog>(body)
+}
+
+fn content_path(dir: Path, content: Content) -> Path { "{dir}/files/{codec.hex(content.sha256)}" }
+
+fn content_of(hash: Sha256) -> Content { Content { size: hash.size(), sha256: hash.digest() } }
+
+// The folder's lock keeps a sweep from finding the new file before it has a lock of its own.
+fn create_incoming(dir: Path, path: Path) -> io.File {
+  _lock = lock(dir)
+  if not io.exists("{dir}/catalog") { fail Problem.no_catalog }
+  file = io.create_new(path, replacing: none)
+  file.lock()
+  file
+}
+
+fn receive(source: Path?, file: io.File) -> Content {
+  var hash = Sha256.new()
+  for chunk in io.reader_or_stdin(source) {
+    hash.add(chunk)
+    file.add(chunk)
+  }
+
+  file.sync()  // Syncing is slow, so it's done here, before the folder is locked.
+  content_of(hash)
+}
+
+// Removes the files that have rolled off, and those that a crash left behind.
+fn sweep_files(dir: Path, catalog: Catalog) {
+  needed = Set.of(catalog.contents().map(content => codec.hex(content.sha256)))
+  for name in io.list_names("{dir}/files") {
+    if not needed.has(name) { io.remove("{dir}/files/{name}", durable: false) }
+  }
+}
+
+// Removes the incoming files whose writers have died.
+fn sweep_incoming(dir: Path) {
+  for name in io.list_names("{dir}/incoming") {
+    path: Path = "{dir}/incoming/{name}"
+    file = io.open(path) catch io.Error { reason: :missing, .. } { continue }
+    file.lock(wait: 0s) catch io.Error { reason: :busy, .. } { continue }
+    io.remove(path, durable: false)
+  }
+}
+
+fn warn_of_spare_file(e: io.Error) { Log.line("gens: warning: couldn't remove a spare file: {e}") }
