@@ -1,7 +1,10 @@
 // All that the engine knows, as one value, and every change to it. Nothing here touches the disk.
+part catalog_jobs
+
 import bytes { Bytes }
 import ./groups { Group }
 import ./history { History, Run }
+import ./jobs { Job, State }
 import ./names { FileName, Generation, Name, Number, Reference }
 import ./refusals { Refusal }
 
@@ -12,6 +15,7 @@ pub type Catalog {
   pub readonly groups: Map<Name, Group> = Map(),
   pub readonly history: History = History.new(),
   pub readonly stored: Map<FileName, Content> = Map(),  // the files that haven't rolled off
+  pub readonly jobs: Map<Name, Job> = Map(),
 }
 
 pub Catalog is Bytes { is_saved = true }
@@ -80,9 +84,15 @@ pub fn Catalog.active_files(self) -> Set<FileName> {
   files
 }
 
+// Drops every file that is neither within its group's limit nor pinned by an unfinished job.
 fn Catalog.roll_off(edit self) {
-  active = @active_files()
-  @stored.retain((file, _) => active.has(file))
+  var kept = @active_files()
+  for _, job in @jobs {
+    if job.state != :running { continue }
+    for _, file in job.pins { kept.add(file) }
+  }
+
+  @stored.retain((file, _) => kept.has(file))
 }
 
 // Returns the contents that the store has to keep.

@@ -42,3 +42,55 @@ test "a group is defined once" {
   var catalog = with_inputs(limit: 1, count: 1)
   expect catalog.define("in", 5) fails :group_exists("in")
 }
+
+fn Catalog.begin(edit self, job: Name, references: Str) {
+  @start(job, Set.of(references.words().map(word => parse_reference(word))))
+}
+
+fn Catalog.pinned(self, job: Name) -> Text { @job(job).pins.map((_, file) => "{file}").join(" ") }
+
+test "a file is held until the last job that pinned it has ended" {
+  var catalog = with_inputs(limit: 1, count: 1)
+  catalog.begin("a", "in@0")
+  _ = catalog.put("in", content(7))
+  catalog.begin("b", "in#1")
+  catalog.finish("a")
+  expect catalog.stored_names() == "in#1v1 in#2v1"
+  expect catalog.meaning("in@-1") fails :unknown_file(_)
+  catalog.abandon("b")
+  expect catalog.stored_names() == "in#2v1"
+  expect catalog.begin("c", "in#1") fails :rolled_off(_)
+}
+
+test "no number is given out twice" {
+  var catalog = with_inputs(limit: 5, count: 1)
+  catalog.begin("a", "in@+2 in@+1 in@+1")
+  catalog.begin("b", "in@+1")
+  catalog.abandon("b")
+  expect (catalog.pinned("a"), catalog.pinned("b")) == ("in#3v1 in#2v1", "in#4v1")
+  expect "{catalog.put("in", content(7))}" == "in#5v1"
+}
+
+test "a job can't skip a generation" {
+  var catalog = with_inputs(limit: 5, count: 1)
+  references = each("in@+2", "in@+9223372036854775807 in@+9223372036854775806")
+  expect catalog.begin("a", references) fails :skips_generation(_)
+}
+
+test "a job can't update a group that another is about to add to" {
+  var catalog = with_inputs(limit: 5, count: 1)
+  catalog.begin("a", "in@0 in@+1")
+  expect catalog.begin("b", "in@0 in@+1") fails :update_pending("in", "a")
+  catalog.abandon("a")
+  catalog.begin("b", "in@0 in@+1")
+}
+
+test "a job's name isn't used for another job" {
+  var catalog = with_inputs(limit: 5, count: 2)
+  catalog.begin("a", "in@0")
+  expect catalog.begin("a", each("in@-1", "in@0 in@-1", "")) fails :other_names("a")
+  catalog.finish("a")
+  catalog.finish("a")
+  expect catalog.begin("a", "in@0") fails :job_ended("a", :finished)
+  expect catalog.abandon("a") fails :job_ended("a", :finished)
+}

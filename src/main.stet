@@ -2,6 +2,7 @@
 import cli
 import io
 import system
+import ./catalog { Catalog }
 import ./names { BadReference, Name, Number, parse_reference }
 import ./refusals { Refusal }
 import ./reports
@@ -19,6 +20,12 @@ type Command =
   | put(group: Name, file: cli.FileOrDash)  // add a file from outside as the next generation
   | get(name: Text)                         // print a file, outside any job
   | list                                    // list the groups and their files
+  | start(job: Name, names: List<Text>)     // start a job, and fix what its names mean
+  | restart(job: Name)                      // resume an unfinished job
+  | finish(job: Name)                       // end a job, and release its files
+  | abandon(job: Name)                      // end a job that won't be completed
+  | status(job: Name)                       // show a job's names and steps
+  | jobs                                    // list the jobs
 
 Options is cli.Cli { catalog as "CATALOG", command as "COMMAND" }
 
@@ -34,6 +41,15 @@ fn run(dir: Path, command: Command) {
     :put(group, source) => put(dir, group, source.path())
     :get(name) => get(dir, name)
     :list => io.write_stdout(reports.listing(store.load(dir)))
+    :start(job, names) => {
+      references = Set.of(names.map(name => parse_reference(name)))
+      begin(dir, job, (edit catalog) => catalog.start(job, references))
+    }
+    :restart(job) => begin(dir, job, (edit catalog) => catalog.restart(job))
+    :finish(job) => store.change(dir, (edit catalog) => catalog.finish(job))
+    :abandon(job) => store.change(dir, (edit catalog) => catalog.abandon(job))
+    :status(job) => io.write_stdout(reports.status(store.load(dir), job))
+    :jobs => io.write_stdout(reports.jobs(store.load(dir)))
   }
 }
 
@@ -45,6 +61,16 @@ fn put(dir: Path, group: Name, source: Path?) {
 fn get(dir: Path, name: Str) {
   reference = parse_reference(name)
   store.open_chosen(dir, catalog => catalog.resolve(reference)).print()
+}
+
+// Starts or restarts a job, and prints its status.
+fn begin(dir: Path, job: Name, start: fn(edit Catalog) fails Refusal) {
+  status = store.change(dir, (edit catalog) => {
+    start(edit catalog)
+    reports.status(catalog, job)
+  })
+
+  io.write_stdout(status)
 }
 
 fn report(exit_code: u8, message: Str) -> u8 {

@@ -33,7 +33,7 @@ fn with_catalog(scene: fn()) {
 test "a file that rolls off leaves the disk" with scenarios {
   with_catalog(() => {
     expect gens("put in new") == "in#3v1\n"
-    expect gens("list") == "in limit 2\n  in#3v1 @0 4 bytes\n  in#2v1 @-1 4 bytes\n"
+    expect gens("list") == "in limit 2\n  in#3v1 4 bytes, @0\n  in#2v1 4 bytes, @-1\n"
     expect gens("get in@-1") == "two\n"
     expect_error("get 'in#1'", 1, "in#1v1 has rolled off")
     expect read_file(stored_path("one\n")) is none
@@ -92,4 +92,26 @@ test "two commands on a group act as if one ran after the other" with scenarios 
   first = each("c put in new", "c limit in 1", "c get in@-1")
   second = each("c put in new", "c limit in 1")
   with_catalog(() => check_concurrent(first, second, reads: file_reads))
+}
+
+test "a restarted job keeps its names, and holds its files until it ends" with scenarios {
+  with_catalog(() => {
+    status = "night running\npin in@-1 in#1v1\npin in@+1 in#3v1\n"
+    expect gens("start night in@-1 in@+1") == status
+    expect gens("put in new") == "in#4v1\n"
+    expect gens(each("restart night", "start night in@+1 in@-1", "status night")) == status
+    expect gens("list").ends_with("  in#2v1 4 bytes, @-1\n  in#1v1 4 bytes, held by night\n")
+    expect gens("get 'in#1'") == "one\n"
+
+    _ = gens("finish night")
+    expect gens("jobs") == "night finished\n"
+    expect read_file(stored_path("one\n")) is none
+  })
+}
+
+test "a job pins its files before they can roll off, or sees the newer ones" with scenarios {
+  commands = each(("c start j in@-1", "c put in new"), ("c put in new", "c start j in@-1"))
+  with_catalog(() => check_concurrent(commands.0, commands.1, reads: [
+    "c list", "c status j", "c get 'in#1'",
+  ]))
 }

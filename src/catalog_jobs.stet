@@ -1,0 +1,86 @@
+// Starting and ending jobs.
+part of catalog
+
+// Fixes what each reference means to a new job. If the job is unfinished and has the same
+// references, as when a scheduler submits it again, this restarts it.
+pub fn Catalog.start(edit self, name: Name, references: Set<Reference>) {
+  if @jobs.has(name) {
+    if Set.of(@running_job(name).pins.keys()) != references { fail Refusal.other_names(name) }
+    return @restart(name)
+  }
+
+  for reference in references { @check_addition(reference, references) }
+  var pins = Map<Reference, FileName>()
+  for reference in references { pins[reference] = @file_to_pin(reference) }
+  for reference in references {
+    if reference.selector is :ahead(_) { _ = @groups[reference.group].reserve() }
+  }
+
+  @jobs[name] = Job { pins }
+}
+
+pub fn Catalog.restart(edit self, name: Name) { _ = @running_job(name) }
+
+pub fn Catalog.finish(edit self, name: Name) { @end(name, :finished) }
+
+pub fn Catalog.abandon(edit self, name: Name) { @end(name, :abandoned) }
+
+pub fn Catalog.job(self, name: Name) -> read Job {
+  @jobs.get(name) else fail Refusal.unknown_job(name)
+}
+
+// Returns the unfinished jobs that have pinned a file.
+pub fn Catalog.holders(self, file: FileName) -> List<Name> {
+  @jobs.filter_map((name, job) => if job.needs(file) { copy name } else { none })
+}
+
+fn Catalog.running_job(self, name: Name) -> read Job {
+  job = @job(name)
+  if job.state != :running { fail Refusal.job_ended(name, job.state) }
+  job
+}
+
+// Ending a job again in the same way succeeds, so that a caller who missed the answer can retry.
+fn Catalog.end(edit self, name: Name, state: State) {
+  if @job(name).state == state { return }
+  _ = @running_job(name)
+  @jobs[name].state = state
+  @roll_off()
+}
+
+// Checks a reference to a new generation against the job's other references, and other jobs.
+fn Catalog.check_addition(self, reference: Reference, references: Set<Reference>) {
+  :ahead(count) = reference.selector else return
+  if count > 1 and not references.has(Reference { ..reference, selector: :ahead(count - 1) }) {
+    fail Refusal.skips_generation(reference)
+  }
+
+  group = reference.group
+  is_update = references.any(other => other.group == group and other.selector is not :ahead(_))
+  if is_update and @job_adding_to(group) is some(job) { fail Refusal.update_pending(group, job) }
+}
+
+// Returns an unfinished job that has still to seal a new generation of the group.
+fn Catalog.job_adding_to(self, group: Name) -> Name? {
+  for name, job in @jobs {
+    if job.state != :running { continue }
+    for reference, file in job.pins {
+      is_addition = reference.group == group and reference.selector is :ahead(_)
+      if is_addition and not @history.was_sealed(file) { return name }
+    }
+  }
+
+  none
+}
+
+fn Catalog.file_to_pin(self, reference: Reference) -> FileName {
+  if reference.selector is :ahead(count) {
+    group = @groups.get(reference.group) else fail Refusal.unknown_group(reference.group)
+    generation = Generation { group: reference.group, number: group.last_number + count }
+    return FileName { generation, version: 1 }
+  }
+
+  file = @resolve(reference)
+  if not @stored.has(file) { fail Refusal.rolled_off(file) }
+  file
+}
