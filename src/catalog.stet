@@ -1,15 +1,12 @@
 // All that the engine knows, as one value, and every change to it. Nothing here touches the disk.
-part catalog_jobs
+part catalog_jobs, catalog_steps
 
 import bytes { Bytes }
 import ./groups { Group }
 import ./history { History, Run }
 import ./jobs { Job, State }
-import ./names { FileName, Generation, Name, Number, Reference }
+import ./names { Content, FileName, Generation, Name, Number, Reference }
 import ./refusals { Refusal }
-
-// Stands for a file's bytes, which the store keeps.
-pub data Content { size: Size, sha256: [u8; 32] }
 
 pub type Catalog {
   pub readonly groups: Map<Name, Group> = Map(),
@@ -38,7 +35,7 @@ pub fn Catalog.put(edit self, name: Name, content: Content) -> FileName {
   edit group = @groups.get(name) else fail Refusal.unknown_group(name)
   generation = Generation { group: name, number: group.reserve() }
   file = FileName { generation, version: 1 }
-  _ = @history.add_step("{generation}", Run { job: none, inputs: [], outputs: [file] })
+  @history.add_step("{generation}", Run { job: none, inputs: [], outputs: [file] })
   @admit(file, content)
   @roll_off()
   file
@@ -96,4 +93,11 @@ fn Catalog.roll_off(edit self) {
 }
 
 // Returns the contents that the store has to keep.
-pub fn Catalog.contents(self) -> Set<Content> { Set.of(@stored.values()) }
+pub fn Catalog.contents(self) -> Set<Content> {
+  var contents = Set.of(@stored.values())
+  for _, job in @jobs {
+    for _, draft in job.drafts { contents.extend(draft.outputs.values()) }
+  }
+
+  contents
+}

@@ -94,3 +94,50 @@ test "a job's name isn't used for another job" {
   expect catalog.begin("a", "in@0") fails :job_ended("a", :finished)
   expect catalog.abandon("a") fails :job_ended("a", :finished)
 }
+
+fn Catalog.reads(edit self, job: Name, step: Text, reference: Str) -> Text {
+  "{@read(job, step, parse_reference(reference))}"
+}
+
+fn Catalog.writes(edit self, job: Name, step: Text, reference: Str) {
+  @write(job, step, parse_reference(reference), content(0))
+}
+
+test "a later step reads an earlier one's output, once that is sealed" {
+  var catalog = with_inputs(limit: 1, count: 1)
+  catalog.begin("j", "in@0 in@+1 in@+2")
+  catalog.writes("j", "a", "in@+1")
+  expect catalog.reads("j", "b", "in@+1") fails :not_sealed(_)
+  _ = catalog.seal("j", "a")
+  catalog.writes("j", "b", "in@+2")
+  _ = catalog.seal("j", "b")
+  expect catalog.reads("j", "c", "in@+1") == "in#2v1"
+  expect catalog.reads("j", "c", "in@0") == "in#1v1"
+  expect catalog.finish("j") fails :step_open("c")
+  _ = catalog.seal("j", "c")
+  catalog.finish("j")
+  expect catalog.stored_names() == "in#3v1"
+}
+
+test "a step writes only a new generation that no other step has written" {
+  var catalog = with_inputs(limit: 2, count: 2)
+  catalog.begin("j", "in@0 in@+1")
+  expect catalog.writes("j", "a", "in@0") fails :immutable(_)
+  expect catalog.writes("j", "a", each("in@-1", "in@+2", "in#3")) fails :not_pinned(_)
+  expect catalog.seal("j", "a") fails :empty_step("a")
+  catalog.writes("j", "a", "in@+1")
+  expect catalog.writes("j", "b", "in@+1") fails :other_writer(_, "a")
+  outputs = catalog.seal("j", "a")
+  expect catalog.seal("j", "a") == outputs
+  expect catalog.writes("j", "b", "in@+1") fails :immutable(_)
+  expect catalog.reads("j", "a", "in@0") fails :step_sealed("a")
+}
+
+test "the highest number is current, whichever was sealed last" {
+  var catalog = with_inputs(limit: 2, count: 1)
+  catalog.begin("j", "in@+1")
+  _ = catalog.put("in", content(7))
+  catalog.writes("j", "a", "in@+1")
+  _ = catalog.seal("j", "a")
+  expect (catalog.meaning("in@0"), catalog.meaning("in@-1")) == ("in#3v1", "in#2v1")
+}

@@ -19,10 +19,18 @@ pub fn Catalog.start(edit self, name: Name, references: Set<Reference>) {
   @jobs[name] = Job { pins }
 }
 
-pub fn Catalog.restart(edit self, name: Name) { _ = @running_job(name) }
+// Discards what the job's open steps have done, since they will run again from their start.
+pub fn Catalog.restart(edit self, name: Name) {
+  _ = @running_job(name)
+  @jobs[name].drafts.clear()
+}
 
-pub fn Catalog.finish(edit self, name: Name) { @end(name, :finished) }
+pub fn Catalog.finish(edit self, name: Name) {
+  if @job(name).drafts.keys().first() is some(step) { fail Refusal.step_open(step) }
+  @end(name, :finished)
+}
 
+// Discards the job's open steps. Those that it has sealed stay.
 pub fn Catalog.abandon(edit self, name: Name) { @end(name, :abandoned) }
 
 pub fn Catalog.job(self, name: Name) -> read Job {
@@ -45,6 +53,7 @@ fn Catalog.end(edit self, name: Name, state: State) {
   if @job(name).state == state { return }
   _ = @running_job(name)
   @jobs[name].state = state
+  @jobs[name].drafts.clear()
   @roll_off()
 }
 

@@ -33,9 +33,13 @@ pub fn History.was_sealed(self, file: FileName) -> Bool {
   @latest(file.generation) is some(latest) and file.version <= latest.version
 }
 
-pub fn History.add_step(edit self, label: Str, take run: Run) -> StepId {
-  id = @steps.size
-  for output in run.outputs { @makers[output.generation] = id }
+// Returns the step that made a file, and the run in which it did.
+pub fn History.origin(self, file: FileName) -> (read Step, read Run) {
+  step = @steps[@makers[file.generation]]
+  (step, step.runs[file.version - 1])
+}
+
+pub fn History.add_step(edit self, label: Str, take run: Run) {
+  for output in run.outputs { @makers[output.generation] = @steps.size }
   @steps.push(Step { label, runs: [run] })
-  id
 }

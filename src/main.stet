@@ -3,7 +3,7 @@ import cli
 import io
 import system
 import ./catalog { Catalog }
-import ./names { BadReference, Name, Number, parse_reference }
+import ./names { BadReference, Name, Number, Reference, parse_reference }
 import ./refusals { Refusal }
 import ./reports
 import ./store
@@ -14,18 +14,22 @@ import ./store
 data Options { catalog: cli.File, command: Command }
 
 type Command =
-  | init                                    // make an empty catalog
-  | define(group: Name, limit: Number)      // add a group that keeps LIMIT generations
-  | limit(group: Name, limit: Number)       // change how many generations a group keeps
+  | init  // make an empty catalog
+  | define(group: Name, limit: Number)  // add a group that keeps LIMIT generations
+  | limit(group: Name, limit: Number)  // change how many generations a group keeps
   | put(group: Name, file: cli.FileOrDash)  // add a file from outside as the next generation
-  | get(name: Text)                         // print a file, outside any job
-  | list                                    // list the groups and their files
-  | start(job: Name, names: List<Text>)     // start a job, and fix what its names mean
-  | restart(job: Name)                      // resume an unfinished job
-  | finish(job: Name)                       // end a job, and release its files
-  | abandon(job: Name)                      // end a job that won't be completed
-  | status(job: Name)                       // show a job's names and steps
-  | jobs                                    // list the jobs
+  | get(name: Text)  // print a file, outside any job
+  | list  // list the groups and their files
+  | start(job: Name, names: List<Text>)  // start a job, and fix what its names mean
+  | restart(job: Name)  // resume an unfinished job
+  | read(job: Name, step: Name, name: Text)  // print a step's input, and record that it read it
+  | write(job: Name, step: Name, name: Text, file: cli.FileOrDash)  // store a step's output
+  | seal(job: Name, step: Name)  // complete a step, and publish its outputs
+  | finish(job: Name)  // end a job, and release its files
+  | abandon(job: Name)  // end a job that won't be completed
+  | status(job: Name)  // show a job's names and steps
+  | jobs  // list the jobs
+  | lineage(name: Text)  // show what a file was made from, and which steps read it
 
 Options is cli.Cli { catalog as "CATALOG", command as "COMMAND" }
 
@@ -39,17 +43,23 @@ fn run(dir: Path, command: Command) {
     :define(group, limit) => store.change(dir, (edit catalog) => catalog.define(group, limit))
     :limit(group, limit) => store.change(dir, (edit catalog) => catalog.set_limit(group, limit))
     :put(group, source) => put(dir, group, source.path())
-    :get(name) => get(dir, name)
+    :get(name) => get(dir, parse_reference(name))
     :list => io.write_stdout(reports.listing(store.load(dir)))
     :start(job, names) => {
       references = Set.of(names.map(name => parse_reference(name)))
       begin(dir, job, (edit catalog) => catalog.start(job, references))
     }
     :restart(job) => begin(dir, job, (edit catalog) => catalog.restart(job))
+    :read(job, step, name) => read_input(dir, job, step, parse_reference(name))
+    :write(job, step, name, source) =>
+      write_output(dir, job, step, parse_reference(name), source.path())
+    :seal(job, step) =>
+      io.write_stdout(reports.lines(store.change(dir, (edit catalog) => catalog.seal(job, step))))
     :finish(job) => store.change(dir, (edit catalog) => catalog.finish(job))
     :abandon(job) => store.change(dir, (edit catalog) => catalog.abandon(job))
     :status(job) => io.write_stdout(reports.status(store.load(dir), job))
     :jobs => io.write_stdout(reports.jobs(store.load(dir)))
+    :lineage(name) => show_lineage(dir, parse_reference(name))
   }
 }
 
@@ -58,8 +68,7 @@ fn put(dir: Path, group: Name, source: Path?) {
   io.write_stdout("{file}\n")
 }
 
-fn get(dir: Path, name: Str) {
-  reference = parse_reference(name)
+fn get(dir: Path, reference: Reference) {
   store.open_chosen(dir, catalog => catalog.resolve(reference)).print()
 }
 
@@ -71,6 +80,26 @@ fn begin(dir: Path, job: Name, start: fn(edit Catalog) fails Refusal) {
   })
 
   io.write_stdout(status)
+}
+
+fn read_input(dir: Path, job: Name, step: Text, reference: Reference) {
+  input = store.change(dir, (edit catalog) => {
+    file = catalog.read(job, step, reference)
+    store.open(dir, catalog, file)
+  })
+
+  input.print()
+}
+
+fn write_output(dir: Path, job: Name, step: Text, reference: Reference, source: Path?) {
+  store.change_with_file(dir, source, (edit catalog, content) => {
+    catalog.write(job, step, reference, content)
+  })
+}
+
+fn show_lineage(dir: Path, reference: Reference) {
+  catalog = store.load(dir)
+  io.write_stdout(reports.lineage(catalog, catalog.resolve(reference)))
 }
 
 fn report(exit_code: u8, message: Str) -> u8 {

@@ -21,7 +21,7 @@ fn stored_path(text: Str) -> Text { "c/files/{codec.hex(sha256.sha256(text))}" }
 
 // Starts with the group `in`, which is at its limit of two generations.
 fn with_catalog(scene: fn()) {
-  scenarios.run(main, autostart: false, files: [("new", "new\n")], () => {
+  scenarios.run(main, autostart: false, files: [("new", "new\n"), ("long", "longer\n")], () => {
     _ = gens("init")
     _ = gens("define in 2")
     _ = gens("put in -", "one\n")
@@ -114,4 +114,71 @@ test "a job pins its files before they can roll off, or sees the newer ones" wit
   with_catalog(() => check_concurrent(commands.0, commands.1, reads: [
     "c list", "c status j", "c get 'in#1'",
   ]))
+}
+
+// The job `night` has a step `post` that has read in#1 and written out#1, and isn't sealed.
+fn with_open_step(scene: fn()) {
+  with_catalog(() => {
+    _ = gens("define out 1")
+    _ = gens("start night in@0 in@-1 out@+1")
+    expect gens("read night post in@-1") == "one\n"
+    _ = gens("write night post out@+1 -", "ONE\n")
+    scene()
+  })
+}
+
+test "a sealed output says exactly what it was made from" with scenarios {
+  with_open_step(() => {
+    expect_error("get out@0", 1, "out@0 doesn't exist")
+    expect gens("seal night post") == "out#1v1\n"
+    expect gens("get out@0") == "ONE\n"
+    expect gens("lineage out@0") == "out#1v1 stored\nmade by night/post\nfrom in#1v1\n"
+    expect gens("lineage in@-1") == "in#1v1 stored\nput from outside\nread by night/post\n"
+    expect gens("lineage in@0") == "in#2v1 stored\nput from outside\n"
+  })
+}
+
+test "a restart forgets an open step, and reads the same bytes" with scenarios {
+  with_open_step(() => {
+    expect gens("status night").ends_with("open post\n  read in#1v1\n  wrote out#1v1 4 bytes\n")
+    _ = gens("put in new")
+    _ = gens("put in new")
+    expect not gens("restart night").contains("post")
+    expect read_file(stored_path("ONE\n")) is none
+    expect gens("read night post in@0") == "two\n"
+    _ = gens("write night post out@+1 new")
+    _ = gens("seal night post")
+    expect gens("restart night").ends_with("sealed post\n")
+    expect gens("lineage out@0") == "out#1v1 stored\nmade by night/post\nfrom in#2v1\n"
+  })
+}
+
+const job_reads: List<Text> = [
+  "c list", "c status night", "c get out@0", "c get 'in#1'", "c lineage out@0",
+]
+
+test "a crash leaves a job's command done or not done" with scenarios {
+  set_time_limit(300s)
+  command = each(
+    "c start day in@0 out@+1",
+    "c restart night",
+    "c read night check in@0",
+    "c write night post out@+1 long",
+    "c seal night post",
+    "c abandon night",
+  )
+  with_open_step(() => check_all_or_nothing(command, reads: job_reads))
+}
+
+table Rival | arguments: Str {
+  write     | "c write night post out@+1 new"
+  read      | "c read night post in@0"
+  seal      | "c seal night post"
+  abandon   | "c abandon night"
+  put       | "c put out new"
+}
+
+test "two commands on a job act as if one ran after the other" (first: Rival, second: Rival)
+    with scenarios {
+  with_open_step(() => check_concurrent(first.arguments, second.arguments, reads: job_reads))
 }

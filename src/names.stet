@@ -13,6 +13,9 @@ pub data Generation { group: Name, number: Number }
 // One immutable file, written as `trades#3v1`. A rerun makes the next version of a generation.
 pub data FileName { generation: Generation, version: Number }
 
+// Identifies a file's bytes, which the store keeps.
+pub data Content { size: Size, sha256: [u8; 32] }
+
 // What a job or an operator calls a file.
 pub data Reference { group: Name, selector: Selector }
 

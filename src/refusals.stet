@@ -12,6 +12,13 @@ pub type Refusal =
   | other_names(Name)
   | skips_generation(Reference)
   | update_pending(group: Name, job: Name)
+  | not_pinned(Reference)
+  | not_sealed(FileName)
+  | immutable(FileName)
+  | other_writer(FileName, Text)
+  | empty_step(Text)
+  | step_sealed(Text)
+  | step_open(Text)
 
 pub fn Refusal.message(self) -> Text {
   match self {
@@ -24,5 +31,12 @@ pub fn Refusal.message(self) -> Text {
     :other_names(job) => "the job {job} was started with other names"
     :skips_generation(reference) => "{reference} would skip a generation"
     :update_pending(group, job) => "the job {job} has still to seal a generation of {group}"
+    :not_pinned(reference) => "the job wasn't started with the name {reference}"
+    :not_sealed(file) => "{file} hasn't been sealed yet"
+    :immutable(file) => "{file} is sealed, and can't change"
+    :other_writer(file, step) => "the step {step} has already written {file}"
+    :empty_step(step) => "the step {step} has read and written nothing"
+    :step_sealed(step) => "the step {step} is already sealed"
+    :step_open(step) => "the step {step} isn't sealed"
   }
 }

@@ -14,8 +14,8 @@ import codec
 import crc
 import io
 import sha256 { Sha256 }
-import ./catalog { Catalog, Content }
-import ./names { FileName }
+import ./catalog { Catalog }
+import ./names { Content, FileName }
 import ./refusals { Refusal }
 
 pub type Problem = no_catalog | folder_in_use | damaged_catalog | damaged_file(FileName)

@@ -1,0 +1,42 @@
+// A step's reads and writes, and sealing them.
+part of catalog
+
+// Records that a step reads a file, and returns which file that is.
+pub fn Catalog.read(edit self, job: Name, step: Text, reference: Reference) -> FileName {
+  file = @file_for_step(job, step, reference)
+  if not @history.was_sealed(file) { fail Refusal.not_sealed(file) }
+  @jobs[job].draft(step).inputs.add(file)
+  file
+}
+
+// Keeps a step's output, which nobody can read until the step is sealed. A second write by the
+// same step replaces the first.
+pub fn Catalog.write(edit self, job: Name, step: Text, reference: Reference, content: Content) {
+  file = @file_for_step(job, step, reference)
+  if @history.was_sealed(file) { fail Refusal.immutable(file) }
+  if @jobs[job].writer_of(file) is some(writer) and writer != step {
+    fail Refusal.other_writer(file, writer)
+  }
+
+  @jobs[job].draft(step).outputs[file] = content
+}
+
+// Makes all of a step's outputs visible at once, and records what they were made from. Sealing a
+// step again changes nothing. Returns the outputs.
+pub fn Catalog.seal(edit self, job: Name, step: Text) -> List<FileName> {
+  if @job(job).sealed.get(step) is some(outputs) { return outputs }
+  draft = @running_job(job).drafts.get(step) else fail Refusal.empty_step(step)
+  outputs = draft.outputs.keys()
+  @history.add_step("{job}/{step}", Run { job, inputs: draft.inputs.keys(), outputs })
+  for file, content in draft.outputs { @admit(file, content) }
+  @jobs[job].mark_sealed(step, outputs)
+  @roll_off()
+  outputs
+}
+
+// Returns what a reference means to a step that is still open.
+fn Catalog.file_for_step(self, name: Name, step: Text, reference: Reference) -> FileName {
+  job = @running_job(name)
+  if job.sealed.has(step) { fail Refusal.step_sealed(step) }
+  job.pins.get(reference) else fail Refusal.not_pinned(reference)
+}
