@@ -92,12 +92,14 @@ fn Catalog.roll_off(edit self) {
   @stored.retain((file, _) => kept.has(file))
 }
 
-// Returns the contents that the store has to keep.
-pub fn Catalog.contents(self) -> Set<Content> {
-  var contents = Set.of(@stored.values())
+// Returns all that the store has to keep: the sealed files, and what open steps have written.
+pub fn Catalog.files_to_keep(self) -> List<(FileName, Content)> {
+  var files = @stored.map((file, content) => (copy file, content))
   for _, job in @jobs {
-    for _, draft in job.drafts { contents.extend(draft.outputs.values()) }
+    for _, draft in job.drafts {
+      for file, content in draft.outputs { files.push((file, content)) }
+    }
   }
 
-  contents
+  files
 }

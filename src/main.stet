@@ -30,6 +30,7 @@ type Command =
   | status(job: Name)  // show a job's names and steps
   | jobs  // list the jobs
   | lineage(name: Text)  // show what a file was made from, and which steps read it
+  | verify  // check every stored file against its checksum
 
 Options is cli.Cli { catalog as "CATALOG", command as "COMMAND" }
 
@@ -37,7 +38,7 @@ const exit_refused: u8 = 1
 const exit_usage: u8 = 2
 const exit_storage: u8 = 4
 
-fn run(dir: Path, command: Command) {
+fn run(dir: Path, command: Command) -> u8 {
   match command {
     :init => store.create(dir)
     :define(group, limit) => store.change(dir, (edit catalog) => catalog.define(group, limit))
@@ -60,7 +61,10 @@ fn run(dir: Path, command: Command) {
     :status(job) => io.write_stdout(reports.status(store.load(dir), job))
     :jobs => io.write_stdout(reports.jobs(store.load(dir)))
     :lineage(name) => show_lineage(dir, parse_reference(name))
+    :verify => return verify(dir)
   }
+
+  0
 }
 
 fn put(dir: Path, group: Name, source: Path?) {
@@ -102,6 +106,12 @@ fn show_lineage(dir: Path, reference: Reference) {
   io.write_stdout(reports.lineage(catalog, catalog.resolve(reference)))
 }
 
+fn verify(dir: Path) -> u8 {
+  damaged = store.find_damage(dir)
+  for file in damaged { io.write_stdout("damaged {file}\n") }
+  if damaged.is_empty() { 0 } else { exit_storage }
+}
+
 fn report(exit_code: u8, message: Str) -> u8 {
   io.report(exit_code, "gens: {system.unquoted_line(message)}")
 }
@@ -109,13 +119,11 @@ fn report(exit_code: u8, message: Str) -> u8 {
 fn main() -> u8 {
   options = cli.read<Options>("gens") catch e { return cli.report(e) }
   run(options.catalog.path(), options.command) catch e {
-    return match e {
+    match e {
       Refusal(refusal) => report(exit_refused, refusal.message())
       BadReference(bad) => report(exit_usage, "{bad.text} isn't a name like trades@0 or trades#3")
       store.Problem(problem) => report(exit_storage, problem.message())
       io.Error(error) => report(exit_storage, error.unquoted())
     }
   }
-
-  0
 }

@@ -153,9 +153,7 @@ test "a restart forgets an open step, and reads the same bytes" with scenarios {
   })
 }
 
-const job_reads: List<Text> = [
-  "c list", "c status night", "c get out@0", "c get 'in#1'", "c lineage out@0",
-]
+const job_reads: List<Text> = ["c list", "c status night", "c lineage out@0", "c verify"]
 
 test "a crash leaves a job's command done or not done" with scenarios {
   set_time_limit(300s)
@@ -181,4 +179,14 @@ table Rival | arguments: Str {
 test "two commands on a job act as if one ran after the other" (first: Rival, second: Rival)
     with scenarios {
   with_open_step(() => check_concurrent(first.arguments, second.arguments, reads: job_reads))
+}
+
+test "verify names each damaged file, sealed or not" with scenarios {
+  with_open_step(() => {
+    expect gens("verify") == ""
+    write_file(stored_path("one\n"), "")
+    write_file(stored_path("ONE\n"), "0NE\n")
+    expect run_command("c verify")
+      == CommandResult { exit_code: 4, stdout: "damaged in#1v1\ndamaged out#1v1\n" }
+  })
 }

@@ -104,7 +104,21 @@ pub fn open_chosen<E>(dir: Path, choose: fn(Catalog) -> FileName fails E) -> Ope
 
 // Call this only while the folder is locked, as it is inside `change`.
 pub fn open(dir: Path, catalog: Catalog, name: FileName) -> Opened {
-  content = catalog.content(name)
+  open_content(dir, name, catalog.content(name))
+}
+
+// Returns the files whose bytes are lost or damaged. Other commands wait meanwhile.
+pub fn find_damage(dir: Path) -> List<FileName> {
+  _lock = lock(dir)
+  var damaged = List<FileName>()
+  for (name, content) in load(dir).files_to_keep() {
+    open_content(dir, name, content).check() catch Problem.damaged_file(file) { damaged.push(file) }
+  }
+
+  damaged
+}
+
+fn open_content(dir: Path, name: FileName, content: Content) -> Opened {
   file = io.open(content_path(dir, content)) catch io.Error { reason: :missing, .. } {
     fail Problem.damaged_file(name)
   }
@@ -114,10 +128,14 @@ pub fn open(dir: Path, catalog: Catalog, name: FileName) -> Opened {
 
 // Checks all of the file before printing any, since a pipeline may not notice an exit code.
 pub fn Opened.print(self) {
+  @check()
+  @file.read_with(chunk => io.write_stdout(chunk))
+}
+
+fn Opened.check(self) {
   var hash = Sha256.new()
   @file.read_with(chunk => hash.add(chunk))
   if content_of(hash) != @content { fail Problem.damaged_file(@name) }
-  @file.read_with(chunk => io.write_stdout(chunk))
 }
 
 fn lock(dir: Path) -> io.Lock {
@@ -164,7 +182,7 @@ fn receive(source: Path?, file: io.File) -> Content {
 
 // Removes the files that have rolled off, and those that a crash left behind.
 fn sweep_files(dir: Path, catalog: Catalog) {
-  needed = Set.of(catalog.contents().map(content => codec.hex(content.sha256)))
+  needed = Set.of(catalog.files_to_keep().map(((_, content)) => codec.hex(content.sha256)))
   for name in io.list_names("{dir}/files") {
     if not needed.has(name) { io.remove("{dir}/files/{name}", durable: false) }
   }
