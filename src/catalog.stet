@@ -1,5 +1,5 @@
 // All that the engine knows, as one value, and every change to it. Nothing here touches the disk.
-part catalog_jobs, catalog_steps
+part catalog_jobs, catalog_steps, catalog_recovery
 
 import bytes { Bytes }
 import ./groups { Group }

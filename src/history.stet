@@ -17,6 +17,7 @@ pub data Step { label: Text, runs: List<Run> } where runs.size > 0
 pub type History {
   pub readonly steps: List<Step> = [],  // in the order in which they were first sealed
   pub readonly makers: Map<Generation, StepId> = Map(),
+  pub readonly bad: Set<FileName> = Set(),  // the files that operators have marked
 }
 
 pub History is Bytes
@@ -42,4 +43,22 @@ pub fn History.origin(self, file: FileName) -> (read Step, read Run) {
 pub fn History.add_step(edit self, label: Str, take run: Run) {
   for output in run.outputs { @makers[output.generation] = @steps.size }
   @steps.push(Step { label, runs: [run] })
+}
+
+pub fn History.mark_bad(edit self, file: FileName) { @bad.add(file) }
+
+// Returns the bad files, and everything that was derived from them.
+pub fn History.tainted(self) -> Set<FileName> { @spread(@bad) }
+
+// Returns the sources, and every file that was derived from one, however indirectly. One pass is
+// enough, since a step only reads what earlier steps made.
+pub fn History.spread(self, sources: Set<FileName>) -> Set<FileName> {
+  var reached = copy sources
+  for step in @steps {
+    for run in step.runs {
+      if run.inputs.any(input => reached.has(input)) { reached.extend(run.outputs) }
+    }
+  }
+
+  reached
 }

@@ -30,6 +30,7 @@ type Command =
   | status(job: Name)  // show a job's names and steps
   | jobs  // list the jobs
   | lineage(name: Text)  // show what a file was made from, and which steps read it
+  | mark_bad(name: Text)  // mark a file as bad, and show what it has tainted
   | verify  // check every stored file against its checksum
 
 Options is cli.Cli { catalog as "CATALOG", command as "COMMAND" }
@@ -61,6 +62,7 @@ fn run(dir: Path, command: Command) -> u8 {
     :status(job) => io.write_stdout(reports.status(store.load(dir), job))
     :jobs => io.write_stdout(reports.jobs(store.load(dir)))
     :lineage(name) => show_lineage(dir, parse_reference(name))
+    :mark_bad(name) => mark_bad(dir, parse_reference(name))
     :verify => return verify(dir)
   }
 
@@ -78,11 +80,12 @@ fn get(dir: Path, reference: Reference) {
 
 // Starts or restarts a job, and prints its status.
 fn begin(dir: Path, job: Name, start: fn(edit Catalog) fails Refusal) {
-  status = store.change(dir, (edit catalog) => {
+  (status, warnings) = store.change(dir, (edit catalog) => {
     start(edit catalog)
-    reports.status(catalog, job)
+    (reports.status(catalog, job), reports.warnings(catalog.job(job), catalog.history.tainted()))
   })
 
+  for warning in warnings { io.print_error("gens: warning: {warning}") }
   io.write_stdout(status)
 }
 
@@ -104,6 +107,15 @@ fn write_output(dir: Path, job: Name, step: Text, reference: Reference, source: 
 fn show_lineage(dir: Path, reference: Reference) {
   catalog = store.load(dir)
   io.write_stdout(reports.lineage(catalog, catalog.resolve(reference)))
+}
+
+fn mark_bad(dir: Path, reference: Reference) {
+  text = store.change(dir, (edit catalog) => {
+    file = catalog.mark_bad(reference)
+    reports.taint(catalog, file)
+  })
+
+  io.write_stdout(text)
 }
 
 fn verify(dir: Path) -> u8 {

@@ -190,3 +190,32 @@ test "verify names each damaged file, sealed or not" with scenarios {
       == CommandResult { exit_code: 4, stdout: "damaged in#1v1\ndamaged out#1v1\n" }
   })
 }
+
+test "a bad file taints what was made from it, before or after it was marked" with scenarios {
+  with_open_step(() => {
+    _ = gens("seal night post")
+    expect gens("mark-bad in@-1").starts_with("bad in#1v1\ntainted out#1v1\n")
+    expect gens("list") == """
+      in limit 2
+        in#2v1 4 bytes, @0
+        in#1v1 4 bytes, bad, @-1
+      out limit 1
+        out#1v1 4 bytes, tainted, @0
+
+      """
+
+    outcome = run_command("c start day out@0 out@+1")
+    expect outcome.stderr == "gens: warning: out@0 is out#1v1, which is tainted\n"
+    _ = gens("read day roll out@0")
+    _ = gens("write day roll out@+1 new")
+    _ = gens("seal day roll")
+    expect gens("lineage out@0").starts_with("out#2v1 stored, tainted\n")
+  })
+}
+
+test "a file that a job pinned and never read taints nothing" with scenarios {
+  with_open_step(() => {
+    _ = gens("seal night post")
+    expect not gens("mark-bad in@0").contains("out#1")
+  })
+}

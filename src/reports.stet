@@ -1,11 +1,13 @@
 // The text that commands print.
 import ./catalog { Catalog }
+import ./jobs { Job }
 import ./names { Content, FileName, Name }
 
 // Lists each group, and below it its stored files, newest first.
 pub fn listing(catalog: Catalog) -> Text {
   files_by_group = catalog.stored.keys().group_by(file => file.generation.group)
   active = catalog.active_files()
+  tainted = catalog.history.tainted()
   var text = ""
   for name in catalog.groups.keys().sorted() {
     group = catalog.groups[name]
@@ -13,7 +15,7 @@ pub fn listing(catalog: Catalog) -> Text {
     files = files_by_group.get(name) else continue
     var offset = 0
     for file in files.sorted_by(file => (-file.generation.number, -file.version)) {
-      text.add("  {file} {size_of(catalog.stored[file])}, ")
+      text.add("  {file} {size_of(catalog.stored[file])}{health(catalog, tainted, file)}, ")
       if active.has(file) {
         text.add("@{offset}\n")
         offset -= 1
@@ -47,7 +49,8 @@ pub fn status(catalog: Catalog, name: Name) -> Text {
 // Says which step made a file and from what, and which steps have read it.
 pub fn lineage(catalog: Catalog, file: FileName) -> Text {
   (maker, made) = catalog.history.origin(file)
-  var text = "{file} {if catalog.stored.has(file) { "stored" } else { "rolled off" }}\n"
+  presence = if catalog.stored.has(file) { "stored" } else { "rolled off" }
+  var text = "{file} {presence}{health(catalog, catalog.history.tainted(), file)}\n"
   text.add(if made.job is none { "put from outside\n" } else { "made by {maker.label}\n" })
   for input in made.inputs { text.add("from {input}\n") }
   for step in catalog.history.steps {
@@ -59,6 +62,23 @@ pub fn lineage(catalog: Catalog, file: FileName) -> Text {
   text
 }
 
+// Lists a bad file, and everything that was derived from it.
+pub fn taint(catalog: Catalog, bad: FileName) -> Text {
+  reached = catalog.history.spread(Set.of([bad]))
+  reached.map(file => if file == bad { "bad {file}\n" } else { "tainted {file}\n" }).join("")
+}
+
+// Returns a warning for each tainted file that a job has pinned.
+pub fn warnings(job: Job, tainted: Set<FileName>) -> List<Text> {
+  job.pins.filter_map((reference, file) => {
+    if tainted.has(file) { "{reference} is {file}, which is tainted" } else { none }
+  })
+}
+
 pub fn lines(files: [FileName]) -> Text { files.map(file => "{file}\n").join("") }
 
 fn size_of(content: Content) -> Text { content.size.with_noun("byte", "bytes") }
+
+fn health(catalog: Catalog, tainted: Set<FileName>, file: FileName) -> Text {
+  if catalog.history.bad.has(file) { ", bad" } else if tainted.has(file) { ", tainted" } else { "" }
+}
