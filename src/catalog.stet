@@ -6,6 +6,7 @@ import ./groups { Group }
 import ./history { History, Run }
 import ./jobs { Job, State }
 import ./names { Content, FileName, Generation, Name, Number, Reference }
+import ./plans { Plan }
 import ./refusals { Refusal }
 
 pub type Catalog {

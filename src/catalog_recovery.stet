@@ -7,3 +7,5 @@ pub fn Catalog.mark_bad(edit self, reference: Reference) -> FileName {
   @history.mark_bad(file)
   file
 }
+
+pub fn Catalog.plan(self) -> Plan { plans.make(@history, @stored) }

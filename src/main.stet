@@ -30,13 +30,15 @@ type Command =
   | status(job: Name)  // show a job's names and steps
   | jobs  // list the jobs
   | lineage(name: Text)  // show what a file was made from, and which steps read it
-  | mark_bad(name: Text)  // mark a file as bad, and show what it has tainted
+  | mark_bad(name: Text)  // mark a file as bad, and show the taint and the plan
+  | plan  // show what has to be rerun, in order
   | verify  // check every stored file against its checksum
 
 Options is cli.Cli { catalog as "CATALOG", command as "COMMAND" }
 
 const exit_refused: u8 = 1
 const exit_usage: u8 = 2
+const exit_blocked: u8 = 3
 const exit_storage: u8 = 4
 
 fn run(dir: Path, command: Command) -> u8 {
@@ -63,6 +65,7 @@ fn run(dir: Path, command: Command) -> u8 {
     :jobs => io.write_stdout(reports.jobs(store.load(dir)))
     :lineage(name) => show_lineage(dir, parse_reference(name))
     :mark_bad(name) => mark_bad(dir, parse_reference(name))
+    :plan => return show_plan(dir)
     :verify => return verify(dir)
   }
 
@@ -112,10 +115,17 @@ fn show_lineage(dir: Path, reference: Reference) {
 fn mark_bad(dir: Path, reference: Reference) {
   text = store.change(dir, (edit catalog) => {
     file = catalog.mark_bad(reference)
-    reports.taint(catalog, file)
+    reports.taint(catalog, file) + reports.plan(catalog, catalog.plan())
   })
 
   io.write_stdout(text)
+}
+
+fn show_plan(dir: Path) -> u8 {
+  catalog = store.load(dir)
+  plan = catalog.plan()
+  io.write_stdout(reports.plan(catalog, plan))
+  if plan.blocked.is_empty() { 0 } else { exit_blocked }
 }
 
 fn verify(dir: Path) -> u8 {

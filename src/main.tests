@@ -219,3 +219,73 @@ test "a file that a job pinned and never read taints nothing" with scenarios {
     expect not gens("mark-bad in@0").contains("out#1")
   })
 }
+
+// Runs a job whose one step, `s`, reads each of `inputs` and writes the next generation of
+// `output`.
+fn run_job(job: Str, inputs: Str, output: Str) {
+  _ = gens("start {job} {inputs} {output}@+1")
+  for input in inputs.words() { _ = gens("read {job} s {input}") }
+  _ = gens("write {job} s {output}@+1 -", "{job}\n")
+  _ = gens("seal {job} s")
+  _ = gens("finish {job}")
+}
+
+// in#1 and in#2 were sorted into work#1 and work#2, of which only work#2 is left. Each was posted
+// with the rates to the ledger, which also carries its previous generation forward.
+fn with_two_nights(scene: fn()) {
+  with_catalog(() => {
+    for group in ["work 1", "rates 2", "ledger 2"] { _ = gens("define {group}") }
+    _ = gens("put rates new")
+    run_job("sort1", "in@-1", "work")
+    run_job("post1", "work@0 rates@0", "ledger")
+    _ = gens("put rates long")
+    run_job("sort2", "in@0", "work")
+    run_job("post2", "work@0 rates@0 ledger@0", "ledger")
+    scene()
+  })
+}
+
+const plan_for_bad_rates = """
+  supply rates#1 writes rates#1v2
+  recreate sort1/s reads in#1v1 writes work#1v2
+  rerun post1/s reads work#1v2 rates#1v2 writes ledger#1v2
+  rerun post2/s reads work#2v1 rates#2v1 ledger#1v2 writes ledger#2v2
+
+  """
+
+test "a plan recreates an expired file whose source survives" with scenarios {
+  with_two_nights(() => {
+    expect gens("plan") == ""
+    taint = "bad rates#1v1\ntainted ledger#1v1\ntainted ledger#2v1\n"
+    expect gens("mark-bad rates@-1") == taint + plan_for_bad_rates
+    expect gens("plan") == plan_for_bad_rates
+  })
+}
+
+test "a plan names the missing source for each step that it blocks" with scenarios {
+  with_two_nights(() => {
+    _ = gens("put in new")
+    _ = gens("mark-bad rates@-1")
+    stdout = """
+      supply rates#1 writes rates#1v2
+      blocked post1/s missing in#1v1
+      blocked post2/s missing in#1v1
+
+      """
+    expect run_command("c plan") == CommandResult { exit_code: 3, stdout }
+  })
+}
+
+test "a bad output is made again by its own step, even if it has rolled off" with scenarios {
+  with_two_nights(() => {
+    _ = gens("mark-bad 'work#1'")
+    expect gens("plan").starts_with("rerun sort1/s reads in#1v1 writes work#1v2\nrerun post1/s")
+  })
+}
+
+test "a plan points out an unfinished job that is using a tainted file" with scenarios {
+  with_open_step(() => {
+    _ = gens("mark-bad in@-1")
+    expect gens("plan") == "supply in#1 writes in#1v2\nunfinished night pins in#1v1\n"
+  })
+}

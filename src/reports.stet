@@ -2,6 +2,7 @@
 import ./catalog { Catalog }
 import ./jobs { Job }
 import ./names { Content, FileName, Name }
+import ./plans { Plan }
 
 // Lists each group, and below it its stored files, newest first.
 pub fn listing(catalog: Catalog) -> Text {
@@ -68,6 +69,30 @@ pub fn taint(catalog: Catalog, bad: FileName) -> Text {
   reached.map(file => if file == bad { "bad {file}\n" } else { "tainted {file}\n" }).join("")
 }
 
+// Lists a plan's actions in order, then the steps that are blocked, and then the unfinished jobs
+// whose steps may yet be tainted.
+pub fn plan(catalog: Catalog, the_plan: Plan) -> Text {
+  steps = catalog.history.steps
+  var text = ""
+  for action in the_plan.actions {
+    text.add("{action.kind.name} {steps[action.step].label}")
+    text.add("{file_list("reads", action.inputs)}{file_list("writes", action.outputs)}\n")
+  }
+
+  for blocked in the_plan.blocked {
+    text.add("blocked {steps[blocked.step].label} missing {blocked.missing}\n")
+  }
+
+  tainted = catalog.history.tainted()
+  for name, job in catalog.jobs {
+    if job.state != :running { continue }
+    files = job.pins.values().filter(file => tainted.has(file))
+    if not files.is_empty() { text.add("unfinished {name}{file_list("pins", files)}\n") }
+  }
+
+  text
+}
+
 // Returns a warning for each tainted file that a job has pinned.
 pub fn warnings(job: Job, tainted: Set<FileName>) -> List<Text> {
   job.pins.filter_map((reference, file) => {
@@ -81,4 +106,8 @@ fn size_of(content: Content) -> Text { content.size.with_noun("byte", "bytes") }
 
 fn health(catalog: Catalog, tainted: Set<FileName>, file: FileName) -> Text {
   if catalog.history.bad.has(file) { ", bad" } else if tainted.has(file) { ", tainted" } else { "" }
+}
+
+fn file_list(verb: Str, files: [FileName]) -> Text {
+  if files.is_empty() { "" } else { " {verb} {files.map(file => "{file}").join(" ")}" }
 }
