@@ -4,9 +4,9 @@ part catalog_jobs, catalog_steps, catalog_recovery
 import bytes { Bytes }
 import ./groups { Group }
 import ./history { History, Run }
-import ./jobs { Job, State }
+import ./jobs { Draft, Job, State }
 import ./names { Content, FileName, Generation, Name, Number, Reference }
-import ./plans { Plan }
+import ./plans { Action, Plan }
 import ./refusals { Refusal }
 
 pub type Catalog {
@@ -63,10 +63,12 @@ pub fn Catalog.content(self, file: FileName) -> Content {
   @stored.get(file) else fail Refusal.rolled_off(file)
 }
 
-// Stores a file that was just sealed.
+// Stores a file that was just sealed. A new version takes the place of the old one, if it has one.
 fn Catalog.admit(edit self, file: FileName, content: Content) {
   @stored[file] = content
-  @groups[file.generation.group].activate(file.generation.number)
+  if file.version == 1 {
+    @groups[file.generation.group].activate(file.generation.number)
+  }
 }
 
 // Returns the latest version of each generation that is within its group's limit.

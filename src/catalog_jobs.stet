@@ -26,7 +26,8 @@ pub fn Catalog.restart(edit self, name: Name) {
 }
 
 pub fn Catalog.finish(edit self, name: Name) {
-  if @job(name).drafts.keys().first() is some(step) { fail Refusal.step_open(step) }
+  job = @job(name)
+  if job.state == :running and job.unsealed_step() is some(step) { fail Refusal.step_open(step) }
   @end(name, :finished)
 }
 

@@ -9,3 +9,54 @@ pub fn Catalog.mark_bad(edit self, reference: Reference) -> FileName {
 }
 
 pub fn Catalog.plan(self) -> Plan { plans.make(@history, @stored) }
+
+// Starts a job that carries out the plan, and pins every file that the plan names. If the job is
+// an unfinished rerun, this restarts it.
+pub fn Catalog.start_rerun(edit self, name: Name, allows_blocked: Bool) {
+  if @jobs.has(name) {
+    if not @running_job(name).is_rerun() { fail Refusal.other_names(name) }
+    return @restart(name)
+  }
+
+  // Two at once would both make the same versions.
+  for other, job in @jobs {
+    if job.state == :running and job.is_rerun() { fail Refusal.rerun_pending(other) }
+  }
+
+  plan = @plan()
+  if plan.blocked.first() is some(blocked) and (not allows_blocked or plan.actions.is_empty()) {
+    fail Refusal.blocked(@history.steps[blocked.step].label, blocked.missing)
+  }
+
+  if plan.actions.is_empty() { fail Refusal.nothing_to_rerun }
+  var job = Job { pins: Map() }
+  for action in plan.actions {
+    job.planned[@history.steps[action.step].label] = action
+    for file in action.inputs + action.outputs { job.pins[file.generation.reference()] = file }
+  }
+
+  @jobs[name] = job
+}
+
+// Returns what a reference means to a step that is being rerun. The names of its first job still
+// mean the same generations, so its program needn't change.
+fn Catalog.file_for_action(self, action: Action, reference: Reference) -> FileName? {
+  first_job = @history.steps[action.step].runs[0].job
+  first_file = if first_job is some(job) { @jobs[job].pins.get(reference) } else { none }
+  (action.inputs + action.outputs).first_where(file => {
+    file.generation == first_file?.generation
+      or reference == file.generation.reference()
+      or reference == file.reference()
+  })
+}
+
+// A rerun clears its step's taint, so it has to redo all of that step.
+fn check_complete(draft: Draft, action: Action) {
+  for file in action.inputs {
+    if not draft.inputs.has(file) { fail Refusal.not_read(file) }
+  }
+
+  for file in action.outputs {
+    if not draft.outputs.has(file) { fail Refusal.not_written(file) }
+  }
+}

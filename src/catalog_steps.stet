@@ -27,7 +27,14 @@ pub fn Catalog.seal(edit self, job: Name, step: Text) -> List<FileName> {
   if @job(job).sealed.get(step) is some(outputs) { return outputs }
   draft = @running_job(job).drafts.get(step) else fail Refusal.empty_step(step)
   outputs = draft.outputs.keys()
-  @history.add_step("{job}/{step}", Run { job, inputs: draft.inputs.keys(), outputs })
+  run = Run { job, inputs: draft.inputs.keys(), outputs }
+  if @jobs[job].planned.get(step) is some(action) {
+    check_complete(draft, action)
+    @history.add_rerun(action.step, run)
+  } else {
+    @history.add_step("{job}/{step}", run)
+  }
+
   for file, content in draft.outputs { @admit(file, content) }
   @jobs[job].mark_sealed(step, outputs)
   @roll_off()
@@ -38,5 +45,11 @@ pub fn Catalog.seal(edit self, job: Name, step: Text) -> List<FileName> {
 fn Catalog.file_for_step(self, name: Name, step: Text, reference: Reference) -> FileName {
   job = @running_job(name)
   if job.sealed.has(step) { fail Refusal.step_sealed(step) }
+  if job.is_rerun() {
+    action = job.planned.get(step) else fail Refusal.not_planned(step)
+    return @file_for_action(action, reference) else fail Refusal.not_in_step(reference, step)
+  }
+
+  if not names.is_name(step) { fail Refusal.bad_step_name(step) }
   job.pins.get(reference) else fail Refusal.not_pinned(reference)
 }

@@ -45,6 +45,8 @@ pub fn History.add_step(edit self, label: Str, take run: Run) {
   @steps.push(Step { label, runs: [run] })
 }
 
+pub fn History.add_rerun(edit self, step: StepId, take run: Run) { @steps[step].runs.push(run) }
+
 pub fn History.mark_bad(edit self, file: FileName) { @bad.add(file) }
 
 // Returns the bad files, and everything that was derived from them.

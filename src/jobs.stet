@@ -1,5 +1,6 @@
 // One job: the names that were fixed for it, and how far it has got.
 import ./names { Content, FileName, Reference }
+import ./plans { Action }
 
 pub type State = running | finished | abandoned
 
@@ -11,7 +12,10 @@ pub data Job {
   pins: Map<Reference, FileName>,  // what each name means to this job, for as long as it exists
   drafts: Map<Text, Draft> = Map(),  // the open steps
   sealed: Map<Text, List<FileName>> = Map(),  // the sealed steps, and their outputs
+  planned: Map<Text, Action> = Map(),  // the steps of a rerun job, in order
 }
+
+pub fn Job.is_rerun(self) -> Bool { not @planned.is_empty() }
 
 pub fn Job.needs(self, file: FileName) -> Bool {
   @state == :running and @pins.any((_, pinned) => pinned == file)
@@ -20,13 +24,22 @@ pub fn Job.needs(self, file: FileName) -> Bool {
 // Returns a step's draft, and opens the step if this is the first that it does.
 pub fn Job.draft(edit self, step: Text) -> edit Draft { @drafts.get_or_insert(step, Draft {}) }
 
-// Returns the open step that has written a file.
+// Returns the step that is planned to write a file, or the open step that has.
 pub fn Job.writer_of(self, file: FileName) -> Text? {
+  for step, action in @planned {
+    if action.outputs.has(file) { return step }
+  }
+
   for step, draft in @drafts {
     if draft.outputs.has(file) { return step }
   }
 
   none
+}
+
+// Returns a step that is open, or that is planned and hasn't begun.
+pub fn Job.unsealed_step(self) -> Text? {
+  @drafts.keys().first() else @planned.keys().first_where(step => not @sealed.has(step))
 }
 
 pub fn Job.mark_sealed(edit self, step: Text, take outputs: List<FileName>) {

@@ -22,9 +22,9 @@ type Command =
   | list  // list the groups and their files
   | start(job: Name, names: List<Text>)  // start a job, and fix what its names mean
   | restart(job: Name)  // resume an unfinished job
-  | read(job: Name, step: Name, name: Text)  // print a step's input, and record that it read it
-  | write(job: Name, step: Name, name: Text, file: cli.FileOrDash)  // store a step's output
-  | seal(job: Name, step: Name)  // complete a step, and publish its outputs
+  | read(job: Name, step: Text, name: Text)  // print a step's input, and record that it read it
+  | write(job: Name, step: Text, name: Text, file: cli.FileOrDash)  // store a step's output
+  | seal(job: Name, step: Text)  // complete a step, and publish its outputs
   | finish(job: Name)  // end a job, and release its files
   | abandon(job: Name)  // end a job that won't be completed
   | status(job: Name)  // show a job's names and steps
@@ -32,7 +32,12 @@ type Command =
   | lineage(name: Text)  // show what a file was made from, and which steps read it
   | mark_bad(name: Text)  // mark a file as bad, and show the taint and the plan
   | plan  // show what has to be rerun, in order
+  | rerun(job: Name, RerunOptions)  // start a job that carries out the plan
   | verify  // check every stored file against its checksum
+
+data RerunOptions {
+  partial: Bool,  // go ahead without the steps that are blocked
+}
 
 Options is cli.Cli { catalog as "CATALOG", command as "COMMAND" }
 
@@ -66,6 +71,8 @@ fn run(dir: Path, command: Command) -> u8 {
     :lineage(name) => show_lineage(dir, parse_reference(name))
     :mark_bad(name) => mark_bad(dir, parse_reference(name))
     :plan => return show_plan(dir)
+    :rerun(job, options) =>
+      begin(dir, job, (edit catalog) => catalog.start_rerun(job, options.partial))
     :verify => return verify(dir)
   }
 
@@ -142,7 +149,10 @@ fn main() -> u8 {
   options = cli.read<Options>("gens") catch e { return cli.report(e) }
   run(options.catalog.path(), options.command) catch e {
     match e {
-      Refusal(refusal) => report(exit_refused, refusal.message())
+      Refusal(refusal) => report(
+        if refusal is :blocked(_, _) { exit_blocked } else { exit_refused },
+        refusal.message(),
+      )
       BadReference(bad) => report(exit_usage, "{bad.text} isn't a name like trades@0 or trades#3")
       store.Problem(problem) => report(exit_storage, problem.message())
       io.Error(error) => report(exit_storage, error.unquoted())

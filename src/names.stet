@@ -58,6 +58,14 @@ pub Reference is Shown {
   }
 }
 
+pub fn Generation.reference(self) -> Reference {
+  Reference { group: @group, selector: :numbered(@number) }
+}
+
+pub fn FileName.reference(self) -> Reference {
+  Reference { group: @generation.group, selector: :exact(@generation.number, @version) }
+}
+
 pub fn parse_reference(text: Str) -> Reference {
   try_reference(text) else fail BadReference { text }
 }

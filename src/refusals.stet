@@ -19,6 +19,14 @@ pub type Refusal =
   | empty_step(Text)
   | step_sealed(Text)
   | step_open(Text)
+  | bad_step_name(Text)
+  | nothing_to_rerun
+  | blocked(step: Text, missing: FileName)
+  | rerun_pending(Name)
+  | not_planned(Text)
+  | not_in_step(Reference, Text)
+  | not_read(FileName)
+  | not_written(FileName)
 
 pub fn Refusal.message(self) -> Text {
   match self {
@@ -34,9 +42,17 @@ pub fn Refusal.message(self) -> Text {
     :not_pinned(reference) => "the job wasn't started with the name {reference}"
     :not_sealed(file) => "{file} hasn't been sealed yet"
     :immutable(file) => "{file} is sealed, and can't change"
-    :other_writer(file, step) => "the step {step} has already written {file}"
+    :other_writer(file, step) => "{file} is an output of the step {step}"
     :empty_step(step) => "the step {step} has read and written nothing"
     :step_sealed(step) => "the step {step} is already sealed"
     :step_open(step) => "the step {step} isn't sealed"
+    :bad_step_name(step) => "{step} can't be the name of a new step"
+    :nothing_to_rerun => "there is nothing to rerun"
+    :blocked(step, missing) => "{step} can't be rerun, because {missing} is missing"
+    :rerun_pending(job) => "the rerun job {job} is unfinished"
+    :not_planned(step) => "the job's plan has no step {step}"
+    :not_in_step(reference, step) => "{reference} isn't one of the files of {step}"
+    :not_read(file) => "the step hasn't read {file}"
+    :not_written(file) => "the step hasn't written {file}"
   }
 }

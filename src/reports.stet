@@ -2,7 +2,7 @@
 import ./catalog { Catalog }
 import ./jobs { Job }
 import ./names { Content, FileName, Name }
-import ./plans { Plan }
+import ./plans { Action, Plan }
 
 // Lists each group, and below it its stored files, newest first.
 pub fn listing(catalog: Catalog) -> Text {
@@ -38,6 +38,10 @@ pub fn status(catalog: Catalog, name: Name) -> Text {
   var text = "{name} {job.state.name}\n"
   for reference, file in job.pins { text.add("pin {reference} {file}\n") }
   for step, _ in job.sealed { text.add("sealed {step}\n") }
+  for step, action in job.planned {
+    if not job.sealed.has(step) { text.add("todo {action_line(step, action)}") }
+  }
+
   for step, draft in job.drafts {
     text.add("open {step}\n")
     for file in draft.inputs { text.add("  read {file}\n") }
@@ -74,11 +78,7 @@ pub fn taint(catalog: Catalog, bad: FileName) -> Text {
 pub fn plan(catalog: Catalog, the_plan: Plan) -> Text {
   steps = catalog.history.steps
   var text = ""
-  for action in the_plan.actions {
-    text.add("{action.kind.name} {steps[action.step].label}")
-    text.add("{file_list("reads", action.inputs)}{file_list("writes", action.outputs)}\n")
-  }
-
+  for action in the_plan.actions { text.add(action_line(steps[action.step].label, action)) }
   for blocked in the_plan.blocked {
     text.add("blocked {steps[blocked.step].label} missing {blocked.missing}\n")
   }
@@ -106,6 +106,11 @@ fn size_of(content: Content) -> Text { content.size.with_noun("byte", "bytes") }
 
 fn health(catalog: Catalog, tainted: Set<FileName>, file: FileName) -> Text {
   if catalog.history.bad.has(file) { ", bad" } else if tainted.has(file) { ", tainted" } else { "" }
+}
+
+fn action_line(label: Str, action: Action) -> Text {
+  files = file_list("reads", action.inputs) + file_list("writes", action.outputs)
+  "{action.kind.name} {label}{files}\n"
 }
 
 fn file_list(verb: Str, files: [FileName]) -> Text {
