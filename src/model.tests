@@ -1,0 +1,313 @@
+// Drives a Catalog with long random histories, beside a slow model that shares none of its logic.
+import random
+import ./catalog { Catalog }
+import ./names { Content, FileName, Generation, parse_reference }
+import ./plans { Action }
+
+const group_names: List<Text> = ["a", "b", "c", "d"]
+
+data ModelFile { name: FileName, content: Content, step: Text, sources: List<FileName> }
+
+// `inputs` and `outputs` are those of its latest run.
+data ModelStep { label: Text, inputs: List<FileName>, outputs: List<FileName> }
+
+data ModelJob { name: Text, pins: List<(Text, FileName)>, todo: List<Action> = [] }
+
+data Model {
+  limits: Map<Text, Int> = Map(),
+  numbers: Map<Text, Int> = Map(),
+  files: List<ModelFile> = [],
+  steps: List<ModelStep> = [],
+  jobs: List<ModelJob> = [],  // the unfinished ones
+  bad: List<FileName> = [],
+  expired: List<Generation> = [],
+  gone: List<FileName> = [],
+}
+
+fn Model.file(self, name: FileName) -> read ModelFile {
+  @files.first_where(file => file.name == name) else panic("it was sealed")
+}
+
+fn Model.is_sealed(self, name: FileName) -> Bool { @files.any(file => file.name == name) }
+
+fn Model.latest(self, generation: Generation) -> FileName {
+  @files.last_where(file => file.name.generation == generation)?.name else panic("it was sealed")
+}
+
+fn Model.newest_first(self, group: Str) -> List<Generation> {
+  @files
+    .filter(file => file.name.generation.group == group and file.name.version == 1)
+    .map(file => file.name.generation)
+    .filter(generation => not @expired.has(generation))
+    .sorted_by(generation => -generation.number)
+}
+
+fn Model.age(edit self) {
+  for group in group_names {
+    for at, generation in @newest_first(group) {
+      if at >= @limits[group] { @expired.push(generation) }
+    }
+  }
+
+  for name in @files.map(file => file.name) {
+    is_old = @expired.has(name.generation) or @latest(name.generation) != name
+    if is_old and not @jobs.any(job => job.pins.any(pin => pin.1 == name)) {
+      @gone.push_unique(name)
+    }
+  }
+}
+
+fn Model.next_file(edit self, group: Text) -> FileName {
+  @numbers.increment(group)
+  FileName { generation: Generation { group, number: @numbers[group] }, version: 1 }
+}
+
+// Each file gets its own size, so that no two have the same content.
+fn Model.next_content(self, offset: Size) -> Content {
+  Content { size: @files.size + offset, sha256: [0; 32] }
+}
+
+fn Model.record(edit self, label: Text, inputs: List<FileName>, outputs: List<FileName>) {
+  for name in outputs {
+    @files.push(ModelFile { name, content: @next_content(0), step: label, sources: inputs })
+  }
+
+  step = ModelStep { label, inputs, outputs }
+  if @steps.find_where(other => other.label == label) is some(at) {
+    @steps[at] = step
+  } else {
+    @steps.push(step)
+  }
+}
+
+fn Model.tainted(self) -> Set<FileName> {
+  var tainted = Set.of(@bad)
+  loop {
+    size = tainted.size
+    for file in reverse @files {
+      if file.sources.any(source => tainted.has(source)) { tainted.add(file.name) }
+    }
+
+    if tainted.size == size { return tainted }
+  }
+}
+
+// Collects the steps that would have to run for this one to, and the missing files in their way.
+fn Model.explore(
+  self,
+  step: ModelStep,
+  tainted: Set<FileName>,
+  edit steps: Set<Text>,
+  edit missing: Set<FileName>,
+) {
+  if not steps.add(step.label) { return }
+  for input in step.inputs {
+    name = @latest(input.generation)
+    if not @gone.has(name) and not tainted.has(name) { continue }
+    maker = @steps.first_where(other => other.label == @file(name).step) else panic("it was made")
+    if maker.inputs.is_empty() and not maker.outputs.any(output => tainted.has(output)) {
+      missing.add(name)
+    } else {
+      @explore(maker, tainted, edit steps, edit missing)
+    }
+  }
+}
+
+type World { catalog: Catalog, model: Model, rng: random.Rng, job_count: Int = 0 }
+
+fn World.group(edit self) -> Text { group_names[@rng.below(group_names.size)] }
+
+fn World.new_job_name(edit self) -> Text {
+  @job_count += 1
+  "j{@job_count}"
+}
+
+fn World.set_limit(edit self) {
+  group = @group()
+  @model.limits[group] = 1 + @rng.below(4)
+  @catalog.set_limit(group, @model.limits[group])
+}
+
+fn World.put(edit self) {
+  group = @group()
+  file = @model.next_file(group)
+  expect @catalog.put(group, @model.next_content(0)) == file
+  @model.record("{file.generation}", [], [file])
+}
+
+fn World.start(edit self) {
+  var pins = List<(Text, FileName)>()
+  for group in group_names {
+    generations = @model.newest_first(group)
+    back = @rng.below(3)
+    is_read = back < generations.size
+    if is_read {
+      pins.push(("{group}@{-back}", @model.latest(generations[back])))
+    }
+
+    is_contested = @model.jobs.any(job => job.pins.any(((_, file)) => {
+      file.generation.group == group and file.version == 1 and not @model.is_sealed(file)
+    }))
+
+    if @rng.below(2) == 0 and not (is_read and is_contested) {
+      pins.push(("{group}@+1", @model.next_file(group)))
+    }
+  }
+
+  name = @new_job_name()
+  @catalog.start(name, Set.of(pins.map(pin => parse_reference(pin.0))))
+  @model.jobs.push(ModelJob { name, pins })
+}
+
+// Runs a step, which sometimes fails before it's sealed, so that its job has to restart.
+fn World.run_step(
+  edit self,
+  job: ModelJob,
+  step: Text,
+  inputs: List<(Text, FileName)>,
+  outputs: List<(Text, FileName)>,
+) -> Bool {
+  for (reference, file) in inputs {
+    expect @catalog.read(job.name, step, parse_reference(reference)) == file
+    expect @catalog.content(file) == @model.file(file).content
+  }
+
+  for at, (reference, _) in outputs {
+    @catalog.write(job.name, step, parse_reference(reference), @model.next_content(at))
+  }
+
+  if @rng.below(6) == 0 {
+    @catalog.restart(job.name)
+    return false
+  }
+
+  expect @catalog.seal(job.name, step) == outputs.map(pin => pin.1)
+  true
+}
+
+fn World.advance(edit self, at: Int) {
+  job = copy @model.jobs[at]
+  if job.todo.first() is some(action) {
+    label = copy @model.steps[action.step].label
+    inputs = action.inputs.map(file => ("{file.generation}", copy file))
+    if not @run_step(job, label, inputs, action.outputs.map(file => ("{file}", copy file))) {
+      return
+    }
+
+    @model.record(label, action.inputs, action.outputs)
+    _ = @model.jobs[at].todo.remove(0)
+    if job.todo.size == 1 { @end(at) }
+    return
+  }
+
+  var inputs = List<(Text, FileName)>(), outputs = List<(Text, FileName)>()
+  for pin in job.pins {
+    if @rng.below(3) == 0 { continue }
+    if @model.is_sealed(pin.1) { inputs.push(pin) } else { outputs.push(pin) }
+  }
+
+  step = "s{@model.steps.size}"
+  if inputs.size + outputs.size > 0 and @run_step(job, step, inputs, outputs) {
+    @model.record("{job.name}/{step}", inputs.map(pin => pin.1), outputs.map(pin => pin.1))
+  }
+}
+
+fn World.end(edit self, at: Int) {
+  job = @model.jobs.remove(at)
+  if job.todo.is_empty() { @catalog.finish(job.name) } else { @catalog.abandon(job.name) }
+}
+
+fn World.mark_bad(edit self) {
+  file = @rng.choice(@model.files.last_items(12))?.name else return
+  expect @catalog.mark_bad(parse_reference("{file}")) == file
+  @model.bad.push(file)
+}
+
+fn World.start_rerun(edit self) -> Bool {
+  todo = @catalog.plan().actions
+  if todo.is_empty() or @model.jobs.any(job => not job.todo.is_empty()) { return false }
+  name = @new_job_name()
+  @catalog.start_rerun(name, allows_blocked: true)
+  pins = todo.flat_map(action => action.inputs + action.outputs).map(file => ("{file}", copy file))
+  @model.jobs.push(ModelJob { name, pins, todo })
+  true
+}
+
+fn World.expect_same_files(self) {
+  kept = @model.files.filter(file => not @model.gone.has(file.name))
+  expect @catalog.stored == Map.of(kept, file => (copy file.name, file.content))
+}
+
+fn World.expect_right_plan(self) {
+  tainted = @model.tainted()
+  expect @catalog.history.tainted() == tainted
+  plan = @catalog.plan()
+  var to_run = Set<Text>(), blocked_count = 0
+  for at, step in @model.steps {
+    if not (step.inputs + step.outputs).any(file => tainted.has(file)) { continue }
+    var steps = Set<Text>(), missing = Set<FileName>()
+    @model.explore(step, tainted, edit steps, edit missing)
+    if missing.is_empty() {
+      to_run.add_all(steps)
+    } else {
+      expect plan.blocked.any(blocked => blocked.step == at and missing.has(blocked.missing))
+      blocked_count += 1
+    }
+  }
+
+  expect plan.blocked.size == blocked_count
+  expect plan.actions.map(action => @model.steps[action.step].label).sorted()
+    == to_run.keys().sorted()
+
+  // Following the plan, each step finds sound copies of all its inputs, and remakes its outputs.
+  var at_hand = Set.of(@catalog.stored.keys()).difference(tainted)
+  for action in plan.actions {
+    step = @model.steps[action.step]
+    expect generations(action.inputs) == generations(step.inputs)
+    expect generations(action.outputs) == generations(step.outputs)
+    expect action.inputs.all(file => at_hand.has(file))
+    expect not action.outputs.any(file => @model.is_sealed(file))
+    at_hand.extend(action.outputs)
+  }
+}
+
+fn generations(files: [FileName]) -> Set<Generation> { Set.of(files.map(file => file.generation)) }
+
+fn World.take_a_turn(edit self) {
+  job = @rng.below(3)
+  is_job = job < @model.jobs.size
+  match @rng.below(20) {
+    0 => @set_limit()
+    1 => @mark_bad()
+    2 | 3 => _ = @start_rerun()
+    4..=6 => @put()
+    7..=9 => if is_job { @end(job) } else { @start() }
+    else => if is_job { @advance(job) } else { @start() }
+  }
+
+  @model.age()
+}
+
+test "a catalog agrees with the model, and a rerun leaves only the blocked steps" (seed: u32) {
+  set_time_limit(120s)
+  var world = World { catalog: Catalog.new(), model: Model {}, rng: random.new(seed) }
+  for at, group in group_names {
+    world.catalog.define(group, at + 1)
+    world.model.limits[group] = at + 1
+  }
+
+  for _ in 0..80 {
+    world.take_a_turn()
+    world.expect_same_files()
+    world.expect_right_plan()
+  }
+
+  while not world.model.jobs.is_empty() { world.end(0) }
+  blocked = world.catalog.plan().blocked.map(entry => entry.step)
+  if world.start_rerun() {
+    while not world.model.jobs.is_empty() { world.advance(0) }
+  }
+
+  after = world.catalog.plan()
+  expect after.actions.is_empty() and after.blocked.map(entry => entry.step) == blocked
+}
