@@ -38,9 +38,15 @@ pub fn Catalog.job(self, name: Name) -> read Job {
   @jobs.get(name) else fail Refusal.unknown_job(name)
 }
 
-// Returns the unfinished jobs that have pinned a file.
-pub fn Catalog.holders(self, file: FileName) -> List<Name> {
-  @jobs.filter_map((name, job) => if job.needs(file) { copy name } else { none })
+// Returns, for each pinned file, the unfinished jobs that have pinned it.
+pub fn Catalog.holders(self) -> Map<FileName, List<Name>> {
+  var holders = Map<FileName, List<Name>>()
+  for name, job in @jobs {
+    if job.state != :running { continue }
+    for _, file in job.pins { holders.get_or_insert(file, []).push_unique(name) }
+  }
+
+  holders
 }
 
 fn Catalog.running_job(self, name: Name) -> read Job {

@@ -17,10 +17,6 @@ pub data Job {
 
 pub fn Job.is_rerun(self) -> Bool { not @planned.is_empty() }
 
-pub fn Job.needs(self, file: FileName) -> Bool {
-  @state == :running and @pins.any((_, pinned) => pinned == file)
-}
-
 // Returns a step's draft, and opens the step if this is the first that it does.
 pub fn Job.draft(edit self, step: Text) -> edit Draft { @drafts.get_or_insert(step, Draft {}) }
 

@@ -89,7 +89,7 @@ test "a crash leaves a change to a group done or not done" with scenarios {
 }
 
 test "two commands on a group act as if one ran after the other" with scenarios {
-  first = each("c put in new", "c limit in 1", "c get in@-1")
+  first = each("c put in new", "c limit in 1", "c get in@-1", "c verify")
   second = each("c put in new", "c limit in 1")
   with_catalog(() => check_concurrent(first, second, reads: file_reads))
 }

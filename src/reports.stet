@@ -8,6 +8,7 @@ import ./plans { Action, Plan }
 pub fn listing(catalog: Catalog) -> Text {
   files_by_group = catalog.stored.keys().group_by(file => file.generation.group)
   active = catalog.active_files()
+  holders = catalog.holders()
   tainted = catalog.history.tainted()
   var text = ""
   for name in catalog.groups.keys().sorted() {
@@ -21,7 +22,7 @@ pub fn listing(catalog: Catalog) -> Text {
         text.add("@{offset}\n")
         offset -= 1
       } else {
-        text.add("held by {catalog.holders(file).join(" ")}\n")
+        text.add("held by {holders[file].join(" ")}\n")
       }
     }
   }

@@ -107,11 +107,17 @@ pub fn open(dir: Path, catalog: Catalog, name: FileName) -> Opened {
   open_content(dir, name, catalog.content(name))
 }
 
-// Returns the files whose bytes are lost or damaged. Other commands wait meanwhile.
+// Returns the files whose bytes are lost or damaged. The long first pass takes no lock, so that
+// jobs can go on. A file that fails it may just have rolled off, so it's checked again under one.
 pub fn find_damage(dir: Path) -> List<FileName> {
+  suspects = Set.of(damaged_among(dir, load(dir).files_to_keep()))
   _lock = lock(dir)
+  damaged_among(dir, load(dir).files_to_keep().filter(((name, _)) => suspects.has(name)))
+}
+
+fn damaged_among(dir: Path, files: [(FileName, Content)]) -> List<FileName> {
   var damaged = List<FileName>()
-  for (name, content) in load(dir).files_to_keep() {
+  for (name, content) in files {
     open_content(dir, name, content).check() catch Problem.damaged_file(file) { damaged.push(file) }
   }
 
