@@ -19,6 +19,18 @@ pub type History {
   pub readonly makers: Map<Generation, StepId> = Map(),
   pub readonly bad: Set<FileName> = Set(),  // the files that operators have marked
 }
+  claim every _, maker in @makers { maker < @steps.size }
+
+  // A step only reads what earlier steps made, and no two steps make the same generation.
+  // allow(slow-guard): the loops are nested, but look at each input and output once.
+  claim every id, step in @steps {
+    every run in step.runs { fits(run, id, @makers) }
+  }
+
+fn fits(run: Run, step: Int, makers: Map<Generation, StepId>) -> Bool {
+  run.inputs.all(file => makers.get(file.generation) is some(maker) and maker < step)
+    and run.outputs.all(file => makers.get(file.generation) is some(maker) and maker == step)
+}
 
 pub History is Bytes
 
@@ -41,20 +53,54 @@ pub fn History.origin(self, file: FileName) -> (read Step, read Run) {
 }
 
 pub fn History.add_step(edit self, label: Str, take run: Run) {
-  for output in run.outputs { @makers[output.generation] = @steps.size }
+  require run.inputs.all(file => @makers.has(file.generation))
+  require run.outputs.all(file => not @makers.has(file.generation))
+
+  for at, output in run.outputs {
+    invariant identical(@steps, old @steps) and identical(@bad, old @bad)
+    invariant every generation, maker in old @makers { @makers.get(generation) == maker }
+    invariant every _, maker in @makers { maker <= @steps.size }
+    invariant every done in run.outputs[..at] { @makers.get(done.generation) == @steps.size }
+
+    @makers[output.generation] = @steps.size
+  }
+
   @steps.push(Step { label, runs: [run] })
 }
 
-pub fn History.add_rerun(edit self, step: StepId, take run: Run) { @steps[step].runs.push(run) }
+pub fn History.add_rerun(edit self, step: StepId, take run: Run) {
+  require step < @steps.size and fits(run, step, @makers)
+
+  @steps[step].runs.push(run)
+}
 
 pub fn History.mark_bad(edit self, file: FileName) { @bad.add(file) }
 
 // Returns the bad files, and everything that was derived from them.
-pub fn History.tainted(self) -> Set<FileName> { @spread(@bad) }
+pub fn History.tainted(self) -> Set<FileName> {
+  claim every file in @bad { result.has(file) }
+  claim every step in @steps {
+    every run in step.runs { is_followed(run, result) }
+  }
+
+  claim every file in result { @bad.has(file) or @is_made_from(file, result) }
+
+  @spread(@bad)
+}
 
 // Returns the sources, and every file that was derived from one, however indirectly. One pass is
 // enough, since a step only reads what earlier steps made.
 pub fn History.spread(self, sources: Set<FileName>) -> Set<FileName> {
+  claim every file in sources { result.has(file) }
+
+  // Whatever was made from a file in the result is in it too.
+  claim every step in @steps {
+    every run in step.runs { is_followed(run, result) }
+  }
+
+  // Nothing else is.
+  claim every file in result { sources.has(file) or @is_made_from(file, result) }
+
   var reached = copy sources
   for step in @steps {
     for run in step.runs {
@@ -63,4 +109,20 @@ pub fn History.spread(self, sources: Set<FileName>) -> Set<FileName> {
   }
 
   reached
+}
+
+spec fn is_followed(run: Run, files: Set<FileName>) -> Bool {
+  every input in run.inputs {
+    if files.has(input) {
+      every output in run.outputs { files.has(output) }
+    }
+  }
+}
+
+spec fn History.is_made_from(self, file: FileName, files: Set<FileName>) -> Bool {
+  any step in @steps {
+    any run in step.runs {
+      run.outputs.has(file) and any input in run.inputs { files.has(input) }
+    }
+  }
 }

@@ -13,8 +13,74 @@ pub data Node { is_tainted: Bool, needs: List<Need> }
 
 pub type Verdict = leave | run | blocked(missing: FileName)
 
+pub spec fn is_in_order(nodes: [Node]) -> Bool {
+  every id, node in nodes {
+    every need in node.needs { need.maker < id }
+  }
+}
+
+spec fn is_irreplaceable(maker: Node) -> Bool { maker.needs.size == 0 and not maker.is_tainted }
+
+spec fn lacks_output_of(node: Node, maker: Int) -> Bool {
+  any need in node.needs { not need.is_ready and need.maker == maker }
+}
+
+// Whether a chain of files that aren't ready leads from a step back to `missing`, which no step can
+// make again.
+spec fn depends_on_lost(nodes: [Node], id: Int, missing: FileName) -> Bool {
+  decreases id
+
+  0 <= id < nodes.size and any need in nodes[id].needs {
+    not need.is_ready
+      and need.maker < id
+      and ((need.file == missing and is_irreplaceable(nodes[need.maker]))
+        or depends_on_lost(nodes, need.maker, missing))
+  }
+}
+
+// Whether a step is clear to run, given which earlier ones are.
+spec fn is_clear(needs: [Need], nodes: [Node], obstacles: [FileName?]) -> Bool {
+  every need in needs {
+    need.is_ready
+      or (need.maker < min(nodes.size, obstacles.size)
+        and obstacles[need.maker] is none
+        and not is_irreplaceable(nodes[need.maker]))
+  }
+}
+
 // Returns a verdict for each step. The steps that are to run can do so in the order given.
 pub fn decide(nodes: [Node]) -> List<Verdict> {
+  proved require is_in_order(nodes)
+  claim result.size == nodes.size
+
+  // No tainted step is left out.
+  claim every id, node in nodes {
+    if node.is_tainted { result[id] is not :leave }
+  }
+
+  // All that a step needs is ready, or is made by an earlier step that can make it.
+  claim every id, node in nodes {
+    if result[id] is :run {
+      every need in node.needs {
+        need.is_ready or (result[need.maker] is :run and not is_irreplaceable(nodes[need.maker]))
+      }
+    }
+  }
+
+  // A step is blocked only if it's tainted, and only by a file that really stands in its way.
+  claim every id, node in nodes {
+    if result[id] is :blocked(missing) { node.is_tainted and depends_on_lost(nodes, id, missing) }
+  }
+
+  // A sound step runs only to make something for a later step that runs.
+  claim every id, node in nodes {
+    if result[id] is :run and not node.is_tainted {
+      any later in id + 1..nodes.size {
+        result[later] is :run and lacks_output_of(nodes[later], id)
+      }
+    }
+  }
+
   obstacles = find_obstacles(nodes)
   wanted = find_wanted(nodes, obstacles)
   List.filled_by(nodes.size, id => verdict(wanted[id], obstacles[id]))
@@ -27,8 +93,30 @@ fn verdict(is_wanted: Bool, obstacle: FileName?) -> Verdict {
 
 // Returns, for each step, a missing file that would keep it from running.
 fn find_obstacles(nodes: [Node]) -> List<FileName?> {
+  proved require is_in_order(nodes)
+  claim result.size == nodes.size
+  claim every id in 0..nodes.size {
+    if result[id] is none { is_clear(nodes[id].needs, nodes, result) }
+  }
+
+  claim every id in 0..nodes.size {
+    if result[id] is some(missing) { depends_on_lost(nodes, id, missing) }
+  }
+
   var obstacles = List<FileName?>()
-  for node in nodes { obstacles.push(first_obstacle(node.needs, nodes, obstacles)) }
+  for id in 0..nodes.size {
+    invariant obstacles.size == id
+    invariant every done in 0..id {
+      if obstacles[done] is none { is_clear(nodes[done].needs, nodes, obstacles) }
+    }
+
+    invariant every done in 0..id {
+      if obstacles[done] is some(missing) { depends_on_lost(nodes, done, missing) }
+    }
+
+    obstacles.push(first_obstacle(nodes[id].needs, nodes, obstacles))
+  }
+
   obstacles
 }
 
@@ -49,13 +137,68 @@ fn first_obstacle(needs: [Need], nodes: [Node], obstacles: [FileName?]) -> FileN
 // Wants the tainted steps, and works back to the makers of what they lack. Nothing is recreated
 // for a step that is blocked anyway.
 fn find_wanted(nodes: [Node], obstacles: [FileName?]) -> List<Bool> {
-  var wanted = nodes.map(node => node.is_tainted)
-  for id in reverse 0..nodes.size {
-    if not wanted[id] or obstacles[id] is not none { continue }
-    for need in nodes[id].needs {
-      if not need.is_ready { wanted[need.maker] = true }
+  proved require is_in_order(nodes) and obstacles.size == nodes.size
+  claim result.size == nodes.size
+  claim every id in 0..nodes.size {
+    if nodes[id].is_tainted { result[id] }
+  }
+
+  claim every id in 0..nodes.size {
+    if result[id] and obstacles[id] is none {
+      every need in nodes[id].needs { need.is_ready or result[need.maker] }
     }
   }
 
+  claim every id in 0..nodes.size {
+    if result[id] and not nodes[id].is_tainted {
+      any later in id + 1..nodes.size {
+        result[later] and obstacles[later] is none and lacks_output_of(nodes[later], id)
+      }
+    }
+  }
+
+  var wanted = nodes.map(node => node.is_tainted)
+  for id in reverse 0..nodes.size {
+    invariant wanted.size == nodes.size
+    invariant every other in 0..nodes.size {
+      if nodes[other].is_tainted { wanted[other] }
+    }
+
+    invariant every done in id..nodes.size {
+      if wanted[done] and obstacles[done] is none {
+        every need in nodes[done].needs { need.is_ready or wanted[need.maker] }
+      }
+    }
+
+    invariant every other in 0..nodes.size {
+      if wanted[other] and not nodes[other].is_tainted {
+        any later in other + 1..nodes.size {
+          wanted[later] and obstacles[later] is none and lacks_output_of(nodes[later], other)
+        }
+      }
+    }
+
+    if not wanted[id] or obstacles[id] is not none { continue }
+    want_makers(nodes[id], edit wanted)
+  }
+
   wanted
+}
+
+fn want_makers(node: Node, edit wanted: List<Bool>) {
+  claim wanted.size == old wanted.size
+  claim every id in 0..wanted.size {
+    wanted[id] == ((old wanted)[id] or lacks_output_of(node, id))
+  }
+
+  for at, need in node.needs {
+    invariant wanted.size == old wanted.size
+    invariant every id in 0..wanted.size {
+      wanted[id]
+        == ((old wanted)[id]
+          or any done in node.needs[..at] { not done.is_ready and done.maker == id })
+    }
+
+    if not need.is_ready { wanted[need.maker] = true }
+  }
 }

@@ -1,5 +1,5 @@
 // A rerun plan: the planner's verdicts on a history, with the files that each step is to use.
-import ./history { History, Step, StepId }
+import ./history { History, Run, Step, StepId }
 import ./names { Content, FileName }
 import ./planner { Need, Node, Verdict }
 
@@ -16,11 +16,48 @@ pub data Blocked { step: StepId, missing: FileName }
 pub data Plan { actions: List<Action> = [], blocked: List<Blocked> = [] }
 
 pub fn make(history: History, stored: Map<FileName, Content>) -> Plan {
+  // Every tainted step is in the plan, to be run or with a missing file.
+  claim every id, step in history.steps {
+    if touches(step.runs[step.runs.size - 1], history.tainted()) {
+      result.actions.any(action => action.step == id)
+        or result.blocked.any(entry => entry.step == id)
+    }
+  }
+
+  // Each generation that a step needs is stored and sound, or an earlier step in the plan makes it.
+  claim every action in result.actions {
+    every input in history.steps[action.step].runs[0].inputs {
+      (history.latest(input.generation) is some(file)
+          and stored.has(file)
+          and not history.tainted().has(file))
+        or result.actions.any(
+          earlier => earlier.step < action.step
+            and history.makers.get(input.generation) == earlier.step
+        )
+    }
+  }
+
+  // Steps run in the order in which they first did, and none runs twice.
+  claim every at in 1..result.actions.size { result.actions[at - 1].step < result.actions[at].step }
+
   tainted = history.tainted()
   nodes = history.steps.map(step => node_for(step, history, stored, tainted))
   verdicts = planner.decide(nodes)
   var plan = Plan {}
   for step, verdict in verdicts {
+    invariant every id in 0..step {
+      verdicts[id] is :leave
+        or plan.actions.any(action => action.step == id)
+        or plan.blocked.any(entry => entry.step == id)
+    }
+
+    invariant every id in 0..step {
+      if verdicts[id] is :run { plan.actions.any(action => action.step == id) }
+    }
+
+    invariant every action in plan.actions { action.step < step and verdicts[action.step] is :run }
+    invariant every at in 1..plan.actions.size { plan.actions[at - 1].step < plan.actions[at].step }
+
     match verdict {
       :leave => {}
       :run => plan.actions.push(action_for(step, history, nodes[step], verdicts))
@@ -29,6 +66,11 @@ pub fn make(history: History, stored: Map<FileName, Content>) -> Plan {
   }
 
   plan
+}
+
+spec fn touches(run: Run, files: Set<FileName>) -> Bool {
+  (any input in run.inputs { files.has(input) })
+    or (any output in run.outputs { files.has(output) })
 }
 
 // A step is judged by its latest run. It needs the generations that its first run read.
