@@ -15,6 +15,35 @@ pub type Catalog {
   pub readonly stored: Map<FileName, Content> = Map(),  // the files that haven't rolled off
   pub readonly jobs: Map<Name, Job> = Map(),
 }
+  // Nothing changes what a job's names mean.
+  claim every method {
+    every name, job in old @jobs {
+      @jobs.get(name) is some(now)
+        and identical(now.pins, job.pins)
+        and identical(now.planned, job.planned)
+    }
+  }
+
+  // A file stays for as long as an unfinished job has it pinned.
+  claim every method {
+    every _, job in @jobs {
+      if job.state == :running {
+        every _, file in job.pins {
+          if (old @stored).has(file) { @stored.has(file) }
+        }
+      }
+    }
+  }
+
+  // A stored file never gets other contents.
+  claim every method {
+    every file, content in old @stored { not @stored.has(file) or @stored.get(file) == content }
+  }
+
+  // A job only stops being unfinished by `finish` or `abandon`.
+  claim every method except [finish, abandon, end] {
+    every name, job in old @jobs { @jobs.get(name) is some(now) and now.state == job.state }
+  }
 
 pub Catalog is Bytes { is_saved = true }
 
@@ -65,6 +94,8 @@ pub fn Catalog.content(self, file: FileName) -> Content {
 
 // Stores a file that was just sealed. A new version takes the place of the old one, if it has one.
 fn Catalog.admit(edit self, file: FileName, content: Content) {
+  require not @stored.has(file)
+
   @stored[file] = content
   if file.version == 1 {
     @groups[file.generation.group].activate(file.generation.number)
@@ -86,13 +117,11 @@ pub fn Catalog.active_files(self) -> Set<FileName> {
 
 // Drops every file that is neither within its group's limit nor pinned by an unfinished job.
 fn Catalog.roll_off(edit self) {
-  var kept = @active_files()
-  for _, job in @jobs {
-    if job.state != :running { continue }
-    for _, file in job.pins { kept.add(file) }
-  }
+  claim identical(@jobs, old @jobs)
 
-  @stored.retain((file, _) => kept.has(file))
+  active = @active_files()
+  holders = @holders()
+  @stored.retain((file, _) => active.has(file) or holders.has(file))
 }
 
 // Returns all that the store has to keep: the sealed files, and what open steps have written.

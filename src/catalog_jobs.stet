@@ -4,6 +4,13 @@ part of catalog
 // Fixes what each reference means to a new job. If the job is unfinished and has the same
 // references, as when a scheduler submits it again, this restarts it.
 pub fn Catalog.start(edit self, name: Name, references: Set<Reference>) {
+  // A job never starts with an input that is already gone.
+  claim if succeeds and not (old @jobs).has(name) {
+    every reference, file in @jobs[name].pins {
+      reference.selector is :ahead(_) or @stored.has(file)
+    }
+  }
+
   if @jobs.has(name) {
     if Set.of(@running_job(name).pins.keys()) != references { fail Refusal.other_names(name) }
     return @restart(name)
@@ -40,6 +47,12 @@ pub fn Catalog.job(self, name: Name) -> read Job {
 
 // Returns, for each pinned file, the unfinished jobs that have pinned it.
 pub fn Catalog.holders(self) -> Map<FileName, List<Name>> {
+  claim every _, job in @jobs {
+    if job.state == :running {
+      every _, file in job.pins { result.has(file) }
+    }
+  }
+
   var holders = Map<FileName, List<Name>>()
   for name, job in @jobs {
     if job.state != :running { continue }

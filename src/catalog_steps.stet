@@ -3,6 +3,14 @@ part of catalog
 
 // Records that a step reads a file, and returns which file that is.
 pub fn Catalog.read(edit self, job: Name, step: Text, reference: Reference) -> FileName {
+  claim if succeeds {
+    @jobs[job].is_rerun() or @jobs[job].pins.get(reference) == result
+  }
+
+  claim if succeeds {
+    @jobs[job].drafts.get(step) is some(draft) and draft.inputs.has(result)
+  }
+
   file = @file_for_step(job, step, reference)
   if not @history.was_sealed(file) { fail Refusal.not_sealed(file) }
   @jobs[job].draft(step).inputs.add(file)
@@ -35,7 +43,13 @@ pub fn Catalog.seal(edit self, job: Name, step: Text) -> List<FileName> {
     @history.add_step("{job}/{step}", run)
   }
 
-  for file, content in draft.outputs { @admit(file, content) }
+  for file, content in draft.outputs {
+    invariant identical(@jobs, old @jobs)
+    invariant every kept, before in old @stored { @stored.get(kept) == before }
+
+    @admit(file, content)
+  }
+
   @jobs[job].mark_sealed(step, outputs)
   @roll_off()
   outputs
