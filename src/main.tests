@@ -1,10 +1,11 @@
 // These tests run the real main on a simulated machine, with its catalog in the folder c.
 import server/scenarios {
   CommandResult, check_all_or_nothing, check_concurrent, read_file, read_file_bytes, run_command,
-  write_file,
+  start_command, write_file,
 }
 import codec
 import sha256
+import tasks
 
 // Runs a command that has to succeed quietly, and returns what it prints.
 fn gens(arguments: Str, input: Str = "") -> Text {
@@ -371,5 +372,59 @@ test "a blocked plan is only carried out on request" with scenarios {
     // An operator who has the missing file elsewhere can have the plan ask for it.
     _ = gens("mark-bad 'in#1'")
     expect gens("plan").starts_with("supply in#1 writes in#1v2\n")
+  })
+}
+
+test "a crash leaves a catalog made or not made" with scenarios {
+  scenarios.run(main, autostart: false, () => check_all_or_nothing("c init", reads: ["c list"]))
+}
+
+test "a crash leaves a step of a recovery done or not done" with scenarios {
+  set_time_limit(300s)
+  with_catalog(() => {
+    _ = gens("mark-bad in@0")
+    _ = gens("rerun fix")
+    _ = gens("write fix 'in#2' 'in#2' new")
+    command = each("c seal fix 'in#2'", "c mark-bad in@-1")
+    check_all_or_nothing(command, reads: ["c plan", "c get in@0", "c verify"])
+  })
+}
+
+fn incoming_count() -> Int {
+  var count = 0
+  scenarios.main_host().edit_disk(disk => {
+    count = disk.files.count((path, _) => path.contains("incoming/"))
+  })
+
+  count
+}
+
+test "a slow writer holds nobody up, and is swept only if it dies" with scenarios {
+  with_catalog(() => {
+    writer = start_command("c put in -")
+    writer.type_text("slow\n")
+    _ = tasks.sleep(1s)
+    expect gens("put in new") == "in#3v1\n"
+    expect incoming_count() == 1
+
+    if each(true, false) {
+      writer.close_input()
+      expect writer.wait_for_exit(1m) == 0
+      expect gens("get in@0") == "slow\n"
+    } else {
+      writer.signal(:kill)
+      expect writer.wait_for_exit(1m) == 137
+      expect gens("put in new") == "in#4v1\n"
+    }
+
+    expect incoming_count() == 0
+  })
+}
+
+test "a refused write leaves nothing on the disk" with scenarios {
+  with_open_step(() => {
+    expect_error("write night post in@0 new", 1, "in#2v1 is sealed, and can't change")
+    expect_error("write night a/b out@+1 new", 1, "a/b can't be the name of a new step")
+    expect incoming_count() == 0 and read_file(stored_path("new\n")) is none
   })
 }

@@ -199,7 +199,7 @@ fn sweep_incoming(dir: Path) {
   for name in io.list_names("{dir}/incoming") {
     path: Path = "{dir}/incoming/{name}"
     file = io.open(path) catch io.Error { reason: :missing, .. } { continue }
-    file.lock(wait: 0s) catch io.Error { reason: :busy, .. } { continue }
+    file.lock(wait: 0s, shared: true) catch io.Error { reason: :busy, .. } { continue }
     io.remove(path, durable: false)
   }
 }
