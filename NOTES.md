@@ -19,3 +19,26 @@
 5. A plan can be followed from top to bottom: no step needs a file that is tainted, gone or not yet
    made.
 6. A crash leaves a command done or not done, and never half done.
+
+## Other rules
+- A name of a group, a job or a step has ASCII letters, digits, `.`, `_`, `-` and `$`. Case matters.
+- A job lists all its names at `start`. `@+2` needs `@+1`. A job's name is never used again.
+- A job's name is for one process at a time: a restart discards what its open steps have done.
+- A number that a job reserved and never sealed is skipped. The highest sealed number is current.
+- Other jobs see a step's outputs as soon as it's sealed, and they stay if its job is abandoned.
+- `finish` is refused while a step is open. An ordinary job needn't write every name that it listed.
+- A generation that is past its limit and held by a job has no relative name. A higher limit doesn't
+  bring it back.
+- A version that a rerun has replaced rolls off at once, unless a job holds it. So does a new
+  version of a generation that is past its limit, when the rerun job ends.
+- A bad mark holds no file. A plan's files are safe from rolling off only once `rerun` has started.
+- A plan covers sealed steps. It lists an unfinished job that has pinned a tainted file as
+  `unfinished`, and that job's steps join the plan when they're sealed.
+- A blocked step names one missing file, though it may lack others too.
+- One rerun job runs at a time. Each of its steps has to read and write all that the plan lists.
+- A rerun makes a new version of each of the step's outputs. Steps that read a sound older version
+  aren't rerun, so mark every output that is wrong.
+- A `read` is recorded even if printing the file then fails.
+- Repeating `start`, `rerun`, `seal`, `finish` or `abandon` after a lost answer is safe. Repeating
+  `put` adds another generation, so look at `list` first.
+- `get` reads outside any job, so nothing made from it is traced.
