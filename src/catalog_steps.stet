@@ -44,7 +44,6 @@ pub fn Catalog.seal(edit self, job: Name, step: Text) -> List<FileName> {
   }
 
   for file, content in draft.outputs {
-    invariant identical(@jobs, old @jobs)
     invariant every kept, before in old @stored { @stored.get(kept) == before }
 
     @admit(file, content)

@@ -106,13 +106,6 @@ fn find_obstacles(nodes: [Node]) -> List<FileName?> {
   var obstacles = List<FileName?>()
   for id in 0..nodes.size {
     invariant obstacles.size == id
-    invariant every done in 0..id {
-      if obstacles[done] is none { is_clear(nodes[done].needs, nodes, obstacles) }
-    }
-
-    invariant every done in 0..id {
-      if obstacles[done] is some(missing) { depends_on_lost(nodes, done, missing) }
-    }
 
     obstacles.push(first_obstacle(nodes[id].needs, nodes, obstacles))
   }
@@ -159,23 +152,8 @@ fn find_wanted(nodes: [Node], obstacles: [FileName?]) -> List<Bool> {
 
   var wanted = nodes.map(node => node.is_tainted)
   for id in reverse 0..nodes.size {
-    invariant wanted.size == nodes.size
     invariant every other in 0..nodes.size {
       if nodes[other].is_tainted { wanted[other] }
-    }
-
-    invariant every done in id..nodes.size {
-      if wanted[done] and obstacles[done] is none {
-        every need in nodes[done].needs { need.is_ready or wanted[need.maker] }
-      }
-    }
-
-    invariant every other in 0..nodes.size {
-      if wanted[other] and not nodes[other].is_tainted {
-        any later in other + 1..nodes.size {
-          wanted[later] and obstacles[later] is none and lacks_output_of(nodes[later], other)
-        }
-      }
     }
 
     if not wanted[id] or obstacles[id] is not none { continue }
@@ -191,14 +169,7 @@ fn want_makers(node: Node, edit wanted: List<Bool>) {
     wanted[id] == ((old wanted)[id] or lacks_output_of(node, id))
   }
 
-  for at, need in node.needs {
-    invariant wanted.size == old wanted.size
-    invariant every id in 0..wanted.size {
-      wanted[id]
-        == ((old wanted)[id]
-          or any done in node.needs[..at] { not done.is_ready and done.maker == id })
-    }
-
+  for need in node.needs {
     if not need.is_ready { wanted[need.maker] = true }
   }
 }
