@@ -52,7 +52,7 @@ bad rates#1v1
 tainted report#1v1
 supply rates#1 writes rates#1v2
 recreate mon/sort reads trades#1v1 writes sorted#1v2
-rerun mon/price reads sorted#1v2 rates#1v2 writes report#1v2
+rerun mon/price reads rates#1v2 sorted#1v2 writes report#1v2
 ```
 `plan` prints that plan again, and `rerun` starts a job that carries it out. Each step there has the
 name that the plan gives it, and its relative names mean the same generations as the first time.
@@ -76,8 +76,8 @@ it bad as well, and the plan asks you to supply it.
 **Proved,** of the catalog as a value in memory:
 - No command changes the names that a job has pinned. An ordinary job's read gets the pinned file,
   and is noted in its step. What a name means in a rerun job is only tested.
-- A job never starts with an input that's gone, and a pinned file stays until its job is finished
-  or abandoned.
+- An ordinary job never starts with an input that's gone. A file that any job has pinned stays until
+  that job is finished or abandoned.
 - The tainted files are exactly the bad ones and those that the recorded reads derive from them.
 - A plan lists every step whose latest run read or made a tainted file, to be run or as blocked.
 - Each generation that a planned step needs is stored and untainted, or the step that makes it
