@@ -38,6 +38,8 @@ pub fn Catalog.seal(edit self, job: Name, step: Text) -> List<FileName> {
   run = Run { job, inputs: draft.inputs.keys(), outputs }
   if @jobs[job].planned.get(step) is some(action) {
     check_complete(draft, action)
+
+    // allow(slow-guard): it only looks at the files of this one step.
     @history.add_rerun(action.step, run)
   } else {
     @history.add_step("{job}/{step}", run)
