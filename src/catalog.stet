@@ -45,6 +45,13 @@ pub type Catalog {
     every name, job in old @jobs { @jobs.get(name) is some(now) and now.state == job.state }
   }
 
+  // No recorded run or bad mark is ever changed or lost.
+  claim every method { @history.extends(old @history) }
+
+  // Only sealing a file records a run, and only an operator marks one as bad.
+  claim every method except [put, seal] { @history.steps == old @history.steps }
+  claim every method except [mark_bad] { identical(@history.bad, old @history.bad) }
+
 pub Catalog is Bytes { is_saved = true }
 
 pub fn Catalog.new() -> Catalog { Catalog {} }
@@ -62,6 +69,11 @@ pub fn Catalog.set_limit(edit self, name: Name, limit: Number) {
 
 // Adds a file from outside as the group's next generation.
 pub fn Catalog.put(edit self, name: Name, content: Content) -> FileName {
+  // It's recorded as a step that read nothing.
+  claim if succeeds {
+    @history.adds_step(old @history, Run { job: none, inputs: [], outputs: [result] })
+  }
+
   edit group = @groups.get(name) else fail Refusal.unknown_group(name)
   generation = Generation { group: name, number: group.reserve() }
   file = FileName { generation, version: 1 }

@@ -3,6 +3,13 @@ part of catalog
 
 // The file may have rolled off, since what was derived from it may not have.
 pub fn Catalog.mark_bad(edit self, reference: Reference) -> FileName {
+  // It marks the file that was named, and no other.
+  claim if succeeds {
+    result == (old self).resolve(reference)
+      and @history.bad.has(result)
+      and every file in @history.bad { file == result or (old @history.bad).has(file) }
+  }
+
   file = @resolve(reference)
   @history.mark_bad(file)
   file

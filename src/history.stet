@@ -27,9 +27,48 @@ pub type History {
     every run in step.runs { fits(run, id, @makers) }
   }
 
+  // Run n makes version n, of each of its step's generations.
+  // allow(slow-guard): the loops are nested, but look at each output once.
+  claim every step in @steps {
+    every at, run in step.runs { run.outputs.all(file => file.version - 1 == at) }
+  }
+
+  // allow(slow-guard): it only searches the outputs of one run.
+  claim every generation, maker in @makers {
+    every run in @steps[maker].runs { run.makes(generation) }
+  }
+
+pub fn Run.makes(self, generation: Generation) -> Bool {
+  @outputs.any(file => file.generation == generation)
+}
+
 fn fits(run: Run, step: Int, makers: Map<Generation, StepId>) -> Bool {
   run.inputs.all(file => makers.get(file.generation) is some(maker) and maker < step)
     and run.outputs.all(file => makers.get(file.generation) is some(maker) and maker == step)
+}
+
+// Whether every run and every bad mark of an earlier history is still here, and unchanged.
+pub spec fn History.extends(self, earlier: History) -> Bool {
+  earlier.steps.size <= @steps.size
+    and (every id, step in earlier.steps {
+      @steps[id].label == step.label and step.runs.is_prefix_of(@steps[id].runs)
+    })
+    and (every generation, maker in earlier.makers { @makers.get(generation) == maker })
+    and (every file in earlier.bad { @bad.has(file) })
+}
+
+// Whether the steps are those of an earlier history, and then a new one with just this run.
+pub spec fn History.adds_step(self, earlier: History, run: Run) -> Bool {
+  @steps.size == earlier.steps.size + 1
+    and earlier.steps.is_prefix_of(@steps)
+    and @steps[earlier.steps.size].runs == [run]
+}
+
+// Whether the steps are those of an earlier history, except that one of them has this run too.
+pub spec fn History.adds_rerun(self, earlier: History, rerun: StepId, run: Run) -> Bool {
+  @steps.size == earlier.steps.size and rerun < @steps.size and every id, step in earlier.steps {
+    @steps[id].runs == if id == rerun { step.runs + [run] } else { step.runs }
+  }
 }
 
 pub History is Bytes
@@ -43,6 +82,15 @@ pub fn History.latest(self, generation: Generation) -> FileName? {
 }
 
 pub fn History.was_sealed(self, file: FileName) -> Bool {
+  // A file counts as sealed just if a recorded run made it.
+  claim result == any step in @steps {
+    any run in step.runs { run.outputs.has(file) }
+  }
+
+  prove if @makers.get(file.generation) is some(maker) and file.version <= @steps[maker].runs.size {
+    @steps[maker].runs[file.version - 1].outputs.has(file)
+  }
+
   @latest(file.generation) is some(latest) and file.version <= latest.version
 }
 
@@ -54,13 +102,17 @@ pub fn History.origin(self, file: FileName) -> (read Step, read Run) {
 
 pub fn History.add_step(edit self, label: Str, take run: Run) {
   require run.inputs.all(file => @makers.has(file.generation))
-  require run.outputs.all(file => not @makers.has(file.generation))
+  require run.outputs.all(file => not @makers.has(file.generation) and file.version == 1)
+  claim @extends(old self) and @adds_step(old self, run) and identical(@bad, old @bad)
 
   for at, output in run.outputs {
     invariant identical(@steps, old @steps) and identical(@bad, old @bad)
     invariant every generation, maker in old @makers { @makers.get(generation) == maker }
     invariant every _, maker in @makers { maker <= @steps.size }
     invariant every done in run.outputs[..at] { @makers.get(done.generation) == @steps.size }
+    invariant every generation, maker in @makers {
+      (old @makers).get(generation) == maker or (maker == @steps.size and run.makes(generation))
+    }
 
     @makers[output.generation] = @steps.size
   }
@@ -70,6 +122,9 @@ pub fn History.add_step(edit self, label: Str, take run: Run) {
 
 pub fn History.add_rerun(edit self, step: StepId, take run: Run) {
   require step < @steps.size and fits(run, step, @makers)
+  require run.outputs.all(file => file.version - 1 == @steps[step].runs.size)
+  require @steps[step].runs[0].outputs.all(file => run.makes(file.generation))
+  claim @extends(old self) and @adds_rerun(old self, step, run) and identical(@bad, old @bad)
 
   @steps[step].runs.push(run)
 }
