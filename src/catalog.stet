@@ -52,6 +52,47 @@ pub type Catalog {
   claim every method except [put, seal] { @history.steps == old @history.steps }
   claim every method except [mark_bad] { identical(@history.bad, old @history.bad) }
 
+  // Only a step's own reads and writes open it, or change what it has done.
+  claim every method except [read, write] {
+    every name, job in @jobs {
+      every step, draft in job.drafts { identical((old self).draft_of(name, step), some(draft)) }
+    }
+  }
+
+  // A sealed step stays sealed, and only `seal` seals one.
+  claim every method {
+    every name, job in old @jobs {
+      every step, outputs in job.sealed {
+        @jobs.get(name) is some(now) and now.sealed.get(step) == outputs
+      }
+    }
+  }
+
+  claim every method except [seal] {
+    every name, job in @jobs {
+      job.sealed.is_empty()
+        or ((old @jobs).get(name) is some(was) and identical(was.sealed, job.sealed))
+    }
+  }
+
+  // A job's commands each claim to leave the other jobs alone. The rest leave them all alone.
+  claim every method except [start, start_rerun, restart, read, write, seal, finish, abandon, end] {
+    identical(@jobs, old @jobs)
+  }
+
+  // A refused command changes nothing.
+  claim every method {
+    if fails { identical(self, old self) }
+  }
+
+spec fn Catalog.draft_of(self, name: Name, step: Text) -> Draft? {
+  if @jobs.get(name) is some(job) { job.drafts.get(step) } else { none }
+}
+
+spec fn Catalog.keeps_other_jobs(self, before: Catalog, name: Name) -> Bool {
+  every other, job in before.jobs { other == name or identical(@jobs.get(other), some(job)) }
+}
+
 pub Catalog is Bytes { is_saved = true }
 
 pub fn Catalog.new() -> Catalog { Catalog {} }

@@ -4,6 +4,11 @@ part of catalog
 // Fixes what each reference means to a new job. If the job is unfinished and has the same
 // references, as when a scheduler submits it again, this restarts it.
 pub fn Catalog.start(edit self, name: Name, references: Set<Reference>) {
+  claim @keeps_other_jobs(old self, name)
+  claim if succeeds {
+    @jobs[name].state == :running and @jobs[name].drafts.is_empty()
+  }
+
   // A job never starts with an input that is already gone.
   claim if succeeds and not (old @jobs).has(name) {
     every reference, file in @jobs[name].pins {
@@ -28,18 +33,28 @@ pub fn Catalog.start(edit self, name: Name, references: Set<Reference>) {
 
 // Discards what the job's open steps have done, since they will run again from their start.
 pub fn Catalog.restart(edit self, name: Name) {
+  claim @keeps_other_jobs(old self, name)
+  claim succeeds == ((old @jobs).get(name) is some(job) and job.state == :running)
+  claim if succeeds { @jobs[name].drafts.is_empty() }
+
   _ = @running_job(name)
   @jobs[name].drafts.clear()
 }
 
 pub fn Catalog.finish(edit self, name: Name) {
+  claim @keeps_other_jobs(old self, name)
+
   job = @job(name)
   if job.state == :running and job.unsealed_step() is some(step) { fail Refusal.step_open(step) }
   @end(name, :finished)
 }
 
 // Discards the job's open steps. Those that it has sealed stay.
-pub fn Catalog.abandon(edit self, name: Name) { @end(name, :abandoned) }
+pub fn Catalog.abandon(edit self, name: Name) {
+  claim @keeps_other_jobs(old self, name)
+
+  @end(name, :abandoned)
+}
 
 pub fn Catalog.job(self, name: Name) -> read Job {
   @jobs.get(name) else fail Refusal.unknown_job(name)
@@ -70,6 +85,8 @@ fn Catalog.running_job(self, name: Name) -> read Job {
 
 // Ending a job again in the same way succeeds, so that a caller who missed the answer can retry.
 fn Catalog.end(edit self, name: Name, state: State) {
+  claim @keeps_other_jobs(old self, name)
+
   if @job(name).state == state { return }
   _ = @running_job(name)
   @jobs[name].state = state

@@ -20,6 +20,11 @@ pub fn Catalog.plan(self) -> Plan { plans.make(@history, @stored) }
 // Starts a job that carries out the plan, and pins every file that the plan names. If the job is
 // an unfinished rerun, this restarts it.
 pub fn Catalog.start_rerun(edit self, name: Name, allows_blocked: Bool) {
+  claim @keeps_other_jobs(old self, name)
+  claim if succeeds {
+    @jobs[name].state == :running and @jobs[name].drafts.is_empty()
+  }
+
   if @jobs.has(name) {
     if not @running_job(name).is_rerun() { fail Refusal.other_names(name) }
     return @restart(name)

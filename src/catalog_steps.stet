@@ -7,8 +7,10 @@ pub fn Catalog.read(edit self, job: Name, step: Text, reference: Reference) -> F
     @jobs[job].is_rerun() or @jobs[job].pins.get(reference) == result
   }
 
+  // The step has then read that file as well, and nothing else has changed in any draft.
+  claim @keeps_other_steps(old self, job, step)
   claim if succeeds {
-    @jobs[job].drafts.get(step) is some(draft) and draft.inputs.has(result)
+    @draft_of(job, step) is some(draft) and draft.adds_input((old self).draft_of(job, step), result)
   }
 
   file = @file_for_step(job, step, reference)
@@ -20,6 +22,15 @@ pub fn Catalog.read(edit self, job: Name, step: Text, reference: Reference) -> F
 // Keeps a step's output, which nobody can read until the step is sealed. A second write by the
 // same step replaces the first.
 pub fn Catalog.write(edit self, job: Name, step: Text, reference: Reference, content: Content) {
+  // The step has then written the file that the name means, and nothing else has changed in any
+  // draft.
+  claim @keeps_other_steps(old self, job, step)
+  claim if succeeds {
+    file = (old self).file_for_step(job, step, reference)
+    @draft_of(job, step) is some(draft)
+      and draft.adds_output((old self).draft_of(job, step), file, content)
+  }
+
   file = @file_for_step(job, step, reference)
   if @history.was_sealed(file) { fail Refusal.immutable(file) }
   if @jobs[job].writer_of(file) is some(writer) and writer != step {
@@ -32,6 +43,20 @@ pub fn Catalog.write(edit self, job: Name, step: Text, reference: Reference, con
 // Makes all of a step's outputs visible at once, and records what they were made from. Sealing a
 // step again changes nothing. Returns the outputs.
 pub fn Catalog.seal(edit self, job: Name, step: Text) -> List<FileName> {
+  claim @keeps_other_steps(old self, job, step)
+  claim if succeeds { @jobs[job].sealed.get(step) == result }
+  claim if (old @jobs).get(job) is some(before) and before.sealed.has(step) {
+    succeeds and identical(self, old self)
+  }
+
+  // It records one run, with exactly the step's reads and writes.
+  claim if succeeds and not (old @jobs)[job].sealed.has(step) {
+    (old self).draft_of(job, step) is some(draft)
+      and result == draft.outputs.keys()
+      and @draft_of(job, step) is none
+      and @records(old self, job, step, Run { job, inputs: draft.inputs.keys(), outputs: result })
+  }
+
   if @job(job).sealed.get(step) is some(outputs) { return outputs }
   draft = @running_job(job).drafts.get(step) else fail Refusal.empty_step(step)
   outputs = draft.outputs.keys()
@@ -54,6 +79,21 @@ pub fn Catalog.seal(edit self, job: Name, step: Text) -> List<FileName> {
   @jobs[job].mark_sealed(step, outputs)
   @roll_off()
   outputs
+}
+
+spec fn Catalog.keeps_other_steps(self, before: Catalog, job: Name, step: Text) -> Bool {
+  @keeps_other_jobs(before, job) and every other: Text {
+    other == step or identical(@draft_of(job, other), before.draft_of(job, other))
+  }
+}
+
+// A planned step's run goes under the step that it repeats, and any other is a new step.
+spec fn Catalog.records(self, before: Catalog, job: Name, step: Text, run: Run) -> Bool {
+  if before.jobs.get(job) is some(found) and found.planned.get(step) is some(action) {
+    @history.adds_rerun(before.history, action.step, run)
+  } else {
+    @history.adds_step(before.history, run)
+  }
 }
 
 // Returns what a reference means to a step that is still open.

@@ -7,6 +7,21 @@ pub type State = running | finished | abandoned
 // What a step has done since its job last started.
 pub data Draft { inputs: Set<FileName> = Set(), outputs: Map<FileName, Content> = Map() }
 
+pub spec fn Draft.adds_input(self, before: Draft?, added: FileName) -> Bool {
+  every file: FileName {
+    @inputs.has(file) == (file == added or (before is some(draft) and draft.inputs.has(file)))
+      and @outputs.get(file) == if before is some(draft) { draft.outputs.get(file) } else { none }
+  }
+}
+
+pub spec fn Draft.adds_output(self, before: Draft?, added: FileName, content: Content) -> Bool {
+  @outputs.get(added) == content and every file: FileName {
+    @inputs.has(file) == (before is some(draft) and draft.inputs.has(file))
+      and (file == added
+        or @outputs.get(file) == if before is some(draft) { draft.outputs.get(file) } else { none })
+  }
+}
+
 pub data Job {
   state: State = :running,
   pins: Map<Reference, FileName>,  // what each name means to this job, for as long as it exists
