@@ -27,7 +27,7 @@ spec fn lacks_output_of(node: Node, maker: Int) -> Bool {
 
 // Whether a chain of files that aren't ready leads from a step back to `missing`, which no step can
 // make again.
-spec fn depends_on_lost(nodes: [Node], id: Int, missing: FileName) -> Bool {
+pub spec fn depends_on_lost(nodes: [Node], id: Int, missing: FileName) -> Bool {
   decreases id
 
   0 <= id < nodes.size and any need in nodes[id].needs {

@@ -1,6 +1,8 @@
 // A rerun plan: the planner's verdicts on a history, with the files that each step is to use.
+part plans_rules
+
 import ./history { History, Run, Step, StepId }
-import ./names { Content, FileName }
+import ./names { Content, FileName, Generation }
 import ./planner { Need, Node, Verdict }
 
 pub type Kind =
@@ -16,9 +18,11 @@ pub data Blocked { step: StepId, missing: FileName }
 pub data Plan { actions: List<Action> = [], blocked: List<Blocked> = [] }
 
 pub fn make(history: History, stored: Map<FileName, Content>) -> Plan {
+  spec now = Situation { history, stored, tainted: history.tainted() }
+
   // Every tainted step is in the plan, to be run or with a missing file.
-  claim every id, step in history.steps {
-    if touches(step.runs[step.runs.size - 1], history.tainted()) {
+  claim every id in 0..history.steps.size {
+    if now.is_tainted(id) {
       result.actions.any(action => action.step == id)
         or result.blocked.any(entry => entry.step == id)
     }
@@ -29,7 +33,7 @@ pub fn make(history: History, stored: Map<FileName, Content>) -> Plan {
     every input in history.steps[action.step].runs[0].inputs {
       (history.latest(input.generation) is some(file)
           and stored.has(file)
-          and not history.tainted().has(file))
+          and not now.tainted.has(file))
         or result.actions.any(
           earlier => earlier.step < action.step
             and history.makers.get(input.generation) == earlier.step
@@ -40,9 +44,58 @@ pub fn make(history: History, stored: Map<FileName, Content>) -> Plan {
   // Steps run in the order in which they first did, and none runs twice.
   claim every at in 1..result.actions.size { result.actions[at - 1].step < result.actions[at].step }
 
+  // A step reads the generations that it first read, and makes the next version of its own.
+  claim every action in result.actions { action.repeats_step(history) }
+
+  // The very file that a step reads is stored and sound, or is written earlier in the plan.
+  claim every action in result.actions {
+    every input in action.inputs {
+      (stored.has(input) and not now.tainted.has(input)) or any earlier in result.actions {
+        earlier.step < action.step and earlier.outputs.has(input)
+      }
+    }
+  }
+
+  // It's the version that will be the latest when the plan is done, so no step uses a stale one.
+  claim every action in result.actions {
+    every input in action.inputs { result.leaves_latest(input, history) }
+  }
+
+  // A step is blocked only if it's tainted, and only by a lost file that really stands in its way.
+  claim every entry in result.blocked {
+    now.is_tainted(entry.step)
+      and now.is_lost(entry.missing)
+      and now.waits_for(entry.step, entry.missing)
+  }
+
+  // No step is both to run and blocked.
+  claim every entry in result.blocked {
+    not result.actions.any(action => action.step == entry.step)
+  }
+
+  // Only a tainted step is rerun or supplied, and only one that read nothing is supplied.
+  claim every action in result.actions {
+    (action.kind == :supply) == action.inputs.is_empty()
+      and (action.kind != :recreate) == now.is_tainted(action.step)
+  }
+
+  // A sound step runs only to make something that a later one lacks.
+  claim every action in result.actions {
+    if action.kind == :recreate {
+      any later in result.actions { now.lacks_output_of(later.step, action.step) }
+    }
+  }
+
   tainted = history.tainted()
   nodes = history.steps.map(step => node_for(step, history, stored, tainted))
   verdicts = planner.decide(nodes)
+  prove now.is_told_by(nodes)
+  prove every id in 0..nodes.size {
+    if verdicts[id] is :blocked(missing) { now.is_lost(missing) and now.waits_for(id, missing) }
+  } by {
+    if verdicts[id] is :blocked(missing) { obstacle_is_real(now, nodes, id, missing) }
+  }
+
   var plan = Plan {}
   for step, verdict in verdicts {
     invariant every id in 0..step {
@@ -57,6 +110,15 @@ pub fn make(history: History, stored: Map<FileName, Content>) -> Plan {
 
     invariant every action in plan.actions { action.step < step and verdicts[action.step] is :run }
     invariant every at in 1..plan.actions.size { plan.actions[at - 1].step < plan.actions[at].step }
+    invariant every action in plan.actions { action.follows(history, verdicts) }
+    invariant every action in plan.actions {
+      (action.kind == :supply) == action.inputs.is_empty()
+        and (action.kind != :recreate) == nodes[action.step].is_tainted
+    }
+
+    invariant every entry in plan.blocked {
+      entry.step < step and verdicts[entry.step] == :blocked(entry.missing)
+    }
 
     match verdict {
       :leave => {}
@@ -65,12 +127,23 @@ pub fn make(history: History, stored: Map<FileName, Content>) -> Plan {
     }
   }
 
-  plan
-}
+  prove every action in plan.actions {
+    every input in action.inputs {
+      history.makers.get(input.generation) is some(maker)
+        and maker < action.step
+        and (verdicts[maker] is :run or (stored.has(input) and not tainted.has(input)))
+    }
+  }
 
-spec fn touches(run: Run, files: Set<FileName>) -> Bool {
-  (any input in run.inputs { files.has(input) })
-    or (any output in run.outputs { files.has(output) })
+  prove every action in plan.actions {
+    every input in action.inputs {
+      every earlier in plan.actions {
+        if history.makers.get(input.generation) == earlier.step { earlier.outputs.has(input) }
+      }
+    }
+  }
+
+  plan
 }
 
 // A step is judged by its latest run. It needs the generations that its first run read.

@@ -1,0 +1,111 @@
+// The terms in which a plan's claims are written. None of this runs.
+part of plans
+
+// Whether an action reads the generations that its step first read, and writes the next version of
+// just those that the step made.
+pub spec fn Action.repeats_step(self, history: History) -> Bool {
+  history.steps.get(@step) is some(step)
+    and @inputs.size == step.runs[0].inputs.size
+    and (every at, input in step.runs[0].inputs { @inputs[at].generation == input.generation })
+    and (every file in @outputs {
+      history.makers.get(file.generation) == @step and file.version == step.runs.size + 1
+    })
+    and every generation, maker in history.makers {
+      if maker == @step {
+        @outputs.has(FileName { generation, version: step.runs.size + 1 })
+      }
+    }
+}
+
+// Whether a file will be the latest version of its generation once the plan is carried out.
+pub spec fn Plan.leaves_latest(self, file: FileName, history: History) -> Bool {
+  history.makers.get(file.generation) is some(maker)
+    and file.version
+      == history.steps[maker].runs.size
+        + if @actions.any(action => action.step == maker) { 1 } else { 0 }
+}
+
+// Whether an action reads the new version of just those generations whose makers are to run.
+spec fn Action.follows(self, history: History, verdicts: [Verdict]) -> Bool {
+  @repeats_step(history) and every file in @inputs {
+    history.makers.get(file.generation) is some(maker)
+      and file.version
+        == history.steps[maker].runs.size + if verdicts.get(maker) == :run { 1 } else { 0 }
+  }
+}
+
+// What a plan is made from.
+spec data Situation { history: History, stored: Map<FileName, Content>, tainted: Set<FileName> }
+
+// Whether a step's latest run read or made a tainted file.
+spec fn Situation.is_tainted(self, id: Int) -> Bool {
+  @history.steps.get(id) is some(step) and touches(step.runs[step.runs.size - 1], @tainted)
+}
+
+spec fn touches(run: Run, files: Set<FileName>) -> Bool {
+  (any input in run.inputs { files.has(input) })
+    or (any output in run.outputs { files.has(output) })
+}
+
+// Whether a file is gone for good: it's the latest version, it isn't stored, and it came from
+// outside the catalog by a step that nobody is asked to correct.
+spec fn Situation.is_lost(self, file: FileName) -> Bool {
+  not @stored.has(file)
+    and @history.makers.get(file.generation) is some(maker)
+    and file.version == @history.steps[maker].runs.size
+    and @history.steps[maker].runs[0].inputs.is_empty()
+    and not @is_tainted(maker)
+}
+
+// Whether the latest version of a generation is gone or tainted.
+spec fn Situation.is_lacking(self, generation: Generation) -> Bool {
+  @history.latest(generation) is some(file) and (not @stored.has(file) or @tainted.has(file))
+}
+
+spec fn Situation.lacks_output_of(self, id: Int, maker: Int) -> Bool {
+  @history.steps.get(id) is some(step) and any input in step.runs[0].inputs {
+    @history.makers.get(input.generation) == maker and @is_lacking(input.generation)
+  }
+}
+
+// Whether a chain of generations that are gone or tainted leads from a step back to a file.
+spec fn Situation.waits_for(self, id: Int, missing: FileName) -> Bool {
+  decreases id
+
+  0 <= id < @history.steps.size and any input in @history.steps[id].runs[0].inputs {
+    @is_lacking(input.generation)
+      and @history.makers.get(input.generation) is some(maker)
+      and maker < id
+      and (input.generation == missing.generation or @waits_for(maker, missing))
+  }
+}
+
+// Whether the planner is told the truth about each step.
+spec fn Situation.is_told_by(self, nodes: [Node]) -> Bool {
+  nodes.size == @history.steps.size and every id, node in nodes {
+    inputs = @history.steps[id].runs[0].inputs
+    node.is_tainted == @is_tainted(id)
+      and node.needs.size == inputs.size
+      and every at, need in node.needs {
+        @history.latest(inputs[at].generation) == need.file
+          and @history.makers.get(inputs[at].generation) == need.maker
+          and need.is_ready == (@stored.has(need.file) and not @tainted.has(need.file))
+      }
+  }
+}
+
+proof fn obstacle_is_real(now: Situation, nodes: [Node], id: Int, missing: FileName) {
+  require now.is_told_by(nodes), planner.depends_on_lost(nodes, id, missing)
+  decreases id
+  claim now.is_lost(missing) and now.waits_for(id, missing)
+
+  prove every need in nodes[id].needs {
+    if not need.is_ready
+        and need.maker < id
+        and planner.depends_on_lost(nodes, need.maker, missing) {
+      now.is_lost(missing) and now.waits_for(need.maker, missing)
+    }
+  } by {
+    obstacle_is_real(now, nodes, need.maker, missing)
+  }
+}
