@@ -1,9 +1,9 @@
 // All that the engine knows, as one value, and every change to it. Nothing here touches the disk.
-part catalog_jobs, catalog_steps, catalog_recovery
+part catalog_jobs, catalog_steps, catalog_recovery, catalog_rules
 
 import bytes { Bytes }
 import ./groups { Group }
-import ./history { History, Run }
+import ./history { History, Run, StepId }
 import ./jobs { Draft, Job, State }
 import ./names { Content, FileName, Generation, Name, Number, Reference }
 import ./plans { Action, Plan }
@@ -15,6 +15,38 @@ pub type Catalog {
   pub readonly stored: Map<FileName, Content> = Map(),  // the files that haven't rolled off
   pub readonly jobs: Map<Name, Job> = Map(),
 }
+  // Only sealed files are stored.
+  claim every file, _ in @stored { @history.was_sealed(file) }
+
+  // Each generation that is within its group's limit is stored, in its latest version.
+  // allow(slow-guard): the loops are nested, but look at each generation once.
+  claim every name, group in @groups {
+    every number in group.active {
+      @history.latest(Generation { group: name, number }) is some(file) and @stored.has(file)
+    }
+  }
+
+  // Nothing else is stored, unless an unfinished job holds it. A new catalog starts out that way.
+  // It would be slow to test this of each catalog that is loaded.
+  claim every pub method {
+    if (old self).has_no_spare_file() { @has_no_spare_file() }
+  }
+
+  // A generation comes within its group's limit only as it's first sealed, and leaves only for a
+  // full set of newer ones.
+  claim every method { @keeps_newest_since(old self) }
+
+  // A group stays, and only an operator changes its limit.
+  claim every method {
+    every name, group in old @groups {
+      @groups.get(name) is some(now) and now.last_number >= group.last_number
+    }
+  }
+
+  claim every method except [set_limit] {
+    every name, group in old @groups { @groups.get(name) is some(now) and now.limit == group.limit }
+  }
+
   // Nothing changes what a job's names mean.
   claim every method {
     every name, job in old @jobs {
@@ -49,7 +81,7 @@ pub type Catalog {
   claim every method { @history.extends(old @history) }
 
   // Only sealing a file records a run, and only an operator marks one as bad.
-  claim every method except [put, seal] { @history.steps == old @history.steps }
+  claim every method except [put, seal, publish] { @history.steps == old @history.steps }
   claim every method except [mark_bad] { identical(@history.bad, old @history.bad) }
 
   // Only a step's own reads and writes open it, or change what it has done.
@@ -85,24 +117,28 @@ pub type Catalog {
     if fails { identical(self, old self) }
   }
 
-spec fn Catalog.draft_of(self, name: Name, step: Text) -> Draft? {
-  if @jobs.get(name) is some(job) { job.drafts.get(step) } else { none }
-}
-
-spec fn Catalog.keeps_other_jobs(self, before: Catalog, name: Name) -> Bool {
-  every other, job in before.jobs { other == name or identical(@jobs.get(other), some(job)) }
-}
-
 pub Catalog is Bytes { is_saved = true }
 
-pub fn Catalog.new() -> Catalog { Catalog {} }
+pub fn Catalog.new() -> Catalog {
+  claim result.has_no_spare_file()
+
+  Catalog {}
+}
 
 pub fn Catalog.define(edit self, name: Name, limit: Number) {
+  claim succeeds == not (old @groups).has(name)
+  claim if succeeds { @groups[name].limit == limit }
+
   if @groups.has(name) { fail Refusal.group_exists(name) }
   @groups[name] = Group.new(limit)
 }
 
 pub fn Catalog.set_limit(edit self, name: Name, limit: Number) {
+  claim succeeds == (old @groups).has(name)
+  claim every other, group in @groups {
+    group.limit == if other == name { limit } else { (old @groups)[other].limit }
+  }
+
   edit group = @groups.get(name) else fail Refusal.unknown_group(name)
   group.set_limit(limit)
   @roll_off()
@@ -110,6 +146,15 @@ pub fn Catalog.set_limit(edit self, name: Name, limit: Number) {
 
 // Adds a file from outside as the group's next generation.
 pub fn Catalog.put(edit self, name: Name, content: Content) -> FileName {
+  claim succeeds == (old @groups).has(name)
+
+  // The file is stored, and is the group's newest.
+  claim if succeeds {
+    result.generation.group == name
+      and @stored.get(result) == content
+      and @groups[name].active.last() == result.generation.number
+  }
+
   // It's recorded as a step that read nothing.
   claim if succeeds {
     @history.adds_step(old @history, Run { job: none, inputs: [], outputs: [result] })
@@ -118,8 +163,9 @@ pub fn Catalog.put(edit self, name: Name, content: Content) -> FileName {
   edit group = @groups.get(name) else fail Refusal.unknown_group(name)
   generation = Generation { group: name, number: group.reserve() }
   file = FileName { generation, version: 1 }
-  @history.add_step("{generation}", Run { job: none, inputs: [], outputs: [file] })
-  @admit(file, content)
+  var files = Map<FileName, Content>()
+  files[file] = content
+  @publish("{generation}", none, Run { job: none, inputs: [], outputs: [file] }, files)
   @roll_off()
   file
 }
@@ -145,21 +191,84 @@ pub fn Catalog.content(self, file: FileName) -> Content {
   @stored.get(file) else fail Refusal.rolled_off(file)
 }
 
-// Stores a file that was just sealed. A new version takes the place of the old one, if it has one.
-fn Catalog.admit(edit self, file: FileName, content: Content) {
-  require not @stored.has(file)
+// Records a run, and stores its outputs. It's a new step's with that label, or else it repeats one.
+fn Catalog.publish(
+  edit self,
+  label: Str,
+  repeated: StepId?,
+  take run: Run,
+  files: Map<FileName, Content>,
+) {
+  proved require run.outputs == files.keys()
+  claim @history.records(old @history, repeated, run)
+  claim @history.seals(old @history, run.outputs)
+  claim every file: FileName {
+    @stored.get(file) == if files.has(file) { files.get(file) } else { (old @stored).get(file) }
+  }
 
-  @stored[file] = content
-  if file.version == 1 {
-    @groups[file.generation.group].activate(file.generation.number)
+  claim takes_in(@groups, old @groups, files)
+
+  if repeated is some(step) {
+    // allow(slow-guard): it only looks at the files of this one step.
+    @history.add_rerun(step, run)
+  } else {
+    @history.add_step(label, run)
+  }
+
+  add_files(files, edit @stored)
+  activate(files, edit @groups)
+}
+
+fn add_files(files: Map<FileName, Content>, edit stored: Map<FileName, Content>) {
+  proved require every file, _ in files { not stored.has(file) }
+  claim every file: FileName {
+    stored.get(file) == if files.has(file) { files.get(file) } else { (old stored).get(file) }
+  }
+
+  for file, content in files { stored[file] = content }
+}
+
+// Adds each new generation to its group. A new version takes the place of the old one, if it has
+// one.
+fn activate(files: Map<FileName, Content>, edit groups: Map<Name, Group>) {
+  claim takes_in(groups, old groups, files)
+
+  for file, _ in files {
+    invariant has_same_numbering(groups, old groups)
+    invariant every generation: Generation {
+      first = FileName { generation, version: 1 }
+      is_kept_if_newest(
+        groups,
+        generation,
+        is_active(old groups, generation) or (files.has(first) and not _rest.has(first)),
+      )
+    }
+
+    if file.version == 1 {
+      groups[file.generation.group].activate(file.generation.number)
+    }
   }
 }
 
 // Returns the latest version of each generation that is within its group's limit.
 pub fn Catalog.active_files(self) -> Set<FileName> {
+  claim every file: FileName { result.has(file) == @is_current(file) }
+
   var files = Set<FileName>()
   for name, group in @groups {
-    for number in group.active {
+    invariant every file in files { @is_current(file) }
+    invariant every file: FileName {
+      if @is_current(file) and not _rest.has(file.generation.group) { files.has(file) }
+    }
+
+    spec earlier = files
+    for at, number in group.active {
+      invariant every file in files { @is_current(file) }
+      invariant every file in earlier { files.has(file) }
+      invariant every done in group.active[..at] {
+        @history.latest(Generation { group: name, number: done }) is some(file) and files.has(file)
+      }
+
       generation = Generation { group: name, number }
       files.add(@history.latest(generation) else panic("an active generation was sealed"))
     }
@@ -170,7 +279,15 @@ pub fn Catalog.active_files(self) -> Set<FileName> {
 
 // Drops every file that is neither within its group's limit nor pinned by an unfinished job.
 fn Catalog.roll_off(edit self) {
-  claim identical(@jobs, old @jobs)
+  claim identical(self, Catalog { ..old self, stored: @stored })
+  claim every file: FileName {
+    @stored.get(file)
+      == if (old self).is_current(file) or is_held(@jobs, file) {
+        (old @stored).get(file)
+      } else {
+        none
+      }
+  }
 
   active = @active_files()
   holders = @holders()

@@ -62,16 +62,26 @@ pub fn Catalog.job(self, name: Name) -> read Job {
 
 // Returns, for each pinned file, the unfinished jobs that have pinned it.
 pub fn Catalog.holders(self) -> Map<FileName, List<Name>> {
-  claim every _, job in @jobs {
-    if job.state == :running {
-      every _, file in job.pins { result.has(file) }
-    }
-  }
+  claim every file: FileName { result.has(file) == is_held(@jobs, file) }
 
   var holders = Map<FileName, List<Name>>()
   for name, job in @jobs {
+    invariant every file, _ in holders { is_held(@jobs, file) }
+    invariant every other, done in @jobs {
+      if done.state == :running and not _rest.has(other) {
+        every _, file in done.pins { holders.has(file) }
+      }
+    }
+
     if job.state != :running { continue }
-    for _, file in job.pins { holders.get_or_insert(file, []).push_unique(name) }
+    spec earlier = holders
+    for _, file in job.pins {
+      invariant every held, _ in holders { is_held(@jobs, held) }
+      invariant every held, _ in earlier { holders.has(held) }
+      invariant every reference, held in job.pins { _rest.has(reference) or holders.has(held) }
+
+      holders.get_or_insert(file, []).push_unique(name)
+    }
   }
 
   holders

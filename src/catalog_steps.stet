@@ -49,34 +49,27 @@ pub fn Catalog.seal(edit self, job: Name, step: Text) -> List<FileName> {
     succeeds and identical(self, old self)
   }
 
-  // It records one run, with exactly the step's reads and writes.
+  // It records one run, with exactly the step's reads and writes. A planned step's goes under the
+  // step that it repeats.
   claim if succeeds and not (old @jobs)[job].sealed.has(step) {
     (old self).draft_of(job, step) is some(draft)
       and result == draft.outputs.keys()
       and @draft_of(job, step) is none
-      and @records(old self, job, step, Run { job, inputs: draft.inputs.keys(), outputs: result })
+      and @history.records(old @history, (old @jobs)[job].planned.get(step)?.step, Run {
+        job,
+        inputs: draft.inputs.keys(),
+        outputs: result,
+      })
   }
 
   if @job(job).sealed.get(step) is some(outputs) { return outputs }
   draft = @running_job(job).drafts.get(step) else fail Refusal.empty_step(step)
   outputs = draft.outputs.keys()
   run = Run { job, inputs: draft.inputs.keys(), outputs }
-  if @jobs[job].planned.get(step) is some(action) {
-    check_complete(draft, action)
-
-    // allow(slow-guard): it only looks at the files of this one step.
-    @history.add_rerun(action.step, run)
-  } else {
-    @history.add_step("{job}/{step}", run)
-  }
-
-  for file, content in draft.outputs {
-    invariant every kept, before in old @stored { @stored.get(kept) == before }
-
-    @admit(file, content)
-  }
-
+  if @jobs[job].planned.get(step) is some(action) { check_complete(draft, action) }
+  repeated = @jobs[job].planned.get(step)?.step
   @jobs[job].mark_sealed(step, outputs)
+  @publish("{job}/{step}", repeated, run, draft.outputs)
   @roll_off()
   outputs
 }
@@ -84,15 +77,6 @@ pub fn Catalog.seal(edit self, job: Name, step: Text) -> List<FileName> {
 spec fn Catalog.keeps_other_steps(self, before: Catalog, job: Name, step: Text) -> Bool {
   @keeps_other_jobs(before, job) and every other: Text {
     other == step or identical(@draft_of(job, other), before.draft_of(job, other))
-  }
-}
-
-// A planned step's run goes under the step that it repeats, and any other is a new step.
-spec fn Catalog.records(self, before: Catalog, job: Name, step: Text, run: Run) -> Bool {
-  if before.jobs.get(job) is some(found) and found.planned.get(step) is some(action) {
-    @history.adds_rerun(before.history, action.step, run)
-  } else {
-    @history.adds_step(before.history, run)
   }
 }
 

@@ -71,6 +71,26 @@ pub spec fn History.adds_rerun(self, earlier: History, rerun: StepId, run: Run) 
   }
 }
 
+pub spec fn History.records(self, earlier: History, repeated: StepId?, run: Run) -> Bool {
+  if repeated is some(step) { @adds_rerun(earlier, step, run) } else { @adds_step(earlier, run) }
+}
+
+// Whether just these files have been sealed since an earlier history, each as the next version of
+// its generation.
+pub spec fn History.seals(self, earlier: History, files: [FileName]) -> Bool {
+  (every file in files {
+    @latest(file.generation) == file and file.version == earlier.version_count(file.generation) + 1
+  })
+    and every generation: Generation {
+      @latest(generation) == earlier.latest(generation)
+        or (any file in files { file.generation == generation })
+    }
+}
+
+pub spec fn History.version_count(self, generation: Generation) -> Int {
+  if @makers.get(generation) is some(maker) { @steps[maker].runs.size } else { 0 }
+}
+
 pub History is Bytes
 
 pub fn History.new() -> History { History {} }
@@ -104,6 +124,7 @@ pub fn History.add_step(edit self, label: Str, take run: Run) {
   require run.inputs.all(file => @makers.has(file.generation))
   require run.outputs.all(file => not @makers.has(file.generation) and file.version == 1)
   claim @extends(old self) and @adds_step(old self, run) and identical(@bad, old @bad)
+  claim @seals(old self, run.outputs)
 
   for at, output in run.outputs {
     invariant identical(@steps, old @steps) and identical(@bad, old @bad)
@@ -125,6 +146,7 @@ pub fn History.add_rerun(edit self, step: StepId, take run: Run) {
   require run.outputs.all(file => file.version - 1 == @steps[step].runs.size)
   require @steps[step].runs[0].outputs.all(file => run.makes(file.generation))
   claim @extends(old self) and @adds_rerun(old self, step, run) and identical(@bad, old @bad)
+  claim @seals(old self, run.outputs)
 
   @steps[step].runs.push(run)
 }

@@ -32,6 +32,10 @@ pub data Job {
 
 pub fn Job.is_rerun(self) -> Bool { not @planned.is_empty() }
 
+pub spec fn Job.has_pinned(self, file: FileName) -> Bool {
+  any _, pinned in @pins { pinned == file }
+}
+
 // Returns a step's draft, and opens the step if this is the first that it does.
 pub fn Job.draft(edit self, step: Text) -> edit Draft { @drafts.get_or_insert(step, Draft {}) }
 

@@ -1,0 +1,69 @@
+// The terms in which the catalog's claims are written.
+part of catalog
+
+// Whether a generation is within its group's limit.
+spec fn is_active(groups: Map<Name, Group>, generation: Generation) -> Bool {
+  groups.get(generation.group) is some(group) and group.active.has(generation.number)
+}
+
+spec fn Catalog.is_current(self, file: FileName) -> Bool {
+  is_active(@groups, file.generation) and @history.latest(file.generation) == file
+}
+
+spec fn is_held(jobs: Map<Name, Job>, file: FileName) -> Bool {
+  any _, job in jobs { job.state == :running and job.has_pinned(file) }
+}
+
+spec fn Catalog.has_no_spare_file(self) -> Bool {
+  every file, _ in @stored { @is_current(file) or is_held(@jobs, file) }
+}
+
+// A generation that is a candidate is within its limit unless the group is full of newer ones. Any
+// other isn't.
+spec fn is_kept_if_newest(
+  groups: Map<Name, Group>,
+  generation: Generation,
+  is_candidate: Bool,
+) -> Bool {
+  if is_active(groups, generation) {
+    is_candidate
+  } else {
+    not is_candidate
+      or (groups.get(generation.group) is some(group) and group.has_outgrown(generation.number))
+  }
+}
+
+spec fn Catalog.keeps_newest_since(self, before: Catalog) -> Bool {
+  every generation: Generation {
+    is_new = @history.makers.has(generation) and not before.history.makers.has(generation)
+    is_kept_if_newest(@groups, generation, is_active(before.groups, generation) or is_new)
+  }
+}
+
+spec fn has_same_numbering(groups: Map<Name, Group>, before: Map<Name, Group>) -> Bool {
+  (every name, _ in groups { before.has(name) }) and every name, was in before {
+    groups.get(name) is some(group)
+      and group.limit == was.limit
+      and group.last_number == was.last_number
+  }
+}
+
+// Whether the groups have the newest of what they had and of the new generations among some files.
+spec fn takes_in(
+  groups: Map<Name, Group>,
+  before: Map<Name, Group>,
+  files: Map<FileName, Content>,
+) -> Bool {
+  has_same_numbering(groups, before) and every generation: Generation {
+    is_new = files.has(FileName { generation, version: 1 })
+    is_kept_if_newest(groups, generation, is_active(before, generation) or is_new)
+  }
+}
+
+spec fn Catalog.draft_of(self, name: Name, step: Text) -> Draft? {
+  if @jobs.get(name) is some(job) { job.drafts.get(step) } else { none }
+}
+
+spec fn Catalog.keeps_other_jobs(self, before: Catalog, name: Name) -> Bool {
+  every other, job in before.jobs { other == name or identical(@jobs.get(other), some(job)) }
+}
