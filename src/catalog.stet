@@ -18,12 +18,32 @@ pub type Catalog {
   // Only sealed files are stored.
   claim every file, _ in @stored { @history.was_sealed(file) }
 
+  // A group has given out the number of each generation that was sealed, so a new one is unused.
+  claim every generation, _ in @history.makers { is_given_out(@groups, generation) }
+
   // Each generation that is within its group's limit is stored, in its latest version.
   // allow(slow-guard): the loops are nested, but look at each generation once.
   claim every name, group in @groups {
     every number in group.active {
       @history.latest(Generation { group: name, number }) is some(file) and @stored.has(file)
     }
+  }
+
+  // Each file that an unfinished job has pinned is stored, or else has yet to be sealed. Its number
+  // won't be given to anyone else.
+  // allow(slow-guard): the loops are nested, but look at each pin once.
+  claim every _, job in @jobs {
+    job.state != :running or every _, file in job.pins {
+      is_given_out(@groups, file.generation)
+        and (@stored.has(file) or not @history.was_sealed(file))
+    }
+  }
+
+  // An unfinished job has pinned all that its steps are planned to use, and all that they have
+  // used.
+  // allow(slow-guard): it searches the pins only for the few files of the open steps.
+  claim every _, job in @jobs {
+    job.state != :running or (job.pins_plan() and job.pins_drafts())
   }
 
   // Nothing else is stored, unless an unfinished job holds it. A new catalog starts out that way.
@@ -172,6 +192,13 @@ pub fn Catalog.put(edit self, name: Name, content: Content) -> FileName {
 
 // Returns the file that a reference means now. It was sealed once, but may have rolled off.
 pub fn Catalog.resolve(self, reference: Reference) -> FileName {
+  claim if succeeds { @means(reference, result) }
+
+  // It's refused only if there's no such file.
+  claim every file: FileName {
+    if @means(reference, file) { succeeds }
+  }
+
   group = @groups.get(reference.group) else fail Refusal.unknown_group(reference.group)
   wanted = match reference.selector {
     :back(count) => group.back(count)
@@ -215,6 +242,10 @@ fn Catalog.publish(
     @history.add_step(label, run)
   }
 
+  prove every file: FileName {
+    if @history.was_sealed(file) { files.has(file) or (old @history).was_sealed(file) }
+  }
+
   add_files(files, edit @stored)
   activate(files, edit @groups)
 }
@@ -232,6 +263,7 @@ fn add_files(files: Map<FileName, Content>, edit stored: Map<FileName, Content>)
 // one.
 fn activate(files: Map<FileName, Content>, edit groups: Map<Name, Group>) {
   claim takes_in(groups, old groups, files)
+  claim every file, _ in files { file.version > 1 or is_given_out(groups, file.generation) }
 
   for file, _ in files {
     invariant has_same_numbering(groups, old groups)

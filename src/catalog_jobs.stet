@@ -9,6 +9,20 @@ pub fn Catalog.start(edit self, name: Name, references: Set<Reference>) {
     @jobs[name].state == :running and @jobs[name].drafts.is_empty()
   }
 
+  // Each name is pinned to the file that it means now, or to a number that nobody has been given.
+  claim if succeeds and not (old @jobs).has(name) {
+    (old self).is_pinning(@jobs[name].pins, references) and not @jobs[name].is_rerun()
+  }
+
+  // So it's never to write a generation that exists, or that another job is to write.
+  claim if succeeds and not (old @jobs).has(name) {
+    every reference, file in @jobs[name].pins {
+      if reference.selector is :ahead(_) {
+        not @history.makers.has(file.generation) and not is_held(old @jobs, file)
+      }
+    }
+  }
+
   // A job never starts with an input that is already gone.
   claim if succeeds and not (old @jobs).has(name) {
     every reference, file in @jobs[name].pins {
@@ -22,13 +36,41 @@ pub fn Catalog.start(edit self, name: Name, references: Set<Reference>) {
   }
 
   for reference in references { @check_addition(reference, references) }
-  var pins = Map<Reference, FileName>()
-  for reference in references { pins[reference] = @file_to_pin(reference) }
-  for reference in references {
-    if reference.selector is :ahead(_) { _ = @groups[reference.group].reserve() }
+  pins = @pins_for(references)
+  prove every reference, file in pins {
+    if reference.selector is :ahead(_) {
+      not is_given_out(@groups, file.generation)
+    } else {
+      @stored.has(file)
+    }
   }
 
+  reserve(pins, edit @groups)
   @jobs[name] = Job { pins }
+}
+
+fn Catalog.pins_for(self, references: Set<Reference>) -> Map<Reference, FileName> {
+  claim if succeeds { @is_pinning(result, references) }
+
+  var pins = Map<Reference, FileName>()
+  for reference in references { pins[reference] = @file_to_pin(reference) }
+  pins
+}
+
+// Gives out the numbers of the new generations among a job's pins.
+fn reserve(pins: Map<Reference, FileName>, edit groups: Map<Name, Group>) {
+  claim every _, file in pins { is_given_out(groups, file.generation) }
+  claim every name, _ in groups { (old groups).has(name) }
+  claim every name, was in old groups {
+    groups.get(name) is some(group)
+      and group.limit == was.limit
+      and group.active == was.active
+      and group.last_number >= was.last_number
+  }
+
+  for _, file in pins {
+    groups[file.generation.group].reserve_up_to(file.generation.number)
+  }
 }
 
 // Discards what the job's open steps have done, since they will run again from their start.
@@ -130,6 +172,8 @@ fn Catalog.job_adding_to(self, group: Name) -> Name? {
 }
 
 fn Catalog.file_to_pin(self, reference: Reference) -> FileName {
+  claim if succeeds { @is_pin(reference, result) }
+
   if reference.selector is :ahead(count) {
     group = @groups.get(reference.group) else fail Refusal.unknown_group(reference.group)
     generation = Generation { group: reference.group, number: group.last_number + count }

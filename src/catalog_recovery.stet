@@ -41,13 +41,51 @@ pub fn Catalog.start_rerun(edit self, name: Name, allows_blocked: Bool) {
   }
 
   if plan.actions.is_empty() { fail Refusal.nothing_to_rerun }
-  var job = Job { pins: Map() }
-  for action in plan.actions {
-    job.planned[@history.steps[action.step].label] = action
-    for file in action.inputs + action.outputs { job.pins[file.generation.reference()] = file }
+  @jobs[name] = job_for(plan, @history)
+}
+
+// Returns a job that has each of a plan's actions under its step's label, and pins their files.
+fn job_for(plan: Plan, history: History) -> Job {
+  proved require every action in plan.actions {
+    action.step < history.steps.size
+      and (every file in action.inputs { plan.leaves_latest(file, history) })
+      and (every file in action.outputs { plan.leaves_latest(file, history) })
   }
 
-  @jobs[name] = job
+  claim result.state == :running and result.drafts.is_empty() and result.sealed.is_empty()
+  claim result.planned.values() == plan.actions
+  claim every label, action in result.planned {
+    plan.actions.has(action) and history.steps[action.step].label == label
+  }
+
+  claim every action in plan.actions {
+    result.planned.get(history.steps[action.step].label) == action
+  }
+
+  claim result.pins_plan()
+  claim every _, file in result.pins { plan.names(file) }
+
+  var planned = Map<Text, Action>()
+  for action in plan.actions {
+    label = history.steps[action.step].label
+    if planned.has(label) { panic("no two steps have the same label") }
+    planned[label] = action
+  }
+
+  Job { pins: pins_by_generation(plan.files()), planned }
+}
+
+fn pins_by_generation(files: [FileName]) -> Map<Reference, FileName> {
+  proved require every a in files {
+    every b in files { a.generation != b.generation or a == b }
+  }
+
+  claim every file in files { result.get(file.generation.reference()) == file }
+  claim every _, file in result { files.has(file) }
+
+  var pins = Map<Reference, FileName>()
+  for file in files { pins[file.generation.reference()] = file }
+  pins
 }
 
 // Returns what a reference means to a step that is being rerun. The names of its first job still

@@ -1,6 +1,10 @@
 // The terms in which the catalog's claims are written.
 part of catalog
 
+spec fn is_given_out(groups: Map<Name, Group>, generation: Generation) -> Bool {
+  groups.get(generation.group) is some(group) and generation.number <= group.last_number
+}
+
 // Whether a generation is within its group's limit.
 spec fn is_active(groups: Map<Name, Group>, generation: Generation) -> Bool {
   groups.get(generation.group) is some(group) and group.active.has(generation.number)
@@ -58,6 +62,40 @@ spec fn takes_in(
     is_new = files.has(FileName { generation, version: 1 })
     is_kept_if_newest(groups, generation, is_active(before, generation) or is_new)
   }
+}
+
+// Whether a reference means this sealed file now.
+spec fn Catalog.means(self, reference: Reference, file: FileName) -> Bool {
+  number = file.generation.number
+  file.generation.group == reference.group
+    and @groups.get(reference.group) is some(group)
+    and match reference.selector {
+      :back(count) => @is_current(file) and group.active.count(other => other > number) == count
+      :ahead(_) => false
+      :numbered(wanted) => number == wanted and @history.latest(file.generation) == file
+      :exact(wanted, version) =>
+        number == wanted and file.version == version and @history.was_sealed(file)
+    }
+}
+
+spec fn Catalog.is_pin(self, reference: Reference, file: FileName) -> Bool {
+  if reference.selector is :ahead(count) {
+    @groups.get(reference.group) is some(group)
+      and file.generation.group == reference.group
+      and file.generation.number == group.last_number + count
+      and file.version == 1
+  } else {
+    @means(reference, file) and @stored.has(file)
+  }
+}
+
+spec fn Catalog.is_pinning(
+  self,
+  pins: Map<Reference, FileName>,
+  references: Set<Reference>,
+) -> Bool {
+  (every reference in references { pins.has(reference) })
+    and every reference, file in pins { references.has(reference) and @is_pin(reference, file) }
 }
 
 spec fn Catalog.draft_of(self, name: Name, step: Text) -> Draft? {

@@ -7,6 +7,9 @@ pub fn Catalog.read(edit self, job: Name, step: Text, reference: Reference) -> F
     @jobs[job].is_rerun() or @jobs[job].pins.get(reference) == result
   }
 
+  // It's never a file that has rolled off.
+  claim if succeeds { @stored.has(result) }
+
   // The step has then read that file as well, and nothing else has changed in any draft.
   claim @keeps_other_steps(old self, job, step)
   claim if succeeds {
@@ -49,6 +52,13 @@ pub fn Catalog.seal(edit self, job: Name, step: Text) -> List<FileName> {
     succeeds and identical(self, old self)
   }
 
+  // Each output is stored as it was written, even if its generation is already past its limit.
+  claim if succeeds
+      and (old self).draft_of(job, step) is some(draft)
+      and not (old @jobs)[job].sealed.has(step) {
+    every file, content in draft.outputs { @stored.get(file) == content }
+  }
+
   // It records one run, with exactly the step's reads and writes. A planned step's goes under the
   // step that it repeats.
   claim if succeeds and not (old @jobs)[job].sealed.has(step) {
@@ -82,6 +92,10 @@ spec fn Catalog.keeps_other_steps(self, before: Catalog, job: Name, step: Text) 
 
 // Returns what a reference means to a step that is still open.
 fn Catalog.file_for_step(self, name: Name, step: Text, reference: Reference) -> FileName {
+  claim if succeeds {
+    @jobs.get(name) is some(job) and job.state == :running and job.has_pinned(result)
+  }
+
   job = @running_job(name)
   if job.sealed.has(step) { fail Refusal.step_sealed(step) }
   if job.is_rerun() {

@@ -44,6 +44,9 @@ pub fn Group.reserve(edit self) -> Number {
   @last_number
 }
 
+// Gives out each number up to this one that hasn't been given out yet.
+pub fn Group.reserve_up_to(edit self, number: Number) { @last_number = max(@last_number, number) }
+
 // Adds a generation that was just sealed. Jobs may seal in another order than they reserved.
 pub fn Group.activate(edit self, number: Number) {
   require number <= @last_number and not @active.has(number)

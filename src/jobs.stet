@@ -36,6 +36,22 @@ pub spec fn Job.has_pinned(self, file: FileName) -> Bool {
   any _, pinned in @pins { pinned == file }
 }
 
+pub spec fn Job.pins_plan(self) -> Bool {
+  every _, action in @planned { @pins_action(action) }
+}
+
+pub spec fn Job.pins_action(self, action: Action) -> Bool {
+  (every file in action.inputs { @pins.get(file.generation.reference()) == file })
+    and (every file in action.outputs { @pins.get(file.generation.reference()) == file })
+}
+
+pub spec fn Job.pins_drafts(self) -> Bool {
+  every _, draft in @drafts {
+    (every file in draft.inputs { @has_pinned(file) })
+      and (every file, _ in draft.outputs { @has_pinned(file) })
+  }
+}
+
 // Returns a step's draft, and opens the step if this is the first that it does.
 pub fn Job.draft(edit self, step: Text) -> edit Draft { @drafts.get_or_insert(step, Draft {}) }
 

@@ -17,6 +17,13 @@ pub data Blocked { step: StepId, missing: FileName }
 
 pub data Plan { actions: List<Action> = [], blocked: List<Blocked> = [] }
 
+// Returns each file that an action reads or writes, in the order of the actions.
+pub fn Plan.files(self) -> List<FileName> {
+  claim every file: FileName { result.has(file) == @names(file) }
+
+  @actions.flat_map(action => action.inputs + action.outputs)
+}
+
 pub fn make(history: History, stored: Map<FileName, Content>) -> Plan {
   spec now = Situation { history, stored, tainted: history.tainted() }
 
