@@ -46,6 +46,25 @@ pub type Catalog {
     job.state != :running or (job.pins_plan() and job.pins_drafts())
   }
 
+  // Each file that an unfinished rerun has pinned is stored, or one of its own steps is to write
+  // it.
+  // allow(slow-guard): the loops are nested, but look at each pin once.
+  claim every _, job in @jobs {
+    not job.is_running_rerun()
+      or every _, file in job.pins { @stored.has(file) or job.is_to_write(file, @history) }
+  }
+
+  // Each step that it has still to seal is to write the next version of that step's generations.
+  // allow(slow-guard): the loops are nested, but look at each planned step once.
+  claim every _, job in @jobs { not job.is_running_rerun() or job.is_on_course(@history) }
+
+  // One rerun runs at a time.
+  // allow(slow-guard): the inner loop runs once, since only one job passes the test.
+  claim every name, job in @jobs {
+    not job.is_running_rerun()
+      or every other, rival in @jobs { other == name or not rival.is_running_rerun() }
+  }
+
   // Nothing else is stored, unless an unfinished job holds it. A new catalog starts out that way.
   // It would be slow to test this of each catalog that is loaded.
   claim every pub method {
@@ -227,6 +246,12 @@ fn Catalog.publish(
   files: Map<FileName, Content>,
 ) {
   proved require run.outputs == files.keys()
+  proved require every _, job in @jobs {
+    if job.state == :running {
+      every step, action in job.planned { job.sealed.has(step) or action.step != repeated }
+    }
+  }
+
   claim @history.records(old @history, repeated, run)
   claim @history.seals(old @history, run.outputs)
   claim every file: FileName {

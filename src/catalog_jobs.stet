@@ -85,6 +85,13 @@ pub fn Catalog.restart(edit self, name: Name) {
 
 pub fn Catalog.finish(edit self, name: Name) {
   claim @keeps_other_jobs(old self, name)
+  claim if succeeds { @jobs[name].state == :finished }
+
+  // A job doesn't finish with a step that is open, or that is planned and isn't sealed.
+  claim if succeeds and (old @jobs)[name].state == :running {
+    job = (old @jobs)[name]
+    job.drafts.is_empty() and every step, _ in job.planned { job.sealed.has(step) }
+  }
 
   job = @job(name)
   if job.state == :running and job.unsealed_step() is some(step) { fail Refusal.step_open(step) }
@@ -94,6 +101,8 @@ pub fn Catalog.finish(edit self, name: Name) {
 // Discards the job's open steps. Those that it has sealed stay.
 pub fn Catalog.abandon(edit self, name: Name) {
   claim @keeps_other_jobs(old self, name)
+  claim if succeeds { @jobs[name].state == :abandoned }
+  claim succeeds == ((old @jobs).get(name) is some(job) and job.state != :finished)
 
   @end(name, :abandoned)
 }

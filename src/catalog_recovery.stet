@@ -25,6 +25,14 @@ pub fn Catalog.start_rerun(edit self, name: Name, allows_blocked: Bool) {
     @jobs[name].state == :running and @jobs[name].drafts.is_empty()
   }
 
+  // The job has just the plan's steps, in order, and pins just their files.
+  claim if succeeds and not (old @jobs).has(name) {
+    plan = plans.make(old @history, old @stored)
+    @jobs[name].planned.values() == plan.actions
+      and (every _, file in @jobs[name].pins { plan.names(file) })
+      and (allows_blocked or plan.blocked.is_empty())
+  }
+
   if @jobs.has(name) {
     if not @running_job(name).is_rerun() { fail Refusal.other_names(name) }
     return @restart(name)
@@ -41,7 +49,29 @@ pub fn Catalog.start_rerun(edit self, name: Name, allows_blocked: Bool) {
   }
 
   if plan.actions.is_empty() { fail Refusal.nothing_to_rerun }
-  @jobs[name] = job_for(plan, @history)
+  job = job_for(plan, @history)
+  prove every action in plan.actions {
+    every file in action.outputs { job.is_to_write(file, @history) }
+  }
+
+  prove every action in plan.actions {
+    every file in action.inputs { @stored.has(file) or job.is_to_write(file, @history) }
+  }
+
+  prove job.is_on_course(@history)
+
+  // Every file that it pins is stored, or is a version that hasn't been made yet.
+  prove every action in plan.actions {
+    every file in action.outputs {
+      @history.makers.has(file.generation) and not @history.was_sealed(file)
+    }
+  }
+
+  prove every _, file in job.pins {
+    @history.makers.has(file.generation) and (@stored.has(file) or not @history.was_sealed(file))
+  }
+
+  @jobs[name] = job
 }
 
 // Returns a job that has each of a plan's actions under its step's label, and pins their files.
@@ -91,17 +121,29 @@ fn pins_by_generation(files: [FileName]) -> Map<Reference, FileName> {
 // Returns what a reference means to a step that is being rerun. The names of its first job still
 // mean the same generations, so its program needn't change.
 fn Catalog.file_for_action(self, action: Action, reference: Reference) -> FileName? {
+  claim if result is some(file) { action.names(file) and @means_again(action, reference, file) }
+  claim if result is none {
+    every file: FileName {
+      not (action.names(file) and @means_again(action, reference, file))
+    }
+  }
+
   first_job = @history.steps[action.step].runs[0].job
   first_file = if first_job is some(job) { @jobs[job].pins.get(reference) } else { none }
-  (action.inputs + action.outputs).first_where(file => {
-    file.generation == first_file?.generation
-      or reference == file.generation.reference()
-      or reference == file.reference()
-  })
+  files = action.inputs + action.outputs
+  if first_file is some(first) {
+    return files.first_where(file => file.generation == first.generation)
+  }
+
+  files.first_where(
+    file => reference == file.generation.reference() or reference == file.reference()
+  )
 }
 
 // A rerun clears its step's taint, so it has to redo all of that step.
 fn check_complete(draft: Draft, action: Action) {
+  claim succeeds == draft.completes(action)
+
   for file in action.inputs {
     if not draft.inputs.has(file) { fail Refusal.not_read(file) }
   }

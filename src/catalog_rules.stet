@@ -78,6 +78,49 @@ spec fn Catalog.means(self, reference: Reference, file: FileName) -> Bool {
     }
 }
 
+// Whether a reference can mean a file to a step that is being rerun. A name that the step's first
+// job pinned means the generation that it did then. Any other has to spell the file out.
+spec fn Catalog.means_again(self, action: Action, reference: Reference, file: FileName) -> Bool {
+  if @history.steps.get(action.step) is some(step)
+      and step.runs[0].job is some(name)
+      and @jobs.get(name) is some(job)
+      and job.pins.get(reference) is some(first) {
+    file.generation == first.generation
+  } else {
+    reference.group == file.generation.group and match reference.selector {
+      :numbered(number) => number == file.generation.number
+      :exact(number, version) => number == file.generation.number and version == file.version
+      :back(_) | :ahead(_) => false
+    }
+  }
+}
+
+// Whether a reference means a file to a step of a job.
+spec fn Catalog.means_to_step(
+  self,
+  name: Name,
+  step: Text,
+  reference: Reference,
+  file: FileName,
+) -> Bool {
+  @jobs.get(name) is some(job)
+    and if job.planned.is_empty() {
+      job.pins.get(reference) == file
+    } else {
+      job.planned.get(step) is some(action)
+        and action.names(file)
+        and @means_again(action, reference, file)
+    }
+}
+
+// Whether a step has a valid name and isn't sealed, and its job is unfinished.
+spec fn Catalog.may_work(self, name: Name, step: Text) -> Bool {
+  @jobs.get(name) is some(job)
+    and job.state == :running
+    and not job.sealed.has(step)
+    and if job.planned.is_empty() { names.is_name(step) } else { job.planned.has(step) }
+}
+
 spec fn Catalog.is_pin(self, reference: Reference, file: FileName) -> Bool {
   if reference.selector is :ahead(count) {
     @groups.get(reference.group) is some(group)
@@ -104,4 +147,10 @@ spec fn Catalog.draft_of(self, name: Name, step: Text) -> Draft? {
 
 spec fn Catalog.keeps_other_jobs(self, before: Catalog, name: Name) -> Bool {
   every other, job in before.jobs { other == name or identical(@jobs.get(other), some(job)) }
+}
+
+spec fn Catalog.keeps_other_steps(self, before: Catalog, job: Name, step: Text) -> Bool {
+  @keeps_other_jobs(before, job) and every other: Text {
+    other == step or identical(@draft_of(job, other), before.draft_of(job, other))
+  }
 }

@@ -7,6 +7,23 @@ pub fn Catalog.read(edit self, job: Name, step: Text, reference: Reference) -> F
     @jobs[job].is_rerun() or @jobs[job].pins.get(reference) == result
   }
 
+  // In a rerun, it's one of the step's planned inputs, from the generation that the name first
+  // meant.
+  claim if succeeds and @jobs[job].is_rerun() {
+    @jobs[job].planned.get(step) is some(action)
+      and action.inputs.has(result)
+      and (old self).means_again(action, reference, result)
+  }
+
+  // A step that isn't sealed can read any sealed file that a name means to it.
+  claim every file: FileName {
+    if (old self).may_work(job, step)
+        and (old self).means_to_step(job, step, reference, file)
+        and @history.was_sealed(file) {
+      succeeds and result == file
+    }
+  }
+
   // It's never a file that has rolled off.
   claim if succeeds { @stored.has(result) }
 
@@ -29,9 +46,11 @@ pub fn Catalog.write(edit self, job: Name, step: Text, reference: Reference, con
   // draft.
   claim @keeps_other_steps(old self, job, step)
   claim if succeeds {
-    file = (old self).file_for_step(job, step, reference)
-    @draft_of(job, step) is some(draft)
-      and draft.adds_output((old self).draft_of(job, step), file, content)
+    @draft_of(job, step) is some(draft) and any file, _ in draft.outputs {
+      (old self).means_to_step(job, step, reference, file)
+        and not @history.was_sealed(file)
+        and draft.adds_output((old self).draft_of(job, step), file, content)
+    }
   }
 
   file = @file_for_step(job, step, reference)
@@ -59,6 +78,13 @@ pub fn Catalog.seal(edit self, job: Name, step: Text) -> List<FileName> {
     every file, content in draft.outputs { @stored.get(file) == content }
   }
 
+  // A planned step is sealed only when it has read and written all that its plan lists.
+  claim if succeeds
+      and not (old @jobs)[job].sealed.has(step)
+      and (old @jobs)[job].planned.get(step) is some(action) {
+    (old self).draft_of(job, step) is some(draft) and draft.completes(action)
+  }
+
   // It records one run, with exactly the step's reads and writes. A planned step's goes under the
   // step that it repeats.
   claim if succeeds and not (old @jobs)[job].sealed.has(step) {
@@ -84,16 +110,20 @@ pub fn Catalog.seal(edit self, job: Name, step: Text) -> List<FileName> {
   outputs
 }
 
-spec fn Catalog.keeps_other_steps(self, before: Catalog, job: Name, step: Text) -> Bool {
-  @keeps_other_jobs(before, job) and every other: Text {
-    other == step or identical(@draft_of(job, other), before.draft_of(job, other))
-  }
-}
-
 // Returns what a reference means to a step that is still open.
 fn Catalog.file_for_step(self, name: Name, step: Text, reference: Reference) -> FileName {
   claim if succeeds {
     @jobs.get(name) is some(job) and job.state == :running and job.has_pinned(result)
+  }
+
+  claim if succeeds {
+    @may_work(name, step) and @means_to_step(name, step, reference, result)
+  }
+
+  claim every file: FileName {
+    if @may_work(name, step) and @means_to_step(name, step, reference, file) {
+      succeeds and result == file
+    }
   }
 
   job = @running_job(name)

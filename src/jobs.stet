@@ -1,4 +1,5 @@
 // One job: the names that were fixed for it, and how far it has got.
+import ./history { History }
 import ./names { Content, FileName, Reference }
 import ./plans { Action }
 
@@ -22,6 +23,11 @@ pub spec fn Draft.adds_output(self, before: Draft?, added: FileName, content: Co
   }
 }
 
+pub spec fn Draft.completes(self, action: Action) -> Bool {
+  (every file in action.inputs { @inputs.has(file) })
+    and every file in action.outputs { @outputs.has(file) }
+}
+
 pub data Job {
   state: State = :running,
   pins: Map<Reference, FileName>,  // what each name means to this job, for as long as it exists
@@ -31,6 +37,25 @@ pub data Job {
 }
 
 pub fn Job.is_rerun(self) -> Bool { not @planned.is_empty() }
+
+pub spec fn Job.is_running_rerun(self) -> Bool { @state == :running and not @planned.is_empty() }
+
+pub spec fn Job.is_to_write(self, file: FileName, history: History) -> Bool {
+  history.makers.get(file.generation) is some(maker)
+    and history.steps.get(maker) is some(step)
+    and @planned.get(step.label) is some(action)
+    and action.outputs.has(file)
+}
+
+pub spec fn Job.is_on_course(self, history: History) -> Bool {
+  every label, action in @planned {
+    history.steps.get(action.step) is some(step)
+      and step.label == label
+      and (@sealed.has(label) or every file in action.outputs {
+        history.makers.get(file.generation) == action.step and file.version - 1 == step.runs.size
+      })
+  }
+}
 
 pub spec fn Job.has_pinned(self, file: FileName) -> Bool {
   any _, pinned in @pins { pinned == file }

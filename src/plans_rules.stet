@@ -18,8 +18,10 @@ pub spec fn Action.repeats_step(self, history: History) -> Bool {
 }
 
 pub spec fn Plan.names(self, file: FileName) -> Bool {
-  any action in @actions { action.inputs.has(file) or action.outputs.has(file) }
+  any action in @actions { action.names(file) }
 }
+
+pub spec fn Action.names(self, file: FileName) -> Bool { @inputs.has(file) or @outputs.has(file) }
 
 // Whether a file will be the latest version of its generation once the plan is carried out.
 pub spec fn Plan.leaves_latest(self, file: FileName, history: History) -> Bool {
