@@ -353,11 +353,19 @@ fn Catalog.roll_off(edit self) {
 
 // Returns all that the store has to keep: the sealed files, and what open steps have written.
 pub fn Catalog.files_to_keep(self) -> List<(FileName, Content)> {
+  claim every entry: (FileName, Content) { result.has(entry) == @needs(entry.0, entry.1) }
+
   var files = @stored.map((file, content) => (copy file, content))
   for _, job in @jobs {
-    for _, draft in job.drafts {
-      for file, content in draft.outputs { files.push((file, content)) }
+    invariant every entry in files { @needs(entry.0, entry.1) }
+    invariant every file, content in @stored { files.has((file, content)) }
+    invariant every name, done in @jobs {
+      _rest.has(name) or every entry: (FileName, Content) {
+        if done.has_written(entry.0, entry.1) { files.has(entry) }
+      }
     }
+
+    files.append(job.unsealed_outputs())
   }
 
   files

@@ -141,6 +141,11 @@ spec fn Catalog.is_pinning(
     and every reference, file in pins { references.has(reference) and @is_pin(reference, file) }
 }
 
+// Whether a file with these bytes is stored, or is what an open step has written.
+pub spec fn Catalog.needs(self, file: FileName, content: Content) -> Bool {
+  @stored.get(file) == content or any _, job in @jobs { job.has_written(file, content) }
+}
+
 spec fn Catalog.draft_of(self, name: Name, step: Text) -> Draft? {
   if @jobs.get(name) is some(job) { job.drafts.get(step) } else { none }
 }

@@ -57,6 +57,10 @@ pub spec fn Job.is_on_course(self, history: History) -> Bool {
   }
 }
 
+pub spec fn Job.has_written(self, file: FileName, content: Content) -> Bool {
+  any _, draft in @drafts { draft.outputs.get(file) == content }
+}
+
 pub spec fn Job.has_pinned(self, file: FileName) -> Bool {
   any _, pinned in @pins { pinned == file }
 }
@@ -91,6 +95,23 @@ pub fn Job.writer_of(self, file: FileName) -> Text? {
   }
 
   none
+}
+
+// Returns what the open steps have written.
+pub fn Job.unsealed_outputs(self) -> List<(FileName, Content)> {
+  claim every entry: (FileName, Content) { result.has(entry) == @has_written(entry.0, entry.1) }
+
+  var files = List<(FileName, Content)>()
+  for _, draft in @drafts {
+    invariant every entry in files { @has_written(entry.0, entry.1) }
+    invariant every step, done in @drafts {
+      _rest.has(step) or every file, content in done.outputs { files.has((file, content)) }
+    }
+
+    files.append(draft.outputs.map((file, content) => (copy file, content)))
+  }
+
+  files
 }
 
 // Returns a step that is open, or that is planned and hasn't begun.

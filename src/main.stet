@@ -41,6 +41,18 @@ data RerunOptions {
 
 Options is cli.Cli { catalog as "CATALOG", command as "COMMAND" }
 
+// Only the store writes, and it removes a file's bytes only in the sweep that follows a save.
+claim never uses files except [
+  files.read,
+  store.create,
+  store.change,
+  store.change_with_file,
+  store.lock,
+]
+
+claim never uses store.remove_content except [store.sweep_files]
+claim never uses store.sweep_files except [store.change]
+
 const exit_refused: u8 = 1
 const exit_usage: u8 = 2
 const exit_blocked: u8 = 3

@@ -57,6 +57,12 @@ pub fn change<T: Owned, E>(
   dir: Path,
   apply: fn(edit Catalog) -> T fails E | io.Error | Problem,
 ) -> T {
+  // Files are swept only by a catalog that has just been saved.
+  claim before sweep_files(_, swept) { last save(_, saved) returned _ and identical(saved, swept) }
+
+  // A change that is reported as done has been saved.
+  claim if succeeds { save returned _ }
+
   _lock = lock(dir)
   var catalog = load(dir)
   outcome = apply(edit catalog)
@@ -162,7 +168,9 @@ fn decode(saved: [u8]) -> Catalog? {
   bytes.try_decode<Catalog>(body)
 }
 
-fn content_path(dir: Path, content: Content) -> Path { "{dir}/files/{codec.hex(content.sha256)}" }
+fn content_name(content: Content) -> Text { codec.hex(content.sha256) }
+
+fn content_path(dir: Path, content: Content) -> Path { "{dir}/files/{content_name(content)}" }
 
 fn content_of(hash: Sha256) -> Content { Content { size: hash.size(), sha256: hash.digest() } }
 
@@ -188,11 +196,22 @@ fn receive(source: Path?, file: io.File) -> Content {
 
 // Removes the files that have rolled off, and those that a crash left behind.
 fn sweep_files(dir: Path, catalog: Catalog) {
-  needed = Set.of(catalog.files_to_keep().map(((_, content)) => codec.hex(content.sha256)))
+  // It never removes the bytes of a stored file, or of an open step's output.
+  claim before remove_content(folder, name) {
+    folder == dir and every entry: (FileName, Content) {
+      if catalog.needs(entry.0, entry.1) { name != content_name(entry.1) }
+    }
+  }
+
+  claim never uses files except [files.read, remove_content]
+
+  needed = Set.of(catalog.files_to_keep().map(((_, content)) => content_name(content)))
   for name in io.list_names("{dir}/files") {
-    if not needed.has(name) { io.remove("{dir}/files/{name}", durable: false) }
+    if not needed.has(name) { remove_content(dir, name) }
   }
 }
+
+fn remove_content(dir: Path, name: Str) { io.remove("{dir}/files/{name}", durable: false) }
 
 // Removes the incoming files whose writers have died.
 fn sweep_incoming(dir: Path) {
