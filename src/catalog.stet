@@ -111,6 +111,13 @@ pub type Catalog {
     every file, content in old @stored { not @stored.has(file) or @stored.get(file) == content }
   }
 
+  // A file is only stored as it's sealed, so one that has rolled off can't come back changed.
+  claim every method {
+    every file, _ in @stored {
+      (old @stored).has(file) or not (old @history).was_sealed(file)
+    }
+  }
+
   // A job only stops being unfinished by `finish` or `abandon`.
   claim every method except [finish, abandon, end] {
     every name, job in old @jobs { @jobs.get(name) is some(now) and now.state == job.state }
@@ -264,6 +271,7 @@ fn Catalog.publish(
     // allow(slow-guard): it only looks at the files of this one step.
     @history.add_rerun(step, run)
   } else {
+    // allow(slow-guard): so does this.
     @history.add_step(label, run)
   }
 
@@ -302,6 +310,7 @@ fn activate(files: Map<FileName, Content>, edit groups: Map<Name, Group>) {
     }
 
     if file.version == 1 {
+      // allow(slow-guard): it searches a list that `activate` then sorts.
       groups[file.generation.group].activate(file.generation.number)
     }
   }
