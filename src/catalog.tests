@@ -141,3 +141,62 @@ test "the highest number is current, whichever was sealed last" {
   _ = catalog.seal("j", "a")
   expect (catalog.meaning("in@0"), catalog.meaning("in@-1")) == ("in#3v1", "in#2v1")
 }
+
+test "an output that is past its limit when it's sealed stays until its job ends" {
+  var catalog = with_inputs(limit: 1, count: 1)
+  catalog.begin("j", "in@+1")
+  _ = catalog.put("in", content(7))
+  catalog.writes("j", "a", "in@+1")
+  _ = catalog.seal("j", "a")
+  expect catalog.meaning("in@0") == "in#3v1"
+  expect catalog.reads("j", "b", "in@+1") == "in#2v1"
+  catalog.abandon("j")
+  expect catalog.stored_names() == "in#3v1"
+}
+
+test "a generation that is sealed late takes a free place, behind newer ones that are gone" {
+  var catalog = with_inputs(limit: 1, count: 0)
+  catalog.begin("j", "in@+1")
+  for size in 0..2 { _ = catalog.put("in", content(size)) }
+  catalog.set_limit("in", 3)
+  catalog.writes("j", "a", "in@+1")
+  _ = catalog.seal("j", "a")
+  expect (catalog.meaning("in@0"), catalog.meaning("in@-1")) == ("in#3v1", "in#1v1")
+}
+
+test "a group has to be defined before it's used" {
+  var catalog = with_inputs(limit: 1, count: 1)
+  expect catalog.set_limit("out", 1) fails :unknown_group("out")
+  expect catalog.begin("j", each("out@0", "out@+1")) fails :unknown_group("out")
+}
+
+test "a job may update a group once the other job's generation is sealed" {
+  var catalog = with_inputs(limit: 5, count: 1)
+  catalog.begin("a", "in@0 in@+1")
+  catalog.writes("a", "s", "in@+1")
+  _ = catalog.seal("a", "s")
+  catalog.begin("b", "in@0 in@+1")
+  expect catalog.pinned("b") == "in#2v1 in#3v1"
+}
+
+test "a rerun and an ordinary job can't restart each other" {
+  var catalog = with_inputs(limit: 1, count: 1)
+  catalog.begin("night", "in@0")
+  _ = catalog.mark_bad(parse_reference("in@0"))
+  expect catalog.start_rerun("night", allows_blocked: false) fails :other_names("night")
+  catalog.start_rerun("fix", allows_blocked: false)
+  expect catalog.begin("fix", "in@0") fails :other_names("fix")
+}
+
+test "in a rerun, a name for the bad version means its correction" {
+  var catalog = with_inputs(limit: 1, count: 1)
+  catalog.begin("j", "in#1v1")
+  _ = catalog.reads("j", "s", "in#1v1")
+  _ = catalog.seal("j", "s")
+  _ = catalog.mark_bad(parse_reference("in@0"))
+  catalog.start_rerun("fix", allows_blocked: false)
+  catalog.writes("fix", "in#1", "in#1")
+  _ = catalog.seal("fix", "in#1")
+  expect catalog.reads("fix", "j/s", each("in#1v1", "in#1", "in#1v2")) == "in#1v2"
+  expect catalog.reads("j", "t", "in#1v1") == "in#1v1"
+}

@@ -428,3 +428,43 @@ test "a refused write leaves nothing on the disk" with scenarios {
     expect incoming_count() == 0 and read_file(stored_path("new\n")) is none
   })
 }
+
+test "init leaves alone a folder whose files a sweep would remove" with scenarios {
+  path = each("c/files/letter", "c/incoming/letter")
+  scenarios.run(main, autostart: false, files: [(path, "mine\n")], () => {
+    expect_error("init", 4, "that folder already has a catalog or other files")
+    expect run_command(each("c define in 1", "c put in -")).stderr.contains("no catalog")
+    expect read_file(path) == "mine\n"
+  })
+}
+
+test "a read is recorded even if the file then can't be printed" with scenarios {
+  with_open_step(() => {
+    write_file(stored_path("two\n"), "twp\n")
+    expect_error("read night post in@0", 4, "the stored copy of in#2v1 is lost or damaged")
+    expect gens("status night").contains("  read in#2v1\n")
+  })
+}
+
+test "a file's lineage outlives it" with scenarios {
+  with_two_nights(() => {
+    expect gens("lineage 'work#1'")
+      == "work#1v1 rolled off\nmade by sort1/s\nfrom in#1v1\nread by post1/s\n"
+  })
+}
+
+test "jobs that start at once get their own numbers, and only one may update" with scenarios {
+  job_names = each("in@+1", "in@0 in@+1")
+  with_catalog(() => check_concurrent("c start a {job_names}", "c start b {job_names}", reads: [
+    "c status a", "c status b",
+  ]))
+}
+
+test "a rerun pins its plan's sources before they can roll off, or is blocked" with scenarios {
+  set_time_limit(120s)
+  rival = each("c put in new", "c rerun other")
+  with_two_nights(() => {
+    _ = gens("mark-bad rates@-1")
+    check_concurrent("c rerun fix", rival, reads: ["c list", "c jobs", "c plan", "c verify"])
+  })
+}
