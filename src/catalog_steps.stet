@@ -106,6 +106,11 @@ pub fn Catalog.seal(edit self, job: Name, step: Text) -> List<FileName> {
   repeated = @jobs[job].planned.get(step)?.step
   @jobs[job].mark_sealed(step, outputs)
   @publish("{job}/{step}", repeated, run, draft.outputs)
+
+  // The job holds its outputs, so they outlast the roll-off.
+  prove every file, _ in draft.outputs { @jobs[job].has_pinned(file) and is_held(@jobs, file) }
+  prove every file, content in draft.outputs { @stored.get(file) == content }
+
   @roll_off()
   outputs
 }
