@@ -41,7 +41,7 @@ data RerunOptions {
 
 Options is cli.Cli { catalog as "CATALOG", command as "COMMAND" }
 
-// Only the store writes, and it removes a file's bytes only in the sweep that follows a save.
+// Only the store writes files, and its sweep has no caller but `change`, which saves first.
 claim never uses files except [
   files.read,
   store.create,

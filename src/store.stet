@@ -62,6 +62,7 @@ pub fn change<T: Owned, E>(
 
   // A change that is reported as done has been saved.
   claim if succeeds { save returned _ }
+  claim never uses files except [files.read, apply, lock, save, sweep_files, sweep_incoming]
 
   _lock = lock(dir)
   var catalog = load(dir)
