@@ -29,6 +29,8 @@
 - `finish` is refused while a step is open. An ordinary job needn't write every name that it listed.
 - A generation that is past its limit and held by a job has no relative name. A higher limit doesn't
   bring it back.
+- A generation that is sealed late takes any free place in its group, even if a newer one has
+  already rolled off.
 - A version that a rerun has replaced rolls off at once, unless a job holds it. So does a new
   version of a generation that is past its limit, when the rerun job ends.
 - A bad mark holds no file. A plan's files are safe from rolling off only once `rerun` has started.
@@ -36,6 +38,7 @@
   `unfinished`, and that job's steps join the plan when they're sealed.
 - A blocked step names one missing file, though it may lack others too.
 - One rerun job runs at a time. Each of its steps has to read and write all that the plan lists.
+- In a rerun, a name that the step's first job pinned means the planned version, even `trades#3v1`.
 - A rerun makes a new version of each of the step's outputs. Steps that read a sound older version
   aren't rerun, so mark every output that is wrong.
 - A `read` is recorded even if printing the file then fails.

@@ -73,28 +73,54 @@ it bad as well, and the plan asks you to supply it.
 `rerun` finds a blocked step, and 4 if the catalog or a file can't be read or written.
 
 ## How sure it is
-**Proved,** of the catalog as a value in memory:
-- No command changes the names that a job has pinned. An ordinary job's read gets the pinned file,
-  and is noted in its step. What a name means in a rerun job is only tested.
-- An ordinary job never starts with an input that's gone. A file that any job has pinned stays until
-  that job is finished or abandoned.
-- The tainted files are exactly the bad ones and those that the recorded reads derive from them.
-- A plan lists every step whose latest run read or made a tainted file, to be run or as blocked.
-- Each generation that a planned step needs is stored and untainted, or the step that makes it
-  comes earlier in the plan.
-- Given which files are ready, the planner blocks a step only for a file that stands in its way, and
-  runs a sound step only for a later one that needs it.
+**Proved,** of the catalog as a value in memory, for each command that returns:
+- *Names.* A new job's names are pinned to the stored files that they mean then, with `@-1` the
+  second newest within the limit. Its `@+1` is a generation that doesn't exist, and that no other
+  unfinished job has pinned. No command changes a job's pins.
+- *Reads.* An open step can read any sealed file that its names mean, and that file is stored. In an
+  ordinary job it's the pinned file. In a rerun it's one of the step's planned inputs, and a name
+  that the step's first job pinned means the same generation as it did then.
+- *Rolling off.* A file that an unfinished job has pinned is stored from when it's sealed until that
+  job ends, even if it's already past its limit. A generation leaves its group only when the group
+  has its limit of newer ones. The latest version of each that remains is stored, and nothing else
+  is, unless a job holds it.
+- *The record.* A seal stores what its step wrote, and records one run with exactly what the step
+  read and wrote since it was opened. A stored file's contents never change, and one that has rolled
+  off never returns. No run or bad mark is changed or lost, and a refused command changes nothing.
+- *Taint.* The tainted files are exactly the bad ones and those that the recorded reads derive from
+  them.
+- *Plans.* A plan lists every step whose latest run read or made a tainted file, to be run or as
+  blocked. A planned step reads the generations that it first read, each in a version that is stored
+  and untainted or is written earlier in the plan, and writes the next version of each of its own.
+  A sound step runs only to make something that another planned step lacks.
+- *Blocked steps.* Only a tainted step is blocked. The file that is named is gone, came from a sound
+  step that read nothing, and is reached from the blocked step through files that are gone or
+  tainted.
+- *Reruns.* A rerun job has just the plan's steps, and each file that it pins is stored or is
+  written by one of them. A step is sealed only when it has read and written all that its plan
+  lists, and the job finishes only when all its steps are sealed. One runs at a time.
 
-**Checked on every call:** a seal never replaces a stored file, a step reads only what earlier steps
-made, and a file or a catalog matches its checksum before it's used.
+**Proved of the store:** a change that succeeds has been saved. The sweep runs only after a save,
+and spares each file that the saved catalog stores or that an open step has written. That proof
+stops at the names in files/, and doesn't cover the lock or what the disk does.
+
+**Checked on every call:**
+- A seal makes only new generations, or the next version of all its step's own, from what earlier
+  steps made. No two steps of a rerun have the same label. The proofs rely on these checks, which
+  would stop the command before it saved.
+- A file or a catalog matches its checksum before it's used. A catalog that is loaded is also tested
+  against the claims about its state, apart from the one that it stores no spare file.
 
 **Only tested:**
-- Which generation a relative name picks, that old ones do roll off, that a seal records the step's
-  reads, the versions in a plan, and that following a plan clears the taint. These are compared with
-  a slow model on random histories.
-- All that happens on disk. A simulation kills commands, cuts the power and fails the disk at each
-  file operation, and runs pairs of commands at once. Scripts run the built program.
+- That no command panics, that a valid `start`, `rerun`, `write`, `seal` or `finish` is accepted,
+  and that following a plan clears the taint. Random histories are compared with a slow model, and
+  after a run of random commands, right or wrong, every job has to be completed.
+- The other refusals, such as of two jobs that would update one group.
+- The command line, and all that is printed.
+- The rest of what happens on disk. A simulation kills commands, cuts the power and fails the disk
+  at each file operation, and runs pairs of commands at once. Scripts run the built program, and a
+  catalog that the first version saved has to load.
 
 Files are streamed, so memory doesn't limit their size. But a command reads the whole catalog, which
-keeps all history, and a change rewrites it. After a year of 50 jobs a night, that was 11 MB, and a
-command took about 0.15 s.
+keeps all history, and a change rewrites it. After a year of 50 jobs a night, that was about 10 MB.
+A look at it took about 0.14 s, and a change about 0.2 s.
