@@ -338,6 +338,39 @@ test "a rerun uses the first run's names, and leaves nothing tainted" with scena
   })
 }
 
+// Both `post` and `audit` read work#1v1. It rolled off, and was recreated as work#1v2 so that
+// `post` could be rerun with corrected rates.
+fn with_recreated_file(scene: fn()) {
+  with_catalog(() => {
+    for group in ["work 1", "rates 1", "ledger 1", "audits 1"] { _ = gens("define {group}") }
+    _ = gens("put rates new")
+    run_job("sort", "in@0", "work")
+    run_job("post", "work@0 rates@0", "ledger")
+    run_job("audit", "work@0", "audits")
+    _ = gens("put work new")
+    _ = gens("mark-bad rates@0")
+    _ = gens("rerun fix")
+    _ = gens("write fix 'rates#1' 'rates#1' long")
+    _ = gens("seal fix 'rates#1'")
+    _ = redo("sort/s", "in@0", "work")
+    _ = redo("post/s", "work@0 rates@0", "ledger")
+    _ = gens("finish fix")
+    scene()
+  })
+}
+
+test "a bad generation taints what read it before it was recreated" with scenarios {
+  with_recreated_file(() => {
+    _ = gens("mark-bad 'work#1'")
+    expect gens("plan") == """
+      rerun sort/s reads in#2v1 writes work#1v3
+      rerun post/s reads work#1v3 rates#1v2 writes ledger#1v3
+      rerun audit/s reads work#1v3 writes audits#1v2
+
+      """
+  })
+}
+
 test "a rerun can't stray from its plan" with scenarios {
   with_rerun(() => {
     expect_error("read fix post1/s work@0", 1, "work#1v2 hasn't been sealed yet")
