@@ -3,6 +3,13 @@ part of catalog
 
 // The file may have rolled off, since what was derived from it may not have.
 pub fn Catalog.mark_bad(edit self, reference: Reference) -> FileName {
+  // Every file that a step could have read under that name is then bad.
+  claim if succeeds {
+    every file: FileName {
+      if @history.was_sealed(file) and covers(reference, result, file) { @history.bad.has(file) }
+    }
+  }
+
   // It marks the file that was named, and no other.
   claim if succeeds {
     result == (old self).resolve(reference)

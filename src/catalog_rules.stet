@@ -78,6 +78,16 @@ spec fn Catalog.means(self, reference: Reference, file: FileName) -> Bool {
     }
 }
 
+// Whether a file is part of what a reference names, given the file that it means now. Without a
+// version it names a whole generation.
+spec fn covers(reference: Reference, meant: FileName, file: FileName) -> Bool {
+  if reference.selector is :exact(_, _) {
+    file == meant
+  } else {
+    file.generation == meant.generation
+  }
+}
+
 // Whether a reference can mean a file to a step that is being rerun. A name that the step's first
 // job pinned means the generation that it did then. Any other has to spell the file out.
 spec fn Catalog.means_again(self, action: Action, reference: Reference, file: FileName) -> Bool {
