@@ -65,6 +65,9 @@ price_step fix mon/price
 gens bank finish fix
 gens bank get report@0    # 90 and 270
 ```
+`mark-bad` marks every version of the generation that you name, since a recreated file has the same
+faults as the first. To mark just one, name it, as in `sorted#1v2`.
+
 Had trades#1 rolled off too, the plan would say `blocked mon/price missing trades#1v1`. Then
 `rerun --partial` does just the steps that can run. Or, if you have the missing file elsewhere, mark
 it bad as well, and the plan asks you to supply it.
@@ -87,8 +90,8 @@ it bad as well, and the plan asks you to supply it.
 - *The record.* A seal stores what its step wrote, and records one run with exactly what the step
   read and wrote since it was opened. A stored file's contents never change, and one that has rolled
   off never returns. No run or bad mark is changed or lost, and a refused command changes nothing.
-- *Taint.* The tainted files are exactly the bad ones and those that the recorded reads derive from
-  them.
+- *Taint.* `mark-bad` marks the version that you name, or else every version of the generation. The
+  tainted files are exactly the bad ones and those that the recorded reads derive from them.
 - *Plans.* A plan lists every step whose latest run read or made a tainted file, to be run or as
   blocked. A planned step reads the generations that it first read, each in a version that is stored
   and untainted or is written earlier in the plan, and writes the next version of each of its own.

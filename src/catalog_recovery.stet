@@ -1,25 +1,33 @@
 // Recovering from a bad file.
 part of catalog
 
-// The file may have rolled off, since what was derived from it may not have.
-pub fn Catalog.mark_bad(edit self, reference: Reference) -> FileName {
-  // Every file that a step could have read under that name is then bad.
+// Marks one version, or else every version of a generation, since a rerun may have made the same
+// bad data again. They may have rolled off, since what was derived from them may not have. Returns
+// the files that it marked.
+pub fn Catalog.mark_bad(edit self, reference: Reference) -> List<FileName> {
+  // It marks every file that a step could have read under that name, and no other.
   claim if succeeds {
+    meant = (old self).resolve(reference)
     every file: FileName {
-      if @history.was_sealed(file) and covers(reference, result, file) { @history.bad.has(file) }
+      result.has(file) == (@history.was_sealed(file) and covers(reference, meant, file))
     }
   }
 
-  // It marks the file that was named, and no other.
   claim if succeeds {
-    result == (old self).resolve(reference)
-      and @history.bad.has(result)
-      and every file in @history.bad { file == result or (old @history.bad).has(file) }
+    every file: FileName {
+      @history.bad.has(file) == (result.has(file) or (old @history.bad).has(file))
+    }
   }
 
   file = @resolve(reference)
-  @history.mark_bad(file)
-  file
+  files = if reference.selector is :exact(_, _) {
+    [file]
+  } else {
+    @history.versions(file.generation)
+  }
+
+  @history.mark_bad(files)
+  files
 }
 
 pub fn Catalog.plan(self) -> Plan { plans.make(@history, @stored) }

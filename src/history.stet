@@ -101,6 +101,16 @@ pub fn History.latest(self, generation: Generation) -> FileName? {
   FileName { generation, version: @steps[maker].runs.size }
 }
 
+// Returns each version of a generation that was sealed, oldest first.
+pub fn History.versions(self, generation: Generation) -> List<FileName> {
+  claim every file: FileName {
+    result.has(file) == (file.generation == generation and @was_sealed(file))
+  }
+
+  count = @latest(generation)?.version else 0
+  List.filled_by(count, at => FileName { generation, version: at + 1 })
+}
+
 pub fn History.was_sealed(self, file: FileName) -> Bool {
   // A file counts as sealed just if a recorded run made it.
   claim result == any step in @steps {
@@ -151,7 +161,7 @@ pub fn History.add_rerun(edit self, step: StepId, take run: Run) {
   @steps[step].runs.push(run)
 }
 
-pub fn History.mark_bad(edit self, file: FileName) { @bad.add(file) }
+pub fn History.mark_bad(edit self, files: [FileName]) { @bad.extend(files) }
 
 // Returns the bad files, and everything that was derived from them.
 pub fn History.tainted(self) -> Set<FileName> {

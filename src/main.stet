@@ -133,8 +133,8 @@ fn show_lineage(dir: Path, reference: Reference) {
 
 fn mark_bad(dir: Path, reference: Reference) {
   text = store.change(dir, (edit catalog) => {
-    file = catalog.mark_bad(reference)
-    reports.taint(catalog, file) + reports.plan(catalog, catalog.plan())
+    marked = catalog.mark_bad(reference)
+    reports.taint(catalog, marked) + reports.plan(catalog, catalog.plan())
   })
 
   io.write_stdout(text)

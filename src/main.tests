@@ -361,7 +361,7 @@ fn with_recreated_file(scene: fn()) {
 
 test "a bad generation taints what read it before it was recreated" with scenarios {
   with_recreated_file(() => {
-    _ = gens("mark-bad 'work#1'")
+    expect gens("mark-bad 'work#1'").starts_with("bad work#1v1\nbad work#1v2\ntainted ")
     expect gens("plan") == """
       rerun sort/s reads in#2v1 writes work#1v3
       rerun post/s reads work#1v3 rates#1v2 writes ledger#1v3

@@ -220,15 +220,15 @@ fn World.end(edit self, at: Int) {
 fn World.mark_bad(edit self) {
   file = @rng.choice(@model.files.last_items(12))?.name else return
   if @rng.below(2) == 0 {
-    expect @catalog.mark_bad(parse_reference("{file}")) == file
+    expect @catalog.mark_bad(parse_reference("{file}")) == [file]
     @model.bad.push(file)
     return
   }
 
-  expect @catalog.mark_bad(parse_reference("{file.generation}")) == @model.latest(file.generation)
-  for name in @model.files.map(other => other.name) {
-    if name.generation == file.generation { @model.bad.push(name) }
-  }
+  versions =
+    @model.files.map(other => other.name).filter(name => name.generation == file.generation)
+  expect @catalog.mark_bad(parse_reference("{file.generation}")) == versions
+  @model.bad.extend(versions)
 }
 
 fn World.start_rerun(edit self) -> Bool {

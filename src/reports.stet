@@ -68,10 +68,10 @@ pub fn lineage(catalog: Catalog, file: FileName) -> Text {
   text
 }
 
-// Lists a bad file, and everything that was derived from it.
-pub fn taint(catalog: Catalog, bad: FileName) -> Text {
-  reached = catalog.history.spread(Set.of([bad]))
-  reached.map(file => if file == bad { "bad {file}\n" } else { "tainted {file}\n" }).join("")
+// Lists some bad files, and everything that was derived from them.
+pub fn taint(catalog: Catalog, bad: [FileName]) -> Text {
+  reached = catalog.history.spread(Set.of(bad))
+  reached.map(file => if bad.has(file) { "bad {file}\n" } else { "tainted {file}\n" }).join("")
 }
 
 // Lists a plan's actions in order, then the steps that are blocked, and then the unfinished jobs
