@@ -33,6 +33,8 @@
   already rolled off.
 - A version that a rerun has replaced rolls off at once, unless a job holds it. So does a new
   version of a generation that is past its limit, when the rerun job ends.
+- A version that is sealed after a mark counts as the correction, even if its rerun began before
+  the mark. `mark-bad` warns of such a rerun.
 - A bad mark holds no file. A plan's files are safe from rolling off only once `rerun` has started.
 - A plan covers sealed steps. It lists an unfinished job that has pinned a tainted file as
   `unfinished`, and that job's steps join the plan when they're sealed.

@@ -66,7 +66,8 @@ gens bank finish fix
 gens bank get report@0    # 90 and 270
 ```
 `mark-bad` marks every version of the generation that you name, since a recreated file has the same
-faults as the first. To mark just one, name it, as in `sorted#1v2`.
+faults as the first. To mark just one, name it, as in `sorted#1v2`. It then warns of any other that
+still counts as sound.
 
 Had trades#1 rolled off too, the plan would say `blocked mon/price missing trades#1v1`. Then
 `rerun --partial` does just the steps that can run. Or, if you have the missing file elsewhere, mark

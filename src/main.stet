@@ -107,7 +107,7 @@ fn begin(dir: Path, job: Name, start: fn(edit Catalog) fails Refusal) {
     (reports.status(catalog, job), reports.warnings(catalog.job(job), catalog.history.tainted()))
   })
 
-  for warning in warnings { io.print_error("gens: warning: {warning}") }
+  warn(warnings)
   io.write_stdout(status)
 }
 
@@ -132,11 +132,15 @@ fn show_lineage(dir: Path, reference: Reference) {
 }
 
 fn mark_bad(dir: Path, reference: Reference) {
-  text = store.change(dir, (edit catalog) => {
+  (text, warnings) = store.change(dir, (edit catalog) => {
     marked = catalog.mark_bad(reference)
-    reports.taint(catalog, marked) + reports.plan(catalog, catalog.plan())
+    (
+      reports.taint(catalog, marked) + reports.plan(catalog, catalog.plan()),
+      reports.unmarked_versions(catalog, marked[0].generation),
+    )
   })
 
+  warn(warnings)
   io.write_stdout(text)
 }
 
@@ -151,6 +155,10 @@ fn verify(dir: Path) -> u8 {
   damaged = store.find_damage(dir)
   for file in damaged { io.write_stdout("damaged {file}\n") }
   if damaged.is_empty() { 0 } else { exit_storage }
+}
+
+fn warn(warnings: [Text]) {
+  for warning in warnings { io.print_error("gens: warning: {warning}") }
 }
 
 fn report(exit_code: u8, message: Str) -> u8 {

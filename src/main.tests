@@ -371,6 +371,25 @@ test "a bad generation taints what read it before it was recreated" with scenari
   })
 }
 
+test "marking one version warns of another that stays sound" with scenarios {
+  (marked, other) = each(("work#1v1", "work#1v2"), ("work#1v2", "work#1v1"))
+  with_recreated_file(() => {
+    outcome = run_command("c mark-bad '{marked}'")
+    expect outcome.exit_code == 0 and not outcome.stdout.contains("bad {other}")
+    expect outcome.stderr
+      == "gens: warning: {other} still counts as sound, so mark it too if it has the same fault\n"
+    _ = gens("mark-bad '{other}'")
+  })
+}
+
+test "marking a file warns of a rerun that is already making it again" with scenarios {
+  with_rerun(() => {
+    _ = gens("write fix sort1/s work@+1 new")
+    expect run_command("c mark-bad 'work#1'").stderr
+      == "gens: warning: the unfinished job fix is to seal work#1v2, which will count as the correction\n"
+  })
+}
+
 test "a rerun can't stray from its plan" with scenarios {
   with_rerun(() => {
     expect_error("read fix post1/s work@0", 1, "work#1v2 hasn't been sealed yet")

@@ -1,7 +1,7 @@
 // The text that commands print.
 import ./catalog { Catalog }
 import ./jobs { Job }
-import ./names { Content, FileName, Name }
+import ./names { Content, FileName, Generation, Name }
 import ./plans { Action, Plan }
 
 // Lists each group, and below it its stored files, newest first.
@@ -99,6 +99,24 @@ pub fn warnings(job: Job, tainted: Set<FileName>) -> List<Text> {
   job.pins.filter_map((reference, file) => {
     if tainted.has(file) { "{reference} is {file}, which is tainted" } else { none }
   })
+}
+
+// Returns a warning for each version of a generation that may repeat its bad data, and that no plan
+// will treat as bad.
+pub fn unmarked_versions(catalog: Catalog, generation: Generation) -> List<Text> {
+  tainted = catalog.history.tainted()
+  var texts = catalog.history.versions(generation)
+    .filter(file => not tainted.has(file))
+    .map(file => "{file} still counts as sound, so mark it too if it has the same fault")
+  for name, job in catalog.jobs {
+    if job.state == :running
+        and job.pins.get(generation.reference()) is some(file)
+        and not catalog.history.was_sealed(file) {
+      texts.push("the unfinished job {name} is to seal {file}, which will count as the correction")
+    }
+  }
+
+  texts
 }
 
 pub fn lines(files: [FileName]) -> Text { files.map(file => "{file}\n").join("") }
