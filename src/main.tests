@@ -520,3 +520,28 @@ test "a rerun pins its plan's sources before they can roll off, or is blocked" w
     check_concurrent("c rerun fix", rival, reads: ["c list", "c jobs", "c plan", "c verify"])
   })
 }
+
+fn set_free_bytes(count: Int) {
+  scenarios.main_host().edit_disk(disk => { disk.free_bytes = count })
+}
+
+test "a file that leaves no room for the catalog doesn't stay on the disk" with scenarios {
+  with_catalog(() => {
+    set_free_bytes(5000)
+    expect run_command("c put in -", input: "x".repeat(4990))
+      == CommandResult { exit_code: 4, stderr: "gens: c/catalog: the disk is full\n" }
+    _ = gens("limit in 1")
+  })
+}
+
+test "a killed writer's bytes don't keep it from being run again" with scenarios {
+  with_catalog(() => {
+    set_free_bytes(8000)
+    writer = start_command("c put in -")
+    writer.type_text("x".repeat(5000))
+    _ = tasks.sleep(1s)
+    writer.signal(:kill)
+    expect writer.wait_for_exit(1m) == 137
+    expect gens("put in -", "x".repeat(5000)) == "in#3v1\n"
+  })
+}
