@@ -545,3 +545,24 @@ test "a killed writer's bytes don't keep it from being run again" with scenarios
     expect gens("put in -", "x".repeat(5000)) == "in#3v1\n"
   })
 }
+
+test "however a write fails, a file that had room before still has" with scenarios {
+  set_time_limit(300s)
+  command = each("c put out -", "c write night post out@+1 -")
+  size = each(8000, 9990, 12_000)  // It fits, or leaves no room for the catalog, or doesn't fit.
+  with_open_step(() => {
+    before = gens("list") + gens("status night")
+    set_free_bytes(10_000)
+    simulate(() => { _ = run_command(command, input: "x".repeat(size)) })
+    if gens("list") + gens("status night") != before { return }
+
+    // A command that was killed as it saved leaves a file that is only missed once room runs out.
+    fitting = "y".repeat(8000)
+    if run_command(command, input: fitting).exit_code != 0 {
+      _ = run_command(command, input: fitting)
+    }
+
+    expect gens("list") + gens("status night") != before
+    expect gens("verify") == ""
+  })
+}
