@@ -43,6 +43,7 @@
 - In a rerun, a name that the step's first job pinned means the planned version, even `trades#3v1`.
 - A rerun makes a new version of each of the step's outputs. Steps that read a sound older version
   aren't rerun, so mark every output that is wrong.
+- A command that finds the disk full removes whatever failed commands have left, so try it again.
 - A `read` is recorded even if printing the file then fails.
 - Repeating `start`, `rerun`, `seal`, `finish` or `abandon` after a lost answer is safe. Repeating
   `put` adds another generation, so look at `list` first.

@@ -104,9 +104,9 @@ it bad as well, and the plan asks you to supply it.
   written by one of them. A step is sealed only when it has read and written all that its plan
   lists, and the job finishes only when all its steps are sealed. One runs at a time.
 
-**Proved of the store:** a change that succeeds has been saved. The sweep runs only after a save,
-and spares each file that the saved catalog stores or that an open step has written. That proof
-stops at the names in files/, and doesn't cover the lock or what the disk does.
+**Proved of the store:** a change that succeeds has been saved. The sweep runs only after the
+catalog is saved or synced, and spares each file that it stores or that an open step has written.
+That proof stops at the names in files/, and doesn't cover the lock or what the disk does.
 
 **Checked on every call:**
 - A seal makes only new generations, or the next version of all its step's own, from what earlier

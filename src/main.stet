@@ -41,17 +41,18 @@ data RerunOptions {
 
 Options is cli.Cli { catalog as "CATALOG", command as "COMMAND" }
 
-// Only the store writes files, and its sweep has no caller but `change`, which saves first.
+// Only the store writes files, and each caller of its sweep first makes the catalog durable.
 claim never uses files except [
   files.read,
   store.create,
   store.change,
   store.change_with_file,
   store.lock,
+  store.reclaim,
 ]
 
 claim never uses store.remove_content except [store.sweep_files]
-claim never uses store.sweep_files except [store.change]
+claim never uses store.sweep_files except [store.change, store.reclaim]
 
 const exit_refused: u8 = 1
 const exit_usage: u8 = 2
@@ -167,7 +168,8 @@ fn report(exit_code: u8, message: Str) -> u8 {
 
 fn main() -> u8 {
   options = cli.read<Options>("gens") catch e { return cli.report(e) }
-  run(options.catalog.path(), options.command) catch e {
+  dir = options.catalog.path()
+  run(dir, options.command) catch e {
     match e {
       Refusal(refusal) => report(
         if refusal is :blocked(_, _) { exit_blocked } else { exit_refused },
@@ -175,7 +177,14 @@ fn main() -> u8 {
       )
       BadReference(bad) => report(exit_usage, "{bad.text} isn't a name like trades@0 or trades#3")
       store.Problem(problem) => report(exit_storage, problem.message())
-      io.Error(error) => report(exit_storage, error.unquoted())
+      io.Error(error) => {
+        // If this fails too, the full disk is still the thing to report.
+        if error.reason is :full {
+          store.reclaim(dir) catch _ {}
+        }
+
+        report(exit_storage, error.unquoted())
+      }
     }
   }
 }

@@ -99,6 +99,24 @@ pub fn change_with_file<T: Owned>(
   }
 }
 
+// Removes what failed commands have left. It's for a disk that is full, where no change could be
+// saved, and so none would sweep.
+pub fn reclaim(dir: Path) {
+  // A killed command may have left a catalog that isn't yet durable, so it's synced first.
+  claim before sweep_files(_, swept) {
+    last load(_) returned loaded and identical(loaded, swept) and io.sync(dir) returned _
+  }
+
+  claim never uses files except [files.read, lock, io.sync, sweep_files, sweep_incoming]
+
+  _lock = lock(dir)
+  catalog = load(dir)
+  sweep_incoming(dir) catch e { warn_of_spare_file(e) }
+  io.sync(dir)
+  sweep_files(dir, catalog)
+  io.sync("{dir}/files")  // Otherwise a power cut could fill the disk again.
+}
+
 // A stored file that stays readable even if it rolls off meanwhile.
 pub type Opened { name: FileName, content: Content, file: io.File }
 
@@ -179,6 +197,9 @@ fn content_of(hash: Sha256) -> Content { Content { size: hash.size(), sha256: ha
 fn create_incoming(dir: Path, path: Path) -> io.File {
   _lock = lock(dir)
   if not io.exists("{dir}/catalog") { fail Problem.no_catalog }
+
+  // This may be a killed writer's second try.
+  sweep_incoming(dir) catch e { warn_of_spare_file(e) }
   file = io.create_new(path, replacing: none)
   file.lock()
   file
