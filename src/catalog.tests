@@ -185,7 +185,7 @@ test "a rerun and an ordinary job can't restart each other" {
   _ = catalog.mark_bad(parse_reference("in@0"))
   expect catalog.start_rerun("night", allows_blocked: false) fails :other_names("night")
   catalog.start_rerun("fix", allows_blocked: false)
-  expect catalog.begin("fix", "in@0") fails :other_names("fix")
+  expect catalog.begin("fix", each("in@0", "in#1")) fails :other_names("fix")
 }
 
 test "in a rerun, a name for the bad version means its correction" {
