@@ -9,9 +9,16 @@ pub fn Catalog.start(edit self, name: Name, references: Set<Reference>) {
     @jobs[name].state == :running and @jobs[name].drafts.is_empty()
   }
 
+  // Whether it's new or resumed, the job is an ordinary one with just these names.
+  claim if succeeds {
+    not @jobs[name].is_rerun() and every reference: Reference {
+      @jobs[name].pins.has(reference) == references.has(reference)
+    }
+  }
+
   // Each name is pinned to the file that it means now, or to a number that nobody has been given.
   claim if succeeds and not (old @jobs).has(name) {
-    (old self).is_pinning(@jobs[name].pins, references) and not @jobs[name].is_rerun()
+    (old self).is_pinning(@jobs[name].pins, references)
   }
 
   // So it's never to write a generation that exists, or that another job is to write.

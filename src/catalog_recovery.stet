@@ -37,7 +37,7 @@ pub fn Catalog.plan(self) -> Plan { plans.make(@history, @stored) }
 pub fn Catalog.start_rerun(edit self, name: Name, allows_blocked: Bool) {
   claim @keeps_other_jobs(old self, name)
   claim if succeeds {
-    @jobs[name].state == :running and @jobs[name].drafts.is_empty()
+    @jobs[name].is_running_rerun() and @jobs[name].drafts.is_empty()
   }
 
   // The job has just the plan's steps, in order, and pins just their files.
