@@ -38,7 +38,8 @@ pub fn Catalog.start(edit self, name: Name, references: Set<Reference>) {
   }
 
   if @jobs.has(name) {
-    if Set.of(@running_job(name).pins.keys()) != references { fail Refusal.other_names(name) }
+    job = @running_job(name)
+    if job.is_rerun() or Set.of(job.pins.keys()) != references { fail Refusal.other_names(name) }
     return @restart(name)
   }
 
