@@ -173,7 +173,11 @@ fn lock(dir: Path) -> io.Lock {
   io.lock("{dir}/") catch io.Error { reason: :missing, .. } { fail Problem.no_catalog }
 }
 
-fn save(dir: Path, catalog: Catalog) { io.save("{dir}/catalog", encode(catalog)) }
+fn save(dir: Path, catalog: Catalog) {
+  claim if succeeds { io.save(durable: true) returned _ }
+
+  io.save("{dir}/catalog", encode(catalog))
+}
 
 fn encode(catalog: Catalog) -> List<u8> {
   var saved = bytes.encode(catalog)
