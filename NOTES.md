@@ -1,13 +1,37 @@
 # Notes
 
 ## Open questions about the spec
+- **Can a job be restarted while its first try is still running?** For now that isn't detected. The
+  restart forgets what the running step has read, the step can still write and seal, and no plan
+  will then list it for those inputs. To refuse it, `start` would have to print a token that every
+  `read`, `write` and `seal` passes, which changes all scripts.
+- **Should a bad mark hold the files that its plan needs?** For now it doesn't, so one `put` between
+  `mark-bad` and `rerun` can block a plan for good. Holding them would keep groups past their
+  limits.
+- **Should a correction be kept until all that needs it has been rerun?** For now, if its generation
+  is past its limit, it rolls off when its rerun job ends, even one that was partial or abandoned.
+  The remaining steps are then blocked until it's marked and supplied again.
+- **May a rerun step use other files than it did the first time?** For now it may not, even ones
+  that its job had pinned. So corrected data can't lead it to read a lookup file or write a file of
+  rejects, or to skip one.
+- **Is a recreated file the same as the first?** For now that's assumed, and the bytes aren't
+  compared. A step's other outputs are replaced too, even current ones, and what read them isn't
+  rerun. Comparing would need the checksums of files that have rolled off.
+- **May a plan use an older version that is still sound?** For now it only uses the latest. If that
+  has rolled off, a step can be blocked although some job still holds the version that it first
+  read.
+- **Can a blocked step be written off?** For now it can't, so `plan` exits with 3 from then on, and
+  every later `rerun` needs `--partial`.
+- **Should room be set aside for the catalog?** For now it isn't. If the disk has no room for a
+  second copy of it, even `finish` and `limit` fail, until someone frees space elsewhere.
 - **May two unfinished jobs add to one group?** For now they may, and each gets its own number. But
   a job that both reads and adds to a group can't start while another job has still to seal a
-  generation there, since it would silently leave out that job's update.
+  generation there, since it would silently leave out that job's update. A `put`, or a job that only
+  adds, isn't refused. It takes a higher number, so the earlier job's update never becomes current.
 - **Can a step that read nothing recreate its output?** For now it can't. Its data came from outside
   the catalog, so its expired output counts as missing, like a file that was `put`.
 - **May a new job pin a tainted file?** For now it may, with a warning, so that a recovery that is
-  blocked doesn't stop every later night.
+  blocked doesn't stop every later night. `get` and `read` give no warning.
 - **Can a bad mark be taken back?** For now it can't. Supply the same bytes again and rerun.
 
 ## Rules that must always hold
@@ -23,7 +47,6 @@
 ## Other rules
 - A name of a group, a job or a step has ASCII letters, digits, `.`, `_`, `-` and `$`. Case matters.
 - A job lists all its names at `start`. `@+2` needs `@+1`. A job's name is never used again.
-- A job's name is for one process at a time: a restart discards what its open steps have done.
 - A number that a job reserved and never sealed is skipped. The highest sealed number is current.
 - Other jobs see a step's outputs as soon as it's sealed, and they stay if its job is abandoned.
 - `finish` is refused while a step is open. An ordinary job needn't write every name that it listed.
@@ -31,11 +54,10 @@
   bring it back.
 - A generation that is sealed late takes any free place in its group, even if a newer one has
   already rolled off.
-- A version that a rerun has replaced rolls off at once, unless a job holds it. So does a new
-  version of a generation that is past its limit, when the rerun job ends.
+- A version that a rerun has replaced rolls off at once, unless a job holds it.
 - A version that is sealed after a mark counts as the correction, even if its rerun began before
   the mark. `mark-bad` warns of such a rerun.
-- A bad mark holds no file. A plan's files are safe from rolling off only once `rerun` has started.
+- A plan trusts the catalog about what is stored. Only `verify` finds a file that the disk has lost.
 - A plan covers sealed steps. It lists an unfinished job that has pinned a tainted file as
   `unfinished`, and that job's steps join the plan when they're sealed.
 - A blocked step names one missing file, though it may lack others too.

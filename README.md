@@ -41,7 +41,8 @@ gens bank finish mon
 echo 20 | gens bank put sorted -    # a newer generation rolls sorted#1 off
 ```
 If a job fails, `gens bank restart JOB`, or the same `start` again, prints the same names and the
-steps that are already sealed. Run the others again from their beginning.
+steps that are already sealed. Run the others again from their beginning. First make sure that none
+is still running: a restart forgets what they have read, so a plan could leave them out.
 
 ## A bad input
 ```sh
@@ -54,8 +55,9 @@ supply rates#1 writes rates#1v2
 recreate mon/sort reads trades#1v1 writes sorted#1v2
 rerun mon/price reads rates#1v2 sorted#1v2 writes report#1v2
 ```
-`plan` prints that plan again, and `rerun` starts a job that carries it out. Each step there has the
-name that the plan gives it, and its relative names mean the same generations as the first time.
+`plan` prints that plan again, and `rerun` starts a job that carries it out. Until then, the plan's
+files can still roll off. Each step there has the name that the plan gives it, and its relative
+names mean the same generations as the first time.
 ```sh
 gens bank rerun fix
 echo 9 | gens bank write fix 'rates#1' 'rates#1' -
@@ -89,8 +91,9 @@ it bad as well, and the plan asks you to supply it.
   has its limit of newer ones. The latest version of each that remains is stored, and nothing else
   is, unless a job holds it.
 - *The record.* A seal stores what its step wrote, and records one run with exactly what the step
-  read and wrote since it was opened. A stored file's contents never change, and one that has rolled
-  off never returns. No run or bad mark is changed or lost, and a refused command changes nothing.
+  read and wrote since its job last started or restarted. A stored file's contents never change, and
+  one that has rolled off never returns. No run or bad mark is changed or lost, and a refused
+  command changes nothing.
 - *Taint.* `mark-bad` marks the version that you name, or else every version of the generation. The
   tainted files are exactly the bad ones and those that the recorded reads derive from them.
 - *Plans.* A plan lists every step whose latest run read or made a tainted file, to be run or as
@@ -98,8 +101,8 @@ it bad as well, and the plan asks you to supply it.
   and untainted or is written earlier in the plan, and writes the next version of each of its own.
   A sound step runs only to make something that another planned step lacks.
 - *Blocked steps.* Only a tainted step is blocked. The file that is named is gone, came from a sound
-  step that read nothing, and is reached from the blocked step through files that are gone or
-  tainted.
+  step that read nothing, and is reached from the blocked step through generations whose latest
+  versions are gone or tainted.
 - *Reruns.* A rerun job has just the plan's steps, and each file that it pins is stored or is
   written by one of them. A step is sealed only when it has read and written all that its plan
   lists, and the job finishes only when all its steps are sealed. One runs at a time.
@@ -127,4 +130,5 @@ That proof stops at the names in files/, and doesn't cover the lock or what the 
 
 Files are streamed, so memory doesn't limit their size. But a command reads the whole catalog, which
 keeps all history, and a change rewrites it. After a year of 50 jobs a night, that was about 10 MB.
-A look at it took about 0.14 s, and a change about 0.2 s.
+A look at it took about 0.14 s, and a change about 0.2 s. Each `read`, `write` and `seal` is a
+change, so at that size allow a quarter of an hour for each thousand steps of a rerun.
