@@ -154,6 +154,27 @@ test "a restart forgets an open step, and reads the same bytes" with scenarios {
   })
 }
 
+test "a step keeps its reads when a scheduler starts its job twice" with scenarios {
+  with_catalog(() => {
+    _ = gens("define out 1")
+    status = "mon running\npin in@0 in#2v1\npin out@+1 out#1v1\n"
+    expect gens("start mon in@0 out@+1") == status
+    expect gens("read mon s in@0") == "two\n"
+    expect gens(each("start mon in@0 out@+1", "restart mon")) == status
+    expect gens("write mon s out@+1 -", "10\n") == ""
+    expect gens("status mon") == "{status}open s\n  read in#2v1\n  wrote out#1v1 3 bytes\n"
+    _ = gens("seal mon s")
+    _ = gens("finish mon")
+    expect gens("mark-bad 'in#2'") == """
+      bad in#2v1
+      tainted out#1v1
+      supply in#2 writes in#2v2
+      rerun mon/s reads in#2v2 writes out#1v2
+
+      """
+  })
+}
+
 const job_reads: List<Text> = ["c list", "c status night", "c lineage out@0", "c verify"]
 
 test "a crash leaves a job's command done or not done" with scenarios {
