@@ -137,6 +137,17 @@ pub type Catalog {
     }
   }
 
+  // A step of an unfinished ordinary job loses none of its reads before `seal` records them.
+  claim every method {
+    every name, job in @jobs {
+      every step: Text, file: FileName {
+        if job.state == :running and not job.is_rerun() and (old self).has_read(name, step, file) {
+          job.sealed.has(step) or @has_read(name, step, file)
+        }
+      }
+    }
+  }
+
   // A sealed step stays sealed, and only `seal` seals one.
   claim every method {
     every name, job in old @jobs {

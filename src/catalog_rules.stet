@@ -160,6 +160,11 @@ spec fn Catalog.draft_of(self, name: Name, step: Text) -> Draft? {
   if @jobs.get(name) is some(job) { job.drafts.get(step) } else { none }
 }
 
+// Whether a read is among those that sealing the step would record.
+spec fn Catalog.has_read(self, name: Name, step: Text, file: FileName) -> Bool {
+  @draft_of(name, step) is some(draft) and draft.inputs.has(file)
+}
+
 spec fn Catalog.keeps_other_jobs(self, before: Catalog, name: Name) -> Bool {
   every other, job in before.jobs { other == name or identical(@jobs.get(other), some(job)) }
 }

@@ -11,7 +11,13 @@ data ModelFile { name: FileName, content: Content, step: Text, sources: List<Fil
 // `inputs` and `outputs` are those of its latest run.
 data ModelStep { label: Text, inputs: List<FileName>, outputs: List<FileName> }
 
-data ModelJob { name: Text, pins: List<(Text, FileName)>, todo: List<Action> = [] }
+data ModelJob {
+  name: Text,
+  pins: List<(Text, FileName)>,
+  todo: List<Action> = [],
+  sealed_count: Int = 0,
+  reads: List<FileName> = [],  // all that its next step has read, in any try
+}
 
 data Model {
   limits: Map<Text, Int> = Map(),
@@ -159,7 +165,8 @@ fn World.start(edit self) {
   @model.jobs.push(ModelJob { name, pins })
 }
 
-// Runs a step, which sometimes fails before it's sealed, so that its job has to restart.
+// Runs a step, which sometimes fails before it's sealed, so that its job has to restart. An
+// ordinary job may also be restarted while the step goes on.
 fn World.run_step(
   edit self,
   job: ModelJob,
@@ -170,6 +177,9 @@ fn World.run_step(
   for (reference, file) in inputs {
     expect @catalog.read(job.name, step, parse_reference(reference)) == file
     expect @catalog.content(file) == @model.file(file).content
+    while job.todo.is_empty() and not outputs.is_empty() and @rng.below(8) == 0 {
+      @catalog.restart(job.name)
+    }
   }
 
   for at, (reference, _) in outputs {
@@ -206,9 +216,12 @@ fn World.advance(edit self, at: Int) {
     if @model.is_sealed(pin.1) { inputs.push(pin) } else { outputs.push(pin) }
   }
 
-  step = "s{@model.steps.size}"
+  step = "s{job.sealed_count}"
+  for (_, file) in inputs { @model.jobs[at].reads.push_unique(file) }
   if inputs.size + outputs.size > 0 and @run_step(job, step, inputs, outputs) {
-    @model.record("{job.name}/{step}", inputs.map(pin => pin.1), outputs.map(pin => pin.1))
+    reads = replace(edit @model.jobs[at].reads, [])
+    @model.record("{job.name}/{step}", reads, outputs.map(pin => pin.1))
+    @model.jobs[at].sealed_count += 1
   }
 }
 
@@ -244,6 +257,11 @@ fn World.start_rerun(edit self) -> Bool {
 fn World.expect_same_files(self) {
   kept = @model.files.filter(file => not @model.gone.has(file.name))
   expect @catalog.stored == Map.of(kept, file => (copy file.name, file.content))
+}
+
+fn World.expect_same_reads(self) {
+  expect @catalog.history.steps.map(step => step.runs[step.runs.size - 1].inputs)
+    == @model.steps.map(step => step.inputs)
 }
 
 fn World.expect_right_plan(self) {
@@ -306,6 +324,7 @@ test "a catalog agrees with the model, and a rerun leaves only the blocked steps
 
   for _ in 0..80 {
     world.take_a_turn()
+    world.expect_same_reads()
     world.expect_same_files()
     world.expect_right_plan()
   }
