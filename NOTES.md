@@ -1,10 +1,6 @@
 # Notes
 
 ## Open questions about the spec
-- **Can a job be restarted while its first try is still running?** For now that isn't detected. The
-  restart forgets what the running step has read, the step can still write and seal, and no plan
-  will then list it for those inputs. To refuse it, `start` would have to print a token that every
-  `read`, `write` and `seal` passes, which changes all scripts.
 - **Should a bad mark hold the files that its plan needs?** For now it doesn't, so one `put` between
   `mark-bad` and `rerun` can block a plan for good. Holding them would keep groups past their
   limits.
@@ -37,7 +33,8 @@
 ## Rules that must always hold
 1. A restarted job sees the same generations that it saw the first time.
 2. No generation rolls off while an unfinished job needs it. Otherwise a group keeps just its limit.
-3. A sealed file never changes, and the catalog knows exactly which files its step read.
+3. A sealed file never changes, and the catalog knows exactly which files its step read, however its
+   job was restarted.
 4. A rerun plan includes every tainted step, or names the missing file that makes rerunning it
    impossible.
 5. A plan can be followed from top to bottom: no step needs a file that is tainted, gone or not yet
@@ -49,6 +46,9 @@
 - A job lists all its names at `start`. `@+2` needs `@+1`. A job's name is never used again.
 - A number that a job reserved and never sealed is skipped. The highest sealed number is current.
 - Other jobs see a step's outputs as soon as it's sealed, and they stay if its job is abandoned.
+- A restart closes open steps and discards their writes, so straight after it `finish` is accepted
+  and `seal` is refused. In an ordinary job, a step that reads or writes again gets its earlier reads
+  back, each file once, in the order first read. In a rerun, it has to read them all again.
 - `finish` is refused while a step is open. An ordinary job needn't write every name that it listed.
 - A generation that is past its limit and held by a job has no relative name. A higher limit doesn't
   bring it back.

@@ -41,8 +41,17 @@ gens bank finish mon
 echo 20 | gens bank put sorted -    # a newer generation rolls sorted#1 off
 ```
 If a job fails, `gens bank restart JOB`, or the same `start` again, prints the same names and the
-steps that are already sealed. Run the others again from their beginning. First make sure that none
-is still running: a restart forgets what they have read, so a plan could leave them out.
+steps that are already sealed. Run the others again from their beginning. The restart discards what
+they wrote, but a step's record has all that it read in any try. So a bad file taints the step even
+if only a failed try read it, and a rerun of the step has to read that file too.
+
+Make sure that the first try has stopped, since the catalog can't tell two tries apart. If they
+overlap, no read is lost, but:
+- The first try can seal a step without the outputs that it wrote before the restart.
+- The last write of each output wins, so a step can be sealed with some outputs from each try.
+- Either try can seal a step, or finish the job, while the other is still at work. The other's reads
+  and writes are then refused, though its `seal` of a sealed step succeeds.
+- Whatever a step does outside the catalog, such as sending a payment, is done twice.
 
 ## A bad input
 ```sh

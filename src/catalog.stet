@@ -43,7 +43,7 @@ pub type Catalog {
   // used.
   // allow(slow-guard): it searches the pins only for the few files of the open steps.
   claim every _, job in @jobs {
-    job.state != :running or (job.pins_plan() and job.pins_drafts())
+    job.state != :running or (job.pins_plan() and job.pins_drafts() and job.pins_earlier_reads())
   }
 
   // Each file that an unfinished rerun has pinned is stored, or one of its own steps is to write
@@ -145,6 +145,13 @@ pub type Catalog {
           job.sealed.has(step) or @has_read(name, step, file)
         }
       }
+    }
+  }
+
+  // Nor does any step gain a read that it didn't make.
+  claim every method except [read] {
+    every name: Name, step: Text, file: FileName {
+      if @has_read(name, step, file) { (old self).has_read(name, step, file) }
     }
   }
 

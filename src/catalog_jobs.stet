@@ -81,14 +81,14 @@ fn reserve(pins: Map<Reference, FileName>, edit groups: Map<Name, Group>) {
   }
 }
 
-// Discards what the job's open steps have done, since they will run again from their start.
+// Closes the job's open steps, so that they can run again from their start.
 pub fn Catalog.restart(edit self, name: Name) {
   claim @keeps_other_jobs(old self, name)
   claim succeeds == ((old @jobs).get(name) is some(job) and job.state == :running)
   claim if succeeds { @jobs[name].drafts.is_empty() }
 
   _ = @running_job(name)
-  @jobs[name].drafts.clear()
+  @jobs[name].restart()
 }
 
 pub fn Catalog.finish(edit self, name: Name) {
@@ -160,6 +160,7 @@ fn Catalog.end(edit self, name: Name, state: State) {
   _ = @running_job(name)
   @jobs[name].state = state
   @jobs[name].drafts.clear()
+  @jobs[name].earlier_reads.clear()
   @roll_off()
 }
 

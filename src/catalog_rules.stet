@@ -162,7 +162,7 @@ spec fn Catalog.draft_of(self, name: Name, step: Text) -> Draft? {
 
 // Whether a read is among those that sealing the step would record.
 spec fn Catalog.has_read(self, name: Name, step: Text, file: FileName) -> Bool {
-  @draft_of(name, step) is some(draft) and draft.inputs.has(file)
+  @jobs.get(name) is some(job) and job.work_of(step).inputs.has(file)
 }
 
 spec fn Catalog.keeps_other_jobs(self, before: Catalog, name: Name) -> Bool {
@@ -171,6 +171,8 @@ spec fn Catalog.keeps_other_jobs(self, before: Catalog, name: Name) -> Bool {
 
 spec fn Catalog.keeps_other_steps(self, before: Catalog, job: Name, step: Text) -> Bool {
   @keeps_other_jobs(before, job) and every other: Text {
-    other == step or identical(@draft_of(job, other), before.draft_of(job, other))
+    other == step
+      or (identical(@draft_of(job, other), before.draft_of(job, other))
+        and identical(@jobs.get(job)?.work_of(other), before.jobs.get(job)?.work_of(other)))
   }
 }

@@ -30,7 +30,7 @@ pub fn Catalog.read(edit self, job: Name, step: Text, reference: Reference) -> F
   // The step has then read that file as well, and nothing else has changed in any draft.
   claim @keeps_other_steps(old self, job, step)
   claim if succeeds {
-    @draft_of(job, step) is some(draft) and draft.adds_input((old self).draft_of(job, step), result)
+    @draft_of(job, step) is some(draft) and draft.adds_input((old @jobs)[job].work_of(step), result)
   }
 
   file = @file_for_step(job, step, reference)
@@ -49,7 +49,7 @@ pub fn Catalog.write(edit self, job: Name, step: Text, reference: Reference, con
     @draft_of(job, step) is some(draft) and any file, _ in draft.outputs {
       (old self).means_to_step(job, step, reference, file)
         and not @history.was_sealed(file)
-        and draft.adds_output((old self).draft_of(job, step), file, content)
+        and draft.adds_output((old @jobs)[job].work_of(step), file, content)
     }
   }
 

@@ -5,21 +5,20 @@ import ./plans { Action }
 
 pub type State = running | finished | abandoned
 
-// What a step has done since its job last started.
+// What an open step has done: all that its seal would record.
 pub data Draft { inputs: Set<FileName> = Set(), outputs: Map<FileName, Content> = Map() }
 
-pub spec fn Draft.adds_input(self, before: Draft?, added: FileName) -> Bool {
+pub spec fn Draft.adds_input(self, before: Draft, added: FileName) -> Bool {
   every file: FileName {
-    @inputs.has(file) == (file == added or (before is some(draft) and draft.inputs.has(file)))
-      and @outputs.get(file) == if before is some(draft) { draft.outputs.get(file) } else { none }
+    @inputs.has(file) == (file == added or before.inputs.has(file))
+      and @outputs.get(file) == before.outputs.get(file)
   }
 }
 
-pub spec fn Draft.adds_output(self, before: Draft?, added: FileName, content: Content) -> Bool {
+pub spec fn Draft.adds_output(self, before: Draft, added: FileName, content: Content) -> Bool {
   @outputs.get(added) == content and every file: FileName {
-    @inputs.has(file) == (before is some(draft) and draft.inputs.has(file))
-      and (file == added
-        or @outputs.get(file) == if before is some(draft) { draft.outputs.get(file) } else { none })
+    @inputs.has(file) == before.inputs.has(file)
+      and (file == added or @outputs.get(file) == before.outputs.get(file))
   }
 }
 
@@ -34,6 +33,9 @@ pub data Job {
   drafts: Map<Text, Draft> = Map(),  // the open steps
   sealed: Map<Text, List<FileName>> = Map(),  // the sealed steps, and their outputs
   planned: Map<Text, Action> = Map(),  // the steps of a rerun job, in order
+
+  // What each step had read when a restart closed it. That goes into its draft if it opens again.
+  earlier_reads: Map<Text, Set<FileName>> = Map(),
 }
 
 pub fn Job.is_rerun(self) -> Bool { not @planned.is_empty() }
@@ -81,8 +83,33 @@ pub spec fn Job.pins_drafts(self) -> Bool {
   }
 }
 
-// Returns a step's draft, and opens the step if this is the first that it does.
-pub fn Job.draft(edit self, step: Text) -> edit Draft { @drafts.get_or_insert(step, Draft {}) }
+pub spec fn Job.pins_earlier_reads(self) -> Bool {
+  every _, files in @earlier_reads {
+    every file in files { @has_pinned(file) }
+  }
+}
+
+// The draft that a step has, or would open with.
+pub spec fn Job.work_of(self, step: Text) -> Draft {
+  @drafts.get(step) else Draft { inputs: @earlier_reads.get(step) else Set() }
+}
+
+// Returns a step's draft, and opens the step if it isn't open.
+pub fn Job.draft(edit self, step: Text) -> edit Draft {
+  inputs = @earlier_reads.swap_remove(step) else Set()
+  @drafts.get_or_insert(step, Draft { inputs })
+}
+
+// Closes the open steps, and discards their writes. Their reads are kept, since the earlier try may
+// still be running, and may yet write what it made from them. A rerun's step can't be sealed until
+// it has read all its inputs again, so it needs none of that.
+pub fn Job.restart(edit self) {
+  if not @is_rerun() {
+    for step, draft in @drafts { @earlier_reads[step] = draft.inputs }
+  }
+
+  @drafts.clear()
+}
 
 // Returns the step that is planned to write a file, or the open step that has.
 pub fn Job.writer_of(self, file: FileName) -> Text? {

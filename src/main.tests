@@ -139,7 +139,7 @@ test "a sealed output says exactly what it was made from" with scenarios {
   })
 }
 
-test "a restart forgets an open step, and reads the same bytes" with scenarios {
+test "a restart closes an open step, which then reads the same bytes" with scenarios {
   with_open_step(() => {
     expect gens("status night").ends_with("open post\n  read in#1v1\n  wrote out#1v1 4 bytes\n")
     _ = gens("put in new")
@@ -150,7 +150,42 @@ test "a restart forgets an open step, and reads the same bytes" with scenarios {
     _ = gens("write night post out@+1 new")
     _ = gens("seal night post")
     expect gens("restart night").ends_with("sealed post\n")
-    expect gens("lineage out@0") == "out#1v1 stored\nmade by night/post\nfrom in#2v1\n"
+    expect gens("lineage out@0") == "out#1v1 stored\nmade by night/post\nfrom in#1v1\nfrom in#2v1\n"
+  })
+}
+
+test "a step that a restart closed can't be sealed, and doesn't keep its job open" with scenarios {
+  with_open_step(() => {
+    _ = gens("restart night")
+    expect_error("seal night post", 1, "the step post has read and written nothing")
+    _ = gens("finish night")
+    expect gens("lineage in@-1") == "in#1v1 stored\nput from outside\n"
+  })
+}
+
+test "a step's reads are kept once each, in the order first read" with scenarios {
+  with_catalog(() => {
+    _ = gens("start j in@0 in@-1")
+    for command in ["read j s in@0", "restart j", "restart j", "read j t in@-1", "restart j"] {
+      _ = gens(command)
+    }
+
+    _ = gens("read j s in@-1")
+    _ = gens("read j s in@0")
+    expect gens("status j").ends_with("in#1v1\nopen s\n  read in#2v1\n  read in#1v1\n")
+  })
+}
+
+test "a job may read the group that it adds to, and be started twice" with scenarios {
+  with_catalog(() => {
+    _ = gens("define g 2")
+    expect gens("put g -", "5\n") == "g#1v1\n"
+    status = "mon running\npin g@0 g#1v1\npin g@+1 g#2v1\n"
+    expect gens("start mon g@0 g@+1") == status
+    expect gens("read mon s g@0") == "5\n"
+    expect gens("start mon g@0 g@+1") == status
+    expect gens("write mon s g@+1 -", "10\n") == ""
+    expect gens("status mon") == "{status}open s\n  read g#1v1\n  wrote g#2v1 3 bytes\n"
   })
 }
 
@@ -194,6 +229,7 @@ table Rival | arguments: Str {
   write     | "c write night post out@+1 new"
   read      | "c read night post in@0"
   seal      | "c seal night post"
+  restart   | "c restart night"
   abandon   | "c abandon night"
   put       | "c put out new"
 }
@@ -423,6 +459,16 @@ test "a rerun can't stray from its plan" with scenarios {
     expect_error("seal fix sort1/s", 1, "the step hasn't written work#1v2")
     _ = gens("write fix post1/s ledger@+1 new")
     expect_error("seal fix post1/s", 1, "the step hasn't read work#1v2")
+  })
+}
+
+test "a restarted rerun has to read its inputs again" with scenarios {
+  with_rerun(() => {
+    _ = gens("read fix sort1/s in@-1")
+    _ = gens(each("restart fix", "rerun fix"))
+    _ = gens("write fix sort1/s work@+1 new")
+    expect gens("status fix").ends_with("open sort1/s\n  wrote work#1v2 4 bytes\n")
+    expect_error("seal fix sort1/s", 1, "the step hasn't read in#1v1")
   })
 }
 
