@@ -494,6 +494,41 @@ test "a blocked plan is only carried out on request" with scenarios {
   })
 }
 
+// mon/s made out#1 from in#1 and rate#1, whose groups keep one generation each. rate#1 is bad.
+fn with_waiting_plan(scene: fn()) {
+  scenarios.run(main, autostart: false, files: [("new", "new\n")], () => {
+    _ = gens("init")
+    for group in ["in", "rate", "out"] { _ = gens("define {group} 1") }
+    _ = gens("put in -", "5\n")
+    _ = gens("put rate -", "900\n")
+    run_job("mon", "in@0 rate@0", "out")
+    _ = gens("mark-bad 'rate#1'")
+    scene()
+  })
+}
+
+const supply_line = "supply rate#1 writes rate#1v2\n"
+const rerun_line = "rerun mon/s reads in#1v1 rate#1v2 writes out#1v2\n"
+
+test "a plan can still run after newer files have come" with scenarios {
+  with_waiting_plan(() => {
+    _ = gens("put in new")
+    expect gens("plan") == supply_line + rerun_line
+  })
+}
+
+test "a correction outlasts the rerun that was abandoned after supplying it" with scenarios {
+  with_waiting_plan(() => {
+    _ = gens("put rate new")
+    _ = gens("rerun fix")
+    _ = gens("write fix 'rate#1' 'rate#1' -", "9\n")
+    _ = gens("seal fix 'rate#1'")
+    _ = gens("abandon fix")
+    expect gens("plan") == rerun_line
+    expect gens("get 'rate#1'") == "9\n"
+  })
+}
+
 test "a crash leaves a catalog made or not made" with scenarios {
   scenarios.run(main, autostart: false, () => check_all_or_nothing("c init", reads: ["c list"]))
 }
