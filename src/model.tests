@@ -55,12 +55,22 @@ fn Model.age(edit self) {
     }
   }
 
+  to_run = @steps_to_run()
   for name in @files.map(file => file.name) {
     is_old = @expired.has(name.generation) or @latest(name.generation) != name
-    if is_old and not @jobs.any(job => job.pins.any(pin => pin.1 == name)) {
-      @gone.push_unique(name)
-    }
+    is_pinned = @jobs.any(job => job.pins.any(pin => pin.1 == name))
+    if is_old and not is_pinned and not @is_read_by(to_run, name) { @gone.push_unique(name) }
   }
+
+  expect @steps_to_run() == to_run
+}
+
+// Whether one of these steps would read the file, and not a newer version that another of them
+// makes.
+fn Model.is_read_by(self, labels: Set<Text>, name: FileName) -> Bool {
+  @latest(name.generation) == name
+    and not labels.has(@file(name).step)
+    and @steps.any(step => labels.has(step.label) and generations(step.inputs).has(name.generation))
 }
 
 fn Model.next_file(edit self, group: Text) -> FileName {
@@ -117,6 +127,24 @@ fn Model.explore(
       @explore(maker, tainted, edit steps, edit missing)
     }
   }
+}
+
+// Returns the tainted steps that no missing file blocks, and the steps that have to run for them.
+fn Model.steps_to_run(self) -> Set<Text> {
+  tainted = @tainted()
+  var to_run = Set<Text>()
+  for step in @steps {
+    if not step.touches(tainted) { continue }
+    var steps = Set<Text>(), missing = Set<FileName>()
+    @explore(step, tainted, edit steps, edit missing)
+    if missing.is_empty() { to_run.add_all(steps) }
+  }
+
+  to_run
+}
+
+fn ModelStep.touches(self, files: Set<FileName>) -> Bool {
+  (@inputs + @outputs).any(file => files.has(file))
 }
 
 type World { catalog: Catalog, model: Model, rng: random.Rng, job_count: Int = 0 }
@@ -206,6 +234,7 @@ fn World.advance(edit self, at: Int) {
 
     @model.record(label, action.inputs, action.outputs)
     _ = @model.jobs[at].todo.remove(0)
+    @model.age()
     if job.todo.size == 1 { @end(at) }
     return
   }
@@ -268,14 +297,12 @@ fn World.expect_right_plan(self) {
   tainted = @model.tainted()
   expect @catalog.history.tainted() == tainted
   plan = @catalog.plan()
-  var to_run = Set<Text>(), blocked_count = 0
+  var blocked_count = 0
   for at, step in @model.steps {
-    if not (step.inputs + step.outputs).any(file => tainted.has(file)) { continue }
+    if not step.touches(tainted) { continue }
     var steps = Set<Text>(), missing = Set<FileName>()
     @model.explore(step, tainted, edit steps, edit missing)
-    if missing.is_empty() {
-      to_run.add_all(steps)
-    } else {
+    if not missing.is_empty() {
       expect plan.blocked.any(blocked => blocked.step == at and missing.has(blocked.missing))
       blocked_count += 1
     }
@@ -283,7 +310,7 @@ fn World.expect_right_plan(self) {
 
   expect plan.blocked.size == blocked_count
   expect plan.actions.map(action => @model.steps[action.step].label).sorted()
-    == to_run.keys().sorted()
+    == @model.steps_to_run().keys().sorted()
 
   // Following the plan, each step finds sound copies of all its inputs, and remakes its outputs.
   var at_hand = Set.of(@catalog.stored.keys()).difference(tainted)
