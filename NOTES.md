@@ -1,12 +1,6 @@
 # Notes
 
 ## Open questions about the spec
-- **Should a bad mark hold the files that its plan needs?** For now it doesn't, so one `put` between
-  `mark-bad` and `rerun` can block a plan for good. Holding them would keep groups past their
-  limits.
-- **Should a correction be kept until all that needs it has been rerun?** For now, if its generation
-  is past its limit, it rolls off when its rerun job ends, even one that was partial or abandoned.
-  The remaining steps are then blocked until it's marked and supplied again.
 - **May a rerun step use other files than it did the first time?** For now it may not, even ones
   that its job had pinned. So corrected data can't lead it to read a lookup file or write a file of
   rejects, or to skip one.
@@ -32,7 +26,8 @@
 
 ## Rules that must always hold
 1. A restarted job sees the same generations that it saw the first time.
-2. No generation rolls off while an unfinished job needs it. Otherwise a group keeps just its limit.
+2. No generation rolls off while an unfinished job needs it. A file past its limit is stored only
+   while an unfinished job or the plan needs it.
 3. A sealed file never changes, and the catalog knows exactly which files its step read, however its
    job was restarted.
 4. A rerun plan includes every tainted step, or names the missing file that makes rerunning it
@@ -40,6 +35,7 @@
 5. A plan can be followed from top to bottom: no step needs a file that is tainted, gone or not yet
    made.
 6. A crash leaves a command done or not done, and never half done.
+7. Rolling off never blocks a step that the plan could run.
 
 ## Other rules
 - A name of a group, a job or a step has ASCII letters, digits, `.`, `_`, `-` and `$`. Case matters.
@@ -50,8 +46,10 @@
   and `seal` is refused. In an ordinary job, a step that reads or writes again gets its earlier reads
   back, each file once, in the order first read. In a rerun, it has to read them all again.
 - `finish` is refused while a step is open. An ordinary job needn't write every name that it listed.
-- A generation that is past its limit and held by a job has no relative name. A higher limit doesn't
-  bring it back.
+- A generation that is past its limit, and held by a job or the plan, has no relative name. It can be
+  got or pinned by number. A higher limit doesn't bring it back.
+- What the plan holds is decided after each command's change, before anything rolls off. A file goes
+  in the command after which neither the plan nor a job needs it, even if that is `mark-bad`.
 - A generation that is sealed late takes any free place in its group, even if a newer one has
   already rolled off.
 - A version that a rerun has replaced rolls off at once, unless a job holds it.

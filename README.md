@@ -64,9 +64,11 @@ supply rates#1 writes rates#1v2
 recreate mon/sort reads trades#1v1 writes sorted#1v2
 rerun mon/price reads rates#1v2 sorted#1v2 writes report#1v2
 ```
-`plan` prints that plan again, and `rerun` starts a job that carries it out. Until then, the plan's
-files can still roll off. Each step there has the name that the plan gives it, and its relative
-names mean the same generations as the first time.
+The plan can wait while the nights go on. A stored file stays for as long as a `rerun` or `recreate`
+line reads it, and if that keeps it past its limit, `list` says `held for the plan`.
+
+`plan` prints that plan again, and `rerun` starts a job that carries it out. Each step there has the
+name that the plan gives it, and its relative names mean the same generations as the first time.
 ```sh
 gens bank rerun fix
 echo 9 | gens bank write fix 'rates#1' 'rates#1' -
@@ -80,9 +82,10 @@ gens bank get report@0    # 90 and 270
 faults as the first. To mark just one, name it, as in `sorted#1v2`. It then warns of any other that
 still counts as sound.
 
-Had trades#1 rolled off too, the plan would say `blocked mon/price missing trades#1v1`. Then
-`rerun --partial` does just the steps that can run. Or, if you have the missing file elsewhere, mark
-it bad as well, and the plan asks you to supply it.
+Had trades#1 rolled off before the mark, the plan would say `blocked mon/price missing trades#1v1`.
+Then `rerun --partial` does just the steps that can run. Or, if you have the missing file elsewhere,
+mark it bad as well, and the plan asks you to supply it. Do that soon, since a blocked step holds no
+files, not even a correction.
 
 **Exit codes:** 1 if the catalog refuses the command, 2 for a wrong command line, 3 if `plan` or
 `rerun` finds a blocked step, and 4 if the catalog or a file can't be read or written.

@@ -65,8 +65,8 @@ pub type Catalog {
       or every other, rival in @jobs { other == name or not rival.is_running_rerun() }
   }
 
-  // Nothing else is stored, unless an unfinished job holds it. A new catalog starts out that way.
-  // It would be slow to test this of each catalog that is loaded.
+  // Nothing else is stored, unless an unfinished job holds it or the plan reads it. A new catalog
+  // starts out that way. It would be slow to test this of each catalog that is loaded.
   claim every pub method {
     if (old self).has_no_spare_file() { @has_no_spare_file() }
   }
@@ -361,12 +361,13 @@ pub fn Catalog.active_files(self) -> Set<FileName> {
   files
 }
 
-// Drops every file that is neither within its group's limit nor pinned by an unfinished job.
+// Drops every file that isn't within its group's limit, pinned by an unfinished job or read by the
+// plan.
 fn Catalog.roll_off(edit self) {
   claim identical(self, Catalog { ..old self, stored: @stored })
   claim every file: FileName {
     @stored.get(file)
-      == if (old self).is_current(file) or is_held(@jobs, file) {
+      == if (old self).is_current(file) or is_held(@jobs, file) or (old self).plan().reads(file) {
         (old @stored).get(file)
       } else {
         none
@@ -375,7 +376,8 @@ fn Catalog.roll_off(edit self) {
 
   active = @active_files()
   holders = @holders()
-  @stored.retain((file, _) => active.has(file) or holders.has(file))
+  planned = @plan().inputs()
+  @stored.retain((file, _) => active.has(file) or holders.has(file) or planned.has(file))
 }
 
 // Returns all that the store has to keep: the sealed files, and what open steps have written.

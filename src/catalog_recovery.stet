@@ -27,6 +27,7 @@ pub fn Catalog.mark_bad(edit self, reference: Reference) -> List<FileName> {
   }
 
   @history.mark_bad(files)
+  @roll_off()  // The plan has changed, and may no longer read a file that it held.
   files
 }
 

@@ -19,7 +19,9 @@ spec fn is_held(jobs: Map<Name, Job>, file: FileName) -> Bool {
 }
 
 spec fn Catalog.has_no_spare_file(self) -> Bool {
-  every file, _ in @stored { @is_current(file) or is_held(@jobs, file) }
+  every file, _ in @stored {
+    @is_current(file) or is_held(@jobs, file) or @plan().reads(file)
+  }
 }
 
 // A generation that is a candidate is within its limit unless the group is full of newer ones. Any

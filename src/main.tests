@@ -529,6 +529,106 @@ test "a correction outlasts the rerun that was abandoned after supplying it" wit
   })
 }
 
+test "a file that the plan holds is like one that a job holds" with scenarios {
+  with_waiting_plan(() => {
+    _ = gens("put in new")
+    _ = gens("limit in 2")
+    listed = "in limit 2\n  in#2v1 4 bytes, @0\n  in#1v1 2 bytes, "
+    expect gens("list").starts_with("{listed}held for the plan\n")
+    expect_error("get in@-1", 1, "in@-1 doesn't exist")
+    expect gens("get 'in#1'") == "5\n"
+    _ = gens("start look 'in#1'")
+    expect gens("list").starts_with("{listed}held by look\n")
+    _ = gens("finish look")
+    expect gens("list").starts_with("{listed}held for the plan\n")
+  })
+}
+
+test "a file that the plan held rolls off when its rerun ends" with scenarios {
+  with_waiting_plan(() => {
+    _ = gens("put in new")
+    _ = gens("rerun fix")
+    _ = gens("write fix 'rate#1' 'rate#1' -", "9\n")
+    _ = gens("seal fix 'rate#1'")
+    _ = redo("mon/s", "in@0 rate@0", "out")
+    expect gens("get 'in#1'") == "5\n"
+    _ = gens(each("finish fix", "abandon fix"))
+    expect gens("get out@0") == "5\n9\n"
+    expect read_file(stored_path("5\n")) is none
+  })
+}
+
+test "a mark rolls off a file that the plan no longer reads" with scenarios {
+  with_waiting_plan(() => {
+    _ = gens("put in new")
+    expect gens("mark-bad 'in#1'").ends_with("mon/s reads in#1v2 rate#1v2 writes out#1v2\n")
+    expect_error("get 'in#1'", 1, "in#1v1 has rolled off")
+    expect read_file(stored_path("5\n")) is none
+  })
+}
+
+test "a plan holds the source of a file that it is to recreate" with scenarios {
+  with_two_nights(() => {
+    _ = gens("mark-bad rates@-1")
+    for group in ["in", "work", "rates", "ledger"] {
+      _ = gens("limit {group} 1")
+      _ = gens("put {group} new")
+    }
+
+    expect gens("plan") == plan_for_bad_rates
+    expect gens("list").lines().filter(line => line.contains("held")).join("\n") == """
+        in#1v1 4 bytes, held for the plan
+        rates#2v1 7 bytes, held for the plan
+        work#2v1 6 bytes, held for the plan
+      """
+  })
+}
+
+test "a blocked step holds nothing, not even a correction" with scenarios {
+  with_two_nights(() => {
+    _ = gens("put in new")
+    _ = gens("mark-bad rates@-1")
+    _ = gens("put work new")
+    _ = gens("put rates new")
+    _ = gens("rerun fix --partial")
+    _ = gens("write fix 'rates#1' 'rates#1' long")
+    _ = gens("seal fix 'rates#1'")
+    _ = gens("finish fix")
+    expect_error("get 'work#2'", 1, "work#2v1 has rolled off")
+    expect_error("get 'rates#1'", 1, "rates#1v2 has rolled off")
+  })
+}
+
+test "a mark that blocks a step lets go of what the plan held for it" with scenarios {
+  with_two_nights(() => {
+    _ = gens("put in new")
+    _ = gens("put in new")
+    _ = gens("mark-bad rates@0")
+    _ = gens("put work new")
+    expect gens("get 'work#2'") == "sort2\n"
+
+    // The plan that is printed is the one that's left, where post2 has lost work#2 as well.
+    blocked = "blocked post1/s missing in#1v1\nblocked post2/s missing in#2v1\n"
+    expect gens("mark-bad 'ledger#1'").ends_with(blocked)
+    expect_error("get 'work#2'", 1, "work#2v1 has rolled off")
+  })
+}
+
+const plan_reads: List<Text> = ["c list", "c plan", "c verify"]
+
+test "a crash leaves a held file marked and gone, or neither" with scenarios {
+  set_time_limit(120s)
+  with_waiting_plan(() => {
+    _ = gens("put in new")
+    check_all_or_nothing("c mark-bad 'in#1'", reads: plan_reads)
+  })
+}
+
+test "a mark holds its plan's files before they can roll off, or is blocked" with scenarios {
+  set_time_limit(120s)
+  with_two_nights(() => check_concurrent("c mark-bad rates@-1", "c put in new", reads: plan_reads))
+}
+
 test "a crash leaves a catalog made or not made" with scenarios {
   scenarios.run(main, autostart: false, () => check_all_or_nothing("c init", reads: ["c list"]))
 }
@@ -614,7 +714,7 @@ test "jobs that start at once get their own numbers, and only one may update" wi
   ]))
 }
 
-test "a rerun pins its plan's sources before they can roll off, or is blocked" with scenarios {
+test "a rerun and another command act as if one ran after the other" with scenarios {
   set_time_limit(120s)
   rival = each("c put in new", "c rerun other")
   with_two_nights(() => {

@@ -24,6 +24,13 @@ pub fn Plan.files(self) -> List<FileName> {
   @actions.flat_map(action => action.inputs + action.outputs)
 }
 
+// Returns each file that an action reads.
+pub fn Plan.inputs(self) -> Set<FileName> {
+  claim every file: FileName { result.has(file) == @reads(file) }
+
+  Set.of(@actions.flat_map(action => action.inputs))
+}
+
 pub fn make(history: History, stored: Map<FileName, Content>) -> Plan {
   spec now = Situation { history, stored, tainted: history.tainted() }
 

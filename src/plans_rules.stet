@@ -21,6 +21,10 @@ pub spec fn Plan.names(self, file: FileName) -> Bool {
   any action in @actions { action.names(file) }
 }
 
+pub spec fn Plan.reads(self, file: FileName) -> Bool {
+  any action in @actions { action.inputs.has(file) }
+}
+
 pub spec fn Action.names(self, file: FileName) -> Bool { @inputs.has(file) or @outputs.has(file) }
 
 // Whether a file will be the latest version of its generation once the plan is carried out.

@@ -21,8 +21,10 @@ pub fn listing(catalog: Catalog) -> Text {
       if active.has(file) {
         text.add("@{offset}\n")
         offset -= 1
+      } else if holders.get(file) is some(names) {
+        text.add("held by {names.join(" ")}\n")
       } else {
-        text.add("held by {holders[file].join(" ")}\n")
+        text.add("held for the plan\n")
       }
     }
   }
