@@ -101,6 +101,10 @@ pub fn make(history: History, stored: Map<FileName, Content>) -> Plan {
   }
 
   tainted = history.tainted()
+
+  // Every roll-off asks for the plan, and on most nights there's nothing to rerun.
+  if not history.steps.any(step => is_tainted(step, tainted)) { return Plan {} }
+
   nodes = history.steps.map(step => node_for(step, history, stored, tainted))
   verdicts = planner.decide(nodes)
   prove now.is_told_by(nodes)
@@ -160,16 +164,19 @@ pub fn make(history: History, stored: Map<FileName, Content>) -> Plan {
   plan
 }
 
-// A step is judged by its latest run. It needs the generations that its first run read.
+// A step is judged by its latest run.
+fn is_tainted(step: Step, tainted: Set<FileName>) -> Bool {
+  run = step.runs[step.runs.size - 1]
+  run.inputs.any(file => tainted.has(file)) or run.outputs.any(file => tainted.has(file))
+}
+
+// A step needs the generations that its first run read.
 fn node_for(
   step: Step,
   history: History,
   stored: Map<FileName, Content>,
   tainted: Set<FileName>,
 ) -> Node {
-  run = step.runs[step.runs.size - 1]
-  is_tainted =
-    run.inputs.any(file => tainted.has(file)) or run.outputs.any(file => tainted.has(file))
   needs = step.runs[0].inputs.map(input => {
     file = history.latest(input.generation) else panic("a step only reads sealed files")
     Need {
@@ -179,7 +186,7 @@ fn node_for(
     }
   })
 
-  Node { is_tainted, needs }
+  Node { is_tainted: is_tainted(step, tainted), needs }
 }
 
 fn action_for(step: StepId, history: History, node: Node, verdicts: [Verdict]) -> Action {
