@@ -614,6 +614,17 @@ test "a mark that blocks a step lets go of what the plan held for it" with scena
   })
 }
 
+test "a tainted file is printed with a warning" with scenarios {
+  with_waiting_plan(() => {
+    _ = run_command("c start tue out@0")
+    expect run_command(each("c get out@0", "c read tue s out@0")) == CommandResult {
+      exit_code: 0,
+      stdout: "mon\n",
+      stderr: "gens: warning: out@0 is out#1v1, which is tainted\n",
+    }
+  })
+}
+
 const plan_reads: List<Text> = ["c list", "c plan", "c verify"]
 
 test "a crash leaves a held file marked and gone, or neither" with scenarios {
