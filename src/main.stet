@@ -54,6 +54,9 @@ claim never uses files except [
 claim never uses store.remove_content except [store.sweep_files]
 claim never uses store.sweep_files except [store.change, store.reclaim]
 
+// No command prints a stored file without first giving any warnings.
+claim before store.Opened.print(_) { warn called }
+
 const exit_refused: u8 = 1
 const exit_usage: u8 = 2
 const exit_blocked: u8 = 3

@@ -625,6 +625,33 @@ test "a tainted file is printed with a warning" with scenarios {
   })
 }
 
+test "each way to print a file warns just if it's bad or tainted" with scenarios {
+  set_time_limit(120s)
+  (marked, tainted) = each(
+    ("in#1", "in#1v1 ledger#1v1 ledger#2v1"),
+    ("work#2", "work#2v1 ledger#2v1"),
+    ("ledger#2", "ledger#2v1"),
+  )
+  names = [
+    ("in@-1", "in#1v1", "one\n"),
+    ("in#2", "in#2v1", "two\n"),
+    ("work#2v1", "work#2v1", "sort2\n"),
+    ("ledger#1", "ledger#1v1", "post1\n"),
+    ("ledger@0", "ledger#2v1", "post2\n"),
+  ]
+  with_two_nights(() => {
+    _ = gens("start j {names.map(name => "'{name.0}'").join(" ")}")
+    _ = gens("mark-bad '{marked}'")
+    for (name, file, stdout) in names {
+      warning = "gens: warning: {name} is {file}, which is tainted\n"
+      stderr = if tainted.words().has(file) { warning } else { "" }
+      for command in ["get", "read j s"] {
+        expect run_command("c {command} '{name}'") == CommandResult { exit_code: 0, stdout, stderr }
+      }
+    }
+  })
+}
+
 const plan_reads: List<Text> = ["c list", "c plan", "c verify"]
 
 test "a crash leaves a held file marked and gone, or neither" with scenarios {
