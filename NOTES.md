@@ -21,7 +21,7 @@
 - **Can a step that read nothing recreate its output?** For now it can't. Its data came from outside
   the catalog, so its expired output counts as missing, like a file that was `put`.
 - **May a new job pin a tainted file?** For now it may, with a warning, so that a recovery that is
-  blocked doesn't stop every later night. `get` and `read` give no warning.
+  blocked doesn't stop every later night.
 - **Can a bad mark be taken back?** For now it can't. Supply the same bytes again and rerun.
 
 ## Rules that must always hold

@@ -82,6 +82,9 @@ gens bank get report@0    # 90 and 270
 faults as the first. To mark just one, name it, as in `sorted#1v2`. It then warns of any other that
 still counts as sound.
 
+`start`, `get` and `read` still accept a bad or tainted file, and exit with 0. But they warn on
+standard error, as in `gens: warning: report@0 is report#1v1, which is tainted`.
+
 Had trades#1 rolled off before the mark, the plan would say `blocked mon/price missing trades#1v1`.
 Then `rerun --partial` does just the steps that can run. Or, if you have the missing file elsewhere,
 mark it bad as well, and the plan asks you to supply it. Do that soon, since a blocked step holds no

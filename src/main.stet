@@ -3,7 +3,7 @@ import cli
 import io
 import system
 import ./catalog { Catalog }
-import ./names { BadReference, Name, Number, Reference, parse_reference }
+import ./names { BadReference, FileName, Name, Number, Reference, parse_reference }
 import ./refusals { Refusal }
 import ./reports
 import ./store
@@ -101,14 +101,29 @@ fn put(dir: Path, group: Name, source: Path?) {
 }
 
 fn get(dir: Path, reference: Reference) {
-  store.open_chosen(dir, catalog => catalog.resolve(reference)).print()
+  store.inspect(dir, catalog => open(dir, catalog, reference, catalog.resolve(reference))).print()
+}
+
+// A file that a command is to print, once the folder is no longer locked.
+type Input { opened: store.Opened, warnings: List<Text> }
+
+fn open(dir: Path, catalog: Catalog, reference: Reference, file: FileName) -> Input {
+  Input {
+    opened: store.open(dir, catalog, file),
+    warnings: reports.warnings(catalog, Map.of_pairs([(reference, file)])),
+  }
+}
+
+fn Input.print(self) {
+  warn(@warnings)
+  @opened.print()
 }
 
 // Starts or restarts a job, and prints its status.
 fn begin(dir: Path, job: Name, start: fn(edit Catalog) fails Refusal) {
   (status, warnings) = store.change(dir, (edit catalog) => {
     start(edit catalog)
-    (reports.status(catalog, job), reports.warnings(catalog.job(job), catalog.history.tainted()))
+    (reports.status(catalog, job), reports.warnings(catalog, catalog.job(job).pins))
   })
 
   warn(warnings)
@@ -118,7 +133,7 @@ fn begin(dir: Path, job: Name, start: fn(edit Catalog) fails Refusal) {
 fn read_input(dir: Path, job: Name, step: Text, reference: Reference) {
   input = store.change(dir, (edit catalog) => {
     file = catalog.read(job, step, reference)
-    store.open(dir, catalog, file)
+    open(dir, catalog, reference, file)
   })
 
   input.print()

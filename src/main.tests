@@ -264,7 +264,8 @@ test "a bad file taints what was made from it, before or after it was marked" wi
 
     outcome = run_command("c start day out@0 out@+1")
     expect outcome.stderr == "gens: warning: out@0 is out#1v1, which is tainted\n"
-    _ = gens("read day roll out@0")
+    expect run_command("c read day roll out@0")
+      == CommandResult { exit_code: 0, stdout: "ONE\n", stderr: outcome.stderr }
     _ = gens("write day roll out@+1 new")
     _ = gens("seal day roll")
     expect gens("lineage out@0").starts_with("out#2v1 stored, tainted\n")
@@ -649,6 +650,15 @@ test "each way to print a file warns just if it's bad or tainted" with scenarios
         expect run_command("c {command} '{name}'") == CommandResult { exit_code: 0, stdout, stderr }
       }
     }
+  })
+}
+
+test "a rerun's read warns of a file that was marked after it began" with scenarios {
+  with_rerun(() => {
+    _ = gens("mark-bad 'in#1'")
+    stderr = "gens: warning: in@-1 is in#1v1, which is tainted\n"
+    expect run_command("c read fix sort1/s in@-1")
+      == CommandResult { exit_code: 0, stdout: "one\n", stderr }
   })
 }
 

@@ -1,7 +1,6 @@
 // The text that commands print.
 import ./catalog { Catalog }
-import ./jobs { Job }
-import ./names { Content, FileName, Generation, Name }
+import ./names { Content, FileName, Generation, Name, Reference }
 import ./plans { Action, Plan }
 
 // Lists each group, and below it its stored files, newest first.
@@ -96,9 +95,10 @@ pub fn plan(catalog: Catalog, the_plan: Plan) -> Text {
   text
 }
 
-// Returns a warning for each tainted file that a job has pinned.
-pub fn warnings(job: Job, tainted: Set<FileName>) -> List<Text> {
-  job.pins.filter_map((reference, file) => {
+// Returns a warning for each of these names that means a bad or tainted file.
+pub fn warnings(catalog: Catalog, files: Map<Reference, FileName>) -> List<Text> {
+  tainted = catalog.history.tainted()
+  files.filter_map((reference, file) => {
     if tainted.has(file) { "{reference} is {file}, which is tainted" } else { none }
   })
 }

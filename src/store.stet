@@ -120,14 +120,14 @@ pub fn reclaim(dir: Path) {
 // A stored file that stays readable even if it rolls off meanwhile.
 pub type Opened { name: FileName, content: Content, file: io.File }
 
-// Opens the file that `choose` names, and changes nothing.
-pub fn open_chosen<E>(dir: Path, choose: fn(Catalog) -> FileName fails E) -> Opened {
+// Looks at the catalog with the folder locked, so that its files can be opened, and changes
+// nothing.
+pub fn inspect<T: Owned, E>(dir: Path, look: fn(Catalog) -> T fails E | io.Error | Problem) -> T {
   _lock = lock(dir)
-  catalog = load(dir)
-  open(dir, catalog, choose(catalog))
+  look(load(dir))
 }
 
-// Call this only while the folder is locked, as it is inside `change`.
+// Call this only while the folder is locked, as it is inside `change` and `inspect`.
 pub fn open(dir: Path, catalog: Catalog, name: FileName) -> Opened {
   open_content(dir, name, catalog.content(name))
 }
