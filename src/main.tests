@@ -740,6 +740,20 @@ test "init leaves alone a folder whose files a sweep would remove" with scenario
   })
 }
 
+fn stray_warning(path: Str) -> Text {
+  "gens: warning: couldn't remove a spare file: \"{path}\": the folder isn't empty\n"
+}
+
+test "a stray folder doesn't keep a file that has rolled off on the disk" with scenarios {
+  with_catalog(() => {
+    write_file("c/files/0/a", "mine\n")
+    expect run_command("c put in new")
+      == CommandResult { exit_code: 0, stdout: "in#3v1\n", stderr: stray_warning("c/files/0") }
+    expect read_file(stored_path("one\n")) is none
+    expect read_file("c/files/0/a") == "mine\n"
+  })
+}
+
 test "a read is recorded even if the file then can't be printed" with scenarios {
   with_open_step(() => {
     write_file(stored_path("two\n"), "twp\n")
