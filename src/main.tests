@@ -754,6 +754,20 @@ test "a stray folder doesn't keep a file that has rolled off on the disk" with s
   })
 }
 
+test "a sweep warns of each entry that it can't remove, and removes all the rest" with scenarios {
+  folder = each("c/files", "c/incoming")
+  strays = each("0", "5", "z", "0 5 z").words().map(name => "{folder}/{name}")
+  spares = ["1", "6", "y"].flat_map(name => ["c/files/{name}", "c/incoming/{name}"])
+  with_catalog(() => {
+    for stray in strays { write_file("{stray}/a", "mine\n") }
+    for spare in spares { write_file(spare, "left by a crash\n") }
+    stderr = strays.map(stray => stray_warning(stray)).join("")
+    expect run_command("c limit in 1") == CommandResult { exit_code: 0, stderr }
+    for spare in spares + [stored_path("one\n")] { expect read_file(spare) is none }
+    expect gens("verify") == ""
+  })
+}
+
 test "a read is recorded even if the file then can't be printed" with scenarios {
   with_open_step(() => {
     write_file(stored_path("two\n"), "twp\n")
