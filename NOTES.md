@@ -64,6 +64,8 @@
 - A rerun makes a new version of each of the step's outputs. Steps that read a sound older version
   aren't rerun, so mark every output that is wrong.
 - A command that finds the disk full removes whatever failed commands have left, so try it again.
+- A change warns of each entry in files/ or incoming/ that it can't remove, such as a folder that
+  isn't empty, and removes the other spare files.
 - A `read` is recorded even if printing the file then fails.
 - Repeating `start`, `rerun`, `seal`, `finish` or `abandon` after a lost answer is safe. Repeating
   `put` adds another generation, so look at `list` first.

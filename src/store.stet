@@ -233,7 +233,8 @@ fn sweep_files(dir: Path, catalog: Catalog) {
 
   needed = Set.of(catalog.files_to_keep().map(((_, content)) => content_name(content)))
   for name in io.list_names("{dir}/files") {
-    if not needed.has(name) { remove_content(dir, name) }
+    if needed.has(name) { continue }
+    remove_content(dir, name) catch e { warn_of_spare_file(e) }
   }
 }
 
@@ -242,11 +243,14 @@ fn remove_content(dir: Path, name: Str) { io.remove("{dir}/files/{name}", durabl
 // Removes the incoming files whose writers have died.
 fn sweep_incoming(dir: Path) {
   for name in io.list_names("{dir}/incoming") {
-    path: Path = "{dir}/incoming/{name}"
-    file = io.open(path) catch io.Error { reason: :missing, .. } { continue }
-    file.lock(wait: 0s, shared: true) catch io.Error { reason: :busy, .. } { continue }
-    io.remove(path, durable: false)
+    remove_unless_locked("{dir}/incoming/{name}") catch e { warn_of_spare_file(e) }
   }
+}
+
+fn remove_unless_locked(path: Path) {
+  file = io.open(path) catch io.Error { reason: :missing, .. } { return }
+  file.lock(wait: 0s, shared: true) catch io.Error { reason: :busy, .. } { return }
+  io.remove(path, durable: false)
 }
 
 fn warn_of_spare_file(e: io.Error) { Log.line("gens: warning: couldn't remove a spare file: {e}") }
