@@ -783,6 +783,12 @@ test "a file's lineage outlives it" with scenarios {
   })
 }
 
+test "lineage names a step once, though its rerun read the file again" with scenarios {
+  with_recreated_file(() => {
+    expect gens("lineage 'in#2'") == "in#2v1 stored\nput from outside\nread by sort/s\n"
+  })
+}
+
 test "jobs that start at once get their own numbers, and only one may update" with scenarios {
   job_names = each("in@+1", "in@0 in@+1")
   with_catalog(() => check_concurrent("c start a {job_names}", "c start b {job_names}", reads: [
