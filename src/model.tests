@@ -3,6 +3,7 @@ import random
 import ./catalog { Catalog }
 import ./names { Content, FileName, Generation, parse_reference }
 import ./plans { Action }
+import ./reports
 
 const group_names: List<Text> = ["a", "b", "c", "d"]
 
@@ -25,6 +26,8 @@ data Model {
   files: List<ModelFile> = [],
   steps: List<ModelStep> = [],
   jobs: List<ModelJob> = [],  // the unfinished ones
+  // each step's label, with each file that any run of it read
+  reads: Set<(Text, FileName)> = Set(),
   bad: List<FileName> = [],
   expired: List<Generation> = [],
   gone: List<FileName> = [],
@@ -88,6 +91,7 @@ fn Model.record(edit self, label: Text, inputs: List<FileName>, outputs: List<Fi
     @files.push(ModelFile { name, content: @next_content(0), step: label, sources: inputs })
   }
 
+  for name in inputs { @reads.add((label, name)) }
   step = ModelStep { label, inputs, outputs }
   if @steps.find_where(other => other.label == label) is some(at) {
     @steps[at] = step
@@ -293,6 +297,15 @@ fn World.expect_same_reads(self) {
     == @model.steps.map(step => step.inputs)
 }
 
+fn World.expect_right_lineage(self) {
+  for file in @model.files {
+    readers = @model.steps.filter(step => @model.reads.has((step.label, file.name)))
+    lines =
+      file.sources.map(source => "from {source}") + readers.map(step => "read by {step.label}")
+    expect reports.lineage(@catalog, file.name).lines()[2..].join("\n") == lines.join("\n")
+  }
+}
+
 fn World.expect_right_plan(self) {
   tainted = @model.tainted()
   expect @catalog.history.tainted() == tainted
@@ -364,4 +377,5 @@ test "a catalog agrees with the model, and a rerun leaves only the blocked steps
 
   after = world.catalog.plan()
   expect after.actions.is_empty() and after.blocked.map(entry => entry.step) == blocked
+  world.expect_right_lineage()
 }
