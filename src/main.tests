@@ -555,6 +555,7 @@ test "a file that the plan held rolls off when its rerun ends" with scenarios {
     expect gens("get 'in#1'") == "5\n"
     _ = gens(each("finish fix", "abandon fix"))
     expect gens("get out@0") == "5\n9\n"
+    expect gens("lineage 'in#1'") == "in#1v1 rolled off\nput from outside\nread by mon/s\n"
     expect read_file(stored_path("5\n")) is none
   })
 }

@@ -61,9 +61,7 @@ pub fn lineage(catalog: Catalog, file: FileName) -> Text {
   text.add(if made.job is none { "put from outside\n" } else { "made by {maker.label}\n" })
   for input in made.inputs { text.add("from {input}\n") }
   for step in catalog.history.steps {
-    for run in step.runs {
-      if run.inputs.has(file) { text.add("read by {step.label}\n") }
-    }
+    if step.runs.any(run => run.inputs.has(file)) { text.add("read by {step.label}\n") }
   }
 
   text
