@@ -106,6 +106,12 @@ pub type Catalog {
     }
   }
 
+  // Rolling off never blocks a step: the plan is what it would have been had no file gone.
+  claim every method {
+    (every file, _ in old @stored { @stored.has(file) })
+      or plans.is_as_if_kept(@history, old @stored, @stored)
+  }
+
   // A stored file never gets other contents.
   claim every method {
     every file, content in old @stored { not @stored.has(file) or @stored.get(file) == content }
@@ -148,10 +154,14 @@ pub type Catalog {
     }
   }
 
-  // Nor does any step gain a read that it didn't make.
+  // Nor, until then, does it gain a read that it didn't make.
   claim every method except [read] {
-    every name: Name, step: Text, file: FileName {
-      if @has_read(name, step, file) { (old self).has_read(name, step, file) }
+    every name, job in @jobs {
+      every step: Text, file: FileName {
+        if not job.is_rerun() and @has_read(name, step, file) {
+          job.sealed.has(step) or (old self).has_read(name, step, file)
+        }
+      }
     }
   }
 
@@ -230,7 +240,11 @@ pub fn Catalog.put(edit self, name: Name, content: Content) -> FileName {
   var files = Map<FileName, Content>()
   files[file] = content
   @publish("{generation}", none, Run { job: none, inputs: [], outputs: [file] }, files)
+  prove @groups[name].active.has(generation.number)
+  prove @groups[name].active.last() == generation.number
+  spec grown = @stored
   @roll_off()
+  proof plans.survives_additions(@history, old @stored, grown, @stored)
   file
 }
 
@@ -366,18 +380,19 @@ pub fn Catalog.active_files(self) -> Set<FileName> {
 fn Catalog.roll_off(edit self) {
   claim identical(self, Catalog { ..old self, stored: @stored })
   claim every file: FileName {
+    is_needed = is_held(@jobs, file) or plans.is_read(file, @history, old @stored)
     @stored.get(file)
-      == if (old self).is_current(file) or is_held(@jobs, file) or (old self).plan().reads(file) {
-        (old @stored).get(file)
-      } else {
-        none
-      }
+      == if (old self).is_current(file) or is_needed { (old @stored).get(file) } else { none }
   }
+
+  claim @has_no_spare_file()
+  claim plans.is_as_if_kept(@history, old @stored, @stored)
 
   active = @active_files()
   holders = @holders()
   planned = @plan().inputs()
   @stored.retain((file, _) => active.has(file) or holders.has(file) or planned.has(file))
+  proof plans.survives_roll_off(@history, old @stored, @stored)
 }
 
 // Returns all that the store has to keep: the sealed files, and what open steps have written.

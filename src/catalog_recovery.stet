@@ -99,6 +99,7 @@ fn job_for(plan: Plan, history: History) -> Job {
   }
 
   claim result.state == :running and result.drafts.is_empty() and result.sealed.is_empty()
+  claim result.earlier_reads.is_empty()
   claim result.planned.values() == plan.actions
   claim every label, action in result.planned {
     plan.actions.has(action) and history.steps[action.step].label == label

@@ -111,7 +111,9 @@ pub fn Catalog.seal(edit self, job: Name, step: Text) -> List<FileName> {
   prove every file, _ in draft.outputs { @jobs[job].has_pinned(file) and is_held(@jobs, file) }
   prove every file, content in draft.outputs { @stored.get(file) == content }
 
+  spec grown = @stored
   @roll_off()
+  proof plans.survives_additions(@history, old @stored, grown, @stored)
   outputs
 }
 

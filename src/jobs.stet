@@ -104,6 +104,23 @@ pub fn Job.draft(edit self, step: Text) -> edit Draft {
 // still be running, and may yet write what it made from them. A rerun's step can't be sealed until
 // it has read all its inputs again, so it needs none of that.
 pub fn Job.restart(edit self) {
+  claim identical(self, Job { ..old self, drafts: @drafts, earlier_reads: @earlier_reads })
+  claim @drafts.is_empty()
+  claim @is_rerun() or every step: Text, file: FileName {
+    @work_of(step).inputs.has(file) == (old self).work_of(step).inputs.has(file)
+  }
+
+  claim every step: Text {
+    identical(
+      @earlier_reads.get(step),
+      if not @is_rerun() and (old @drafts).get(step) is some(draft) {
+        some(draft.inputs)
+      } else {
+        (old @earlier_reads).get(step)
+      },
+    )
+  }
+
   if not @is_rerun() {
     for step, draft in @drafts { @earlier_reads[step] = draft.inputs }
   }

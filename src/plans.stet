@@ -1,5 +1,5 @@
 // A rerun plan: the planner's verdicts on a history, with the files that each step is to use.
-part plans_rules
+part plans_rules, plans_proofs
 
 import ./history { History, Run, Step, StepId }
 import ./names { Content, FileName, Generation }
@@ -33,6 +33,7 @@ pub fn Plan.inputs(self) -> Set<FileName> {
 
 pub fn make(history: History, stored: Map<FileName, Content>) -> Plan {
   spec now = Situation { history, stored, tainted: history.tainted() }
+  claim history.tainted() returns _  // A lemma about two plans needs this, to use the rest.
 
   // Every tainted step is in the plan, to be run or with a missing file.
   claim every id in 0..history.steps.size {

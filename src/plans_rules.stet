@@ -25,7 +25,41 @@ pub spec fn Plan.reads(self, file: FileName) -> Bool {
   any action in @actions { action.inputs.has(file) }
 }
 
+pub spec fn Plan.runs(self, step: Int) -> Bool {
+  any action in @actions { action.step == step }
+}
+
 pub spec fn Action.names(self, file: FileName) -> Bool { @inputs.has(file) or @outputs.has(file) }
+
+// Whether two plans run the same steps, and read the same files.
+pub spec fn Plan.has_same_work(self, other: Plan) -> Bool {
+  (every step: Int { @runs(step) == other.runs(step) })
+    and every file: FileName { @reads(file) == other.reads(file) }
+}
+
+// Whether the plan for a history reads a file, when these files are stored.
+pub spec fn is_read(file: FileName, history: History, stored: Map<FileName, Content>) -> Bool {
+  opaque
+
+  if make(history, stored) returns plan { plan.reads(file) }
+}
+
+// Whether the plan is what it would be if all that was stored before were still there too.
+pub spec fn is_as_if_kept(
+  history: History,
+  before: Map<FileName, Content>,
+  stored: Map<FileName, Content>,
+) -> Bool {
+  opaque
+
+  every both: Map<FileName, Content> {
+    if (every file: FileName { both.has(file) == (before.has(file) or stored.has(file)) })
+        and make(history, both) returns best
+        and make(history, stored) returns plan {
+      plan.has_same_work(best)
+    }
+  }
+}
 
 // Whether a file will be the latest version of its generation once the plan is carried out.
 pub spec fn Plan.leaves_latest(self, file: FileName, history: History) -> Bool {
