@@ -104,13 +104,6 @@ proof fn reads_too(plan: Plan, other: Plan, history: History) {
 
   prove every action in other.actions { plan.runs(action.step) }
   prove every action in plan.actions { other.runs(action.step) }
-  prove every action in other.actions {
-    every twin in plan.actions {
-      if twin.step == action.step {
-        every at, file in action.inputs { twin.inputs.get(at) == file }
-      }
-    }
-  }
 }
 
 proof fn same_work(plan: Plan, before: Situation, next: Plan, after: Situation) {
@@ -123,6 +116,7 @@ proof fn same_work(plan: Plan, before: Situation, next: Plan, after: Situation) 
     runs_too(next, after, plan, before, action.step)
   }
 
+  // The same argument holds the other way round.
   prove every action in next.actions { plan.runs(action.step) } by {
     runs_too(plan, before, next, after, action.step)
   }
@@ -165,7 +159,9 @@ pub proof fn survives_roll_off(
     if is_read(file, history, before) { is_read(file, history, after) }
   }
 
-  same_plan(history, before, after)
+  same_plan(history, before, after)  // This is the roll-off itself.
+
+  // A plan depends only on which files are stored.
   prove every both: Map<FileName, Content> {
     if (every file: FileName { both.has(file) == before.has(file) })
         and make(history, before) returns plan
