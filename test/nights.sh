@@ -47,6 +47,10 @@ for branch in north south east west; do same "$(gens get $branch.balance@0)" $((
 
 # The last two nights are rerun, from a balance that is still within its limit.
 gens mark-bad north.deposits@-1 > marked
+
+# The plan holds that balance while it waits, even if the limit comes down.
+gens limit north.balance 1
+same "$(gens list | grep 'held for the plan' | cut -d ' ' -f 3)" "north.balance#$((nights - 1))v1"
 gens rerun fix > started
 grep '^todo ' started | while read -r _ kind step _; do
   case $kind:$step in
@@ -58,6 +62,7 @@ done > rerun.log
 gens finish fix
 same "$(gens get north.balance@0)" $((nights * 5050 - 5000))
 same "$(gens plan)" ""
+same "$(gens list | grep held)" ""
 
 # An older mistake can't be mended, since the balances lead back to one that was put and is gone.
 gens mark-bad 'south.deposits#5' > marked
