@@ -1,28 +1,7 @@
 # Notes
 
 ## Open questions about the spec
-- **May a rerun step use other files than it did the first time?** For now it may not, even ones
-  that its job had pinned. So corrected data can't lead it to read a lookup file or write a file of
-  rejects, or to skip one.
-- **Is a recreated file the same as the first?** For now that's assumed, and the bytes aren't
-  compared. A step's other outputs are replaced too, even current ones, and what read them isn't
-  rerun. Comparing would need the checksums of files that have rolled off.
-- **May a plan use an older version that is still sound?** For now it only uses the latest. If that
-  has rolled off, a step can be blocked although some job still holds the version that it first
-  read.
-- **Can a blocked step be written off?** For now it can't, so `plan` exits with 3 from then on, and
-  every later `rerun` needs `--partial`.
-- **Should room be set aside for the catalog?** For now it isn't. If the disk has no room for a
-  second copy of it, even `finish` and `limit` fail, until someone frees space elsewhere.
-- **May two unfinished jobs add to one group?** For now they may, and each gets its own number. But
-  a job that both reads and adds to a group can't start while another job has still to seal a
-  generation there, since it would silently leave out that job's update. A `put`, or a job that only
-  adds, isn't refused. It takes a higher number, so the earlier job's update never becomes current.
-- **Can a step that read nothing recreate its output?** For now it can't. Its data came from outside
-  the catalog, so its expired output counts as missing, like a file that was `put`.
-- **May a new job pin a tainted file?** For now it may, with a warning, so that a recovery that is
-  blocked doesn't stop every later night.
-- **Can a bad mark be taken back?** For now it can't. Supply the same bytes again and rerun.
+None.
 
 ## Rules that must always hold
 1. A restarted job sees the same generations that it saw the first time.
@@ -41,28 +20,43 @@
 - A name of a group, a job or a step has ASCII letters, digits, `.`, `_`, `-` and `$`. Case matters.
 - A job lists all its names at `start`. `@+2` needs `@+1`. A job's name is never used again.
 - A number that a job reserved and never sealed is skipped. The highest sealed number is current.
+- Two unfinished jobs may add to one group, and each gets its own number. But a job that both reads
+  and adds to a group can't start while another job has still to seal a generation there. A `put`,
+  or a job that only adds, isn't refused. It takes a higher number, so the earlier job's update
+  never becomes current.
 - Other jobs see a step's outputs as soon as it's sealed, and they stay if its job is abandoned.
 - A restart closes open steps and discards their writes, so straight after it `finish` is accepted
-  and `seal` is refused. In an ordinary job, a step that reads or writes again gets its earlier reads
-  back, each file once, in the order first read. In a rerun, it has to read them all again.
+  and `seal` is refused. In an ordinary job, a step that reads or writes again gets its earlier
+  reads back, each file once, in the order first read. In a rerun, it has to read them all again.
 - `finish` is refused while a step is open. An ordinary job needn't write every name that it listed.
-- A generation that is past its limit, and held by a job or the plan, has no relative name. It can be
-  got or pinned by number. A higher limit doesn't bring it back.
+- A generation that is past its limit, and held by a job or the plan, has no relative name. It can
+  be got or pinned by number. A higher limit doesn't bring it back.
 - What the plan holds is decided after each command's change, before anything rolls off. A file goes
   in the command after which neither the plan nor a job needs it, even if that is `mark-bad`.
 - A generation that is sealed late takes any free place in its group, even if a newer one has
   already rolled off.
 - A version that a rerun has replaced rolls off at once, unless a job holds it.
+- A bad mark can't be taken back. Supply the same bytes again and rerun.
 - A version that is sealed after a mark counts as the correction, even if its rerun began before
   the mark. `mark-bad` warns of such a rerun.
 - A plan trusts the catalog about what is stored. Only `verify` finds a file that the disk has lost.
 - A plan covers sealed steps. It lists an unfinished job that has pinned a tainted file as
   `unfinished`, and that job's steps join the plan when they're sealed.
+- A plan uses only the latest version of a generation. If that has rolled off, a step can be blocked
+  although some job still holds the sound version that it first read.
+- A step that read nothing can't recreate its output. Once that has rolled off it counts as missing,
+  like a file that was `put`.
 - A blocked step names one missing file, though it may lack others too.
-- One rerun job runs at a time. Each of its steps has to read and write all that the plan lists.
+- A blocked step can't be written off. While there is one, `plan` exits with 3, and every `rerun`
+  needs `--partial`.
+- One rerun job runs at a time. Each of its steps has to read and write all that the plan lists, and
+  can use no other file, even one that its first job had pinned.
 - In a rerun, a name that the step's first job pinned means the planned version, even `trades#3v1`.
-- A rerun makes a new version of each of the step's outputs. Steps that read a sound older version
-  aren't rerun, so mark every output that is wrong.
+- A rerun makes a new version of each of the step's outputs, even current ones. Steps that read a
+  sound older version aren't rerun, so mark every output that is wrong.
+- A recreated file is taken to be the same as the first. The bytes aren't compared.
+- No room is set aside for the catalog. If the disk has none for a second copy of it, even `finish`
+  and `limit` fail, until someone frees space elsewhere.
 - A command that finds the disk full removes whatever failed commands have left, so try it again.
 - A change warns of each entry in files/ or incoming/ that it can't remove, such as a folder that
   isn't empty, and removes the other spare files.

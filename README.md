@@ -40,6 +40,9 @@ price_step mon price
 gens bank finish mon
 echo 20 | gens bank put sorted -    # a newer generation rolls sorted#1 off
 ```
+Have a step write every one of its outputs each time, even one that is empty, such as a file of
+rejects. Its rerun has to use the same files, so it can't add one that the first run left out.
+
 If a job fails, `gens bank restart JOB`, or the same `start` again, prints the same names and the
 steps that are already sealed. Run the others again from their beginning. The restart discards what
 they wrote, but a step's record has all that it read in any try. So a bad file taints the step even
