@@ -107,11 +107,13 @@ files, not even a correction.
 - *Rolling off.* A file that an unfinished job has pinned is stored from when it's sealed until that
   job ends, even if it's already past its limit. A generation leaves its group only when the group
   has its limit of newer ones. The latest version of each that remains is stored, and nothing else
-  is, unless a job holds it.
-- *The record.* A seal stores what its step wrote, and records one run with exactly what the step
-  read and wrote since its job last started or restarted. A stored file's contents never change, and
-  one that has rolled off never returns. No run or bad mark is changed or lost, and a refused
-  command changes nothing.
+  is, unless a job holds it or the plan reads it. Rolling off never blocks a step: after each
+  command, the plan runs the same steps and reads the same files as if nothing had just gone.
+- *The record.* A seal stores what its step wrote since its job last started or restarted, and
+  records one run with just those outputs. In an ordinary job, its inputs are exactly what the step
+  read in any try. Their order is only tested. A stored file's contents never change, and one that
+  has rolled off never returns. No run or bad mark is changed or lost, and a refused command changes
+  nothing.
 - *Taint.* `mark-bad` marks the version that you name, or else every version of the generation. The
   tainted files are exactly the bad ones and those that the recorded reads derive from them.
 - *Plans.* A plan lists every step whose latest run read or made a tainted file, to be run or as
@@ -141,7 +143,7 @@ That proof stops at the names in files/, and doesn't cover the lock or what the 
   and that following a plan clears the taint. Random histories are compared with a slow model, and
   after a run of random commands, right or wrong, every job has to be completed.
 - The other refusals, such as of two jobs that would update one group.
-- The command line, and all that is printed.
+- The command line, and all that is printed, including which files get a warning.
 - The rest of what happens on disk. A simulation kills commands, cuts the power and fails the disk
   at each file operation, and runs pairs of commands at once. Scripts run the built program, and a
   catalog that the first version saved has to load.
@@ -149,4 +151,6 @@ That proof stops at the names in files/, and doesn't cover the lock or what the 
 Files are streamed, so memory doesn't limit their size. But a command reads the whole catalog, which
 keeps all history, and a change rewrites it. After a year of 50 jobs a night, that was about 10 MB.
 A look at it took about 0.14 s, and a change about 0.2 s. Each `read`, `write` and `seal` is a
-change, so at that size allow a quarter of an hour for each thousand steps of a rerun.
+change, so at that size allow a quarter of an hour for each thousand steps of a rerun. While any
+step is tainted, a command that may roll files off also works out the plan, which makes it
+about a fifth slower.
