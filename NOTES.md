@@ -6,7 +6,7 @@ None.
 ## Rules that must always hold
 1. A restarted job sees the same generations that it saw the first time.
 2. No generation rolls off while an unfinished job needs it. A file past its limit is stored only
-   while an unfinished job or the plan needs it.
+   while an unfinished job or the plan needs it, or it's restored.
 3. A sealed file never changes, and the catalog knows exactly which files its step read, however its
    job was restarted.
 4. A rerun plan includes every tainted step, or names the missing file that makes rerunning it
@@ -15,6 +15,12 @@ None.
    made.
 6. A crash leaves a command done or not done, and never half done.
 7. Rolling off never blocks a step that the plan could run.
+8. A file's name means the bytes that were sealed, however often it rolls off and comes back. Only
+   `restore` brings one back.
+9. A restored file stays until it's released, and releasing it takes nothing from an unfinished job
+   or the plan.
+10. Restoring all that either form of `missing` prints, with no other change meanwhile, leaves no
+    step blocked.
 
 ## Other rules
 - A name of a group, a job or a step has ASCII letters, digits, `.`, `_`, `-` and `$`. Case matters.
@@ -29,13 +35,14 @@ None.
   and `seal` is refused. In an ordinary job, a step that reads or writes again gets its earlier
   reads back, each file once, in the order first read. In a rerun, it has to read them all again.
 - `finish` is refused while a step is open. An ordinary job needn't write every name that it listed.
-- A generation that is past its limit, and held by a job or the plan, has no relative name. It can
-  be got or pinned by number. A higher limit doesn't bring it back.
+- A generation that is past its limit, and restored or held by a job or the plan, has no relative
+  name. It can be got or pinned by number. A higher limit doesn't bring it back.
 - What the plan holds is decided after each command's change, before anything rolls off. A file goes
-  in the command after which neither the plan nor a job needs it, even if that is `mark-bad`.
+  in the command after which nothing keeps it, even if that is `mark-bad` or `restore`. So restoring
+  a file that the plan was to recreate lets go of the sources that were held just for that.
 - A generation that is sealed late takes any free place in its group, even if a newer one has
   already rolled off.
-- A version that a rerun has replaced rolls off at once, unless a job holds it.
+- A version that a rerun has replaced rolls off at once, unless a job holds it or it's restored.
 - A bad mark can't be taken back. Supply the same bytes again and rerun.
 - A version that is sealed after a mark counts as the correction, even if its rerun began before
   the mark. `mark-bad` warns of such a rerun.
@@ -43,10 +50,15 @@ None.
 - A plan covers sealed steps. It lists an unfinished job that has pinned a tainted file as
   `unfinished`, and that job's steps join the plan when they're sealed.
 - A plan uses only the latest version of a generation. If that has rolled off, a step can be blocked
-  although some job still holds the sound version that it first read.
+  although the sound version that it first read is restored, or held by some job.
 - A step that read nothing can't recreate its output. Once that has rolled off it counts as missing,
   like a file that was `put`.
-- A blocked step names one missing file, though it may lack others too.
+- A blocked step names one missing file, though it may lack others too. `missing` has them all, even
+  one that rolled off too early to be restored.
+- Restoring a file that is still stored counts as restoring it, so it too stays until it's released.
+  If a crash stops that `restore`, a damaged copy may already have been repaired.
+- One `release` ends a file's stay, however often it was restored. A file that only a blocked step
+  needs then rolls off.
 - A blocked step can't be written off. While there is one, `plan` exits with 3, and every `rerun`
   needs `--partial`.
 - One rerun job runs at a time. Each of its steps has to read and write all that the plan lists, and
@@ -61,6 +73,6 @@ None.
 - A change warns of each entry in files/ or incoming/ that it can't remove, such as a folder that
   isn't empty, and removes the other spare files.
 - A `read` is recorded even if printing the file then fails.
-- Repeating `start`, `rerun`, `seal`, `finish` or `abandon` after a lost answer is safe. Repeating
-  `put` adds another generation, so look at `list` first.
+- Repeating `start`, `rerun`, `seal`, `finish`, `abandon`, `restore` or `release` after a lost answer
+  is safe. Repeating `put` adds another generation, so look at `list` first.
 - `get` reads outside any job, so nothing made from it is traced.
