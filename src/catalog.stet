@@ -14,6 +14,9 @@ pub type Catalog {
   pub readonly history: History = History.new(),
   pub readonly stored: Map<FileName, Content> = Map(),  // the files that haven't rolled off
   pub readonly jobs: Map<Name, Job> = Map(),
+
+  // What each file held when it rolled off. Early versions of the program didn't keep this.
+  expired: Map<FileName, Content> = Map(),
 }
   // Only sealed files are stored.
   claim every file, _ in @stored { @history.was_sealed(file) }
@@ -115,6 +118,15 @@ pub type Catalog {
   // A stored file never gets other contents.
   claim every method {
     every file, content in old @stored { not @stored.has(file) or @stored.get(file) == content }
+  }
+
+  // A file's name means the bytes that were sealed, whether or not it's stored.
+  claim every method {
+    every file: FileName {
+      if (old @history).was_sealed(file) {
+        @sealed_content(file) == (old self).sealed_content(file)
+      }
+    }
   }
 
   // A file is only stored as it's sealed, so one that has rolled off can't come back changed.
@@ -276,6 +288,11 @@ pub fn Catalog.content(self, file: FileName) -> Content {
   @stored.get(file) else fail Refusal.rolled_off(file)
 }
 
+// Returns what a file was sealed with, or none if it rolled off before the catalog kept that.
+pub fn Catalog.sealed_content(self, file: FileName) -> Content? {
+  @stored.get(file) else @expired.get(file)
+}
+
 // Records a run, and stores its outputs. It's a new step's with that label, or else it repeats one.
 fn Catalog.publish(
   edit self,
@@ -378,7 +395,7 @@ pub fn Catalog.active_files(self) -> Set<FileName> {
 // Drops every file that isn't within its group's limit, pinned by an unfinished job or read by the
 // plan.
 fn Catalog.roll_off(edit self) {
-  claim identical(self, Catalog { ..old self, stored: @stored })
+  claim identical(self, Catalog { ..old self, stored: @stored, expired: @expired })
   claim every file: FileName {
     is_needed = is_held(@jobs, file) or plans.is_read(file, @history, old @stored)
     @stored.get(file)
@@ -391,7 +408,10 @@ fn Catalog.roll_off(edit self) {
   active = @active_files()
   holders = @holders()
   planned = @plan().inputs()
-  @stored.retain((file, _) => active.has(file) or holders.has(file) or planned.has(file))
+  spare =
+    @stored.filter((file, _) => not (active.has(file) or holders.has(file) or planned.has(file)))
+  for file, content in spare { @expired[file] = content }
+  @stored.retain((file, _) => not spare.has(file))
   proof plans.survives_roll_off(@history, old @stored, @stored)
 }
 

@@ -290,6 +290,7 @@ fn World.start_rerun(edit self) -> Bool {
 fn World.expect_same_files(self) {
   kept = @model.files.filter(file => not @model.gone.has(file.name))
   expect @catalog.stored == Map.of(kept, file => (copy file.name, file.content))
+  for file in @model.files { expect @catalog.sealed_content(file.name) == file.content }
 }
 
 fn World.expect_same_reads(self) {
