@@ -1,5 +1,5 @@
 // All that the engine knows, as one value, and every change to it. Nothing here touches the disk.
-part catalog_jobs, catalog_steps, catalog_recovery, catalog_rules
+part catalog_jobs, catalog_steps, catalog_recovery, catalog_restores, catalog_rules
 
 import bytes { Bytes }
 import ./groups { Group }
@@ -12,14 +12,19 @@ import ./refusals { Refusal }
 pub type Catalog {
   pub readonly groups: Map<Name, Group> = Map(),
   pub readonly history: History = History.new(),
-  pub readonly stored: Map<FileName, Content> = Map(),  // the files that haven't rolled off
+  pub readonly stored: Map<FileName, Content> = Map(),  // the files that are at hand
   pub readonly jobs: Map<Name, Job> = Map(),
+  pub readonly restored: Set<FileName> = Set(),  // the files that stay until they're released
 
   // What each file held when it rolled off. Early versions of the program didn't keep this.
   expired: Map<FileName, Content> = Map(),
 }
   // Only sealed files are stored.
   claim every file, _ in @stored { @history.was_sealed(file) }
+
+  // Each restored file is stored, and only an operator changes which those are.
+  claim every file in @restored { @stored.has(file) }
+  claim every method except [restore] { identical(@restored, old @restored) }
 
   // A group has given out the number of each generation that was sealed, so a new one is unused.
   claim every generation, _ in @history.makers { is_given_out(@groups, generation) }
@@ -68,8 +73,9 @@ pub type Catalog {
       or every other, rival in @jobs { other == name or not rival.is_running_rerun() }
   }
 
-  // Nothing else is stored, unless an unfinished job holds it or the plan reads it. A new catalog
-  // starts out that way. It would be slow to test this of each catalog that is loaded.
+  // Nothing else is stored, unless it's restored, an unfinished job holds it or the plan reads it.
+  // A new catalog starts out that way. It would be slow to test this of each catalog that is
+  // loaded.
   claim every pub method {
     if (old self).has_no_spare_file() { @has_no_spare_file() }
   }
@@ -129,8 +135,8 @@ pub type Catalog {
     }
   }
 
-  // A file is only stored as it's sealed, so one that has rolled off can't come back changed.
-  claim every method {
+  // A file that has rolled off only comes back by being restored.
+  claim every method except [restore] {
     every file, _ in @stored {
       (old @stored).has(file) or not (old @history).was_sealed(file)
     }
@@ -392,12 +398,13 @@ pub fn Catalog.active_files(self) -> Set<FileName> {
   files
 }
 
-// Drops every file that isn't within its group's limit, pinned by an unfinished job or read by the
-// plan.
+// Drops every file that isn't within its group's limit, restored, pinned by an unfinished job or
+// read by the plan.
 fn Catalog.roll_off(edit self) {
   claim identical(self, Catalog { ..old self, stored: @stored, expired: @expired })
   claim every file: FileName {
-    is_needed = is_held(@jobs, file) or plans.is_read(file, @history, old @stored)
+    is_needed =
+      @restored.has(file) or is_held(@jobs, file) or plans.is_read(file, @history, old @stored)
     @stored.get(file)
       == if (old self).is_current(file) or is_needed { (old @stored).get(file) } else { none }
   }
@@ -408,8 +415,12 @@ fn Catalog.roll_off(edit self) {
   active = @active_files()
   holders = @holders()
   planned = @plan().inputs()
-  spare =
-    @stored.filter((file, _) => not (active.has(file) or holders.has(file) or planned.has(file)))
+  spare = @stored.filter(
+    (file, _) => not (active.has(file)
+      or @restored.has(file)
+      or holders.has(file)
+      or planned.has(file))
+  )
   for file, content in spare { @expired[file] = content }
   @stored.retain((file, _) => not spare.has(file))
   proof plans.survives_roll_off(@history, old @stored, @stored)

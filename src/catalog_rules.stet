@@ -20,7 +20,10 @@ spec fn is_held(jobs: Map<Name, Job>, file: FileName) -> Bool {
 
 spec fn Catalog.has_no_spare_file(self) -> Bool {
   every file, _ in @stored {
-    @is_current(file) or is_held(@jobs, file) or plans.is_read(file, @history, @stored)
+    @is_current(file)
+      or @restored.has(file)
+      or is_held(@jobs, file)
+      or plans.is_read(file, @history, @stored)
   }
 }
 

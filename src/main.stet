@@ -33,6 +33,7 @@ type Command =
   | mark_bad(name: Text)  // mark a file as bad, and show the taint and the plan
   | plan  // show what has to be rerun, in order
   | rerun(job: Name, RerunOptions)  // start a job that carries out the plan
+  | restore(name: Text, file: cli.FileOrDash)  // store a sealed file again, until it's released
   | verify  // check every stored file against its checksum
 
 data RerunOptions {
@@ -89,6 +90,7 @@ fn run(dir: Path, command: Command) -> u8 {
     :plan => return show_plan(dir)
     :rerun(job, options) =>
       begin(dir, job, (edit catalog) => catalog.start_rerun(job, options.partial))
+    :restore(name, source) => restore(dir, parse_reference(name), source.path())
     :verify => return verify(dir)
   }
 
@@ -168,6 +170,16 @@ fn show_plan(dir: Path) -> u8 {
   plan = catalog.plan()
   io.write_stdout(reports.plan(catalog, plan))
   if plan.blocked.is_empty() { 0 } else { exit_blocked }
+}
+
+fn restore(dir: Path, reference: Reference, source: Path?) {
+  (file, warnings) = store.change_with_file(dir, source, (edit catalog, content) => {
+    restored = catalog.restore(reference, content)
+    (restored, reports.warnings(catalog, Map.of_pairs([(reference, restored)])))
+  })
+
+  warn(warnings)
+  io.write_stdout("{file}\n")
 }
 
 fn verify(dir: Path) -> u8 {

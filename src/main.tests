@@ -7,6 +7,8 @@ import codec
 import sha256
 import tasks
 
+const early_catalog: [u8] = embed "samples/mid-rerun.catalog"
+
 // Runs a command that has to succeed quietly, and returns what it prints.
 fn gens(arguments: Str, input: Str = "") -> Text {
   outcome = run_command("c {arguments}", input: input)
@@ -849,5 +851,121 @@ test "however a write fails, a file that had room before still has" with scenari
 
     expect gens("list") + gens("status night") != before
     expect gens("verify") == ""
+  })
+}
+
+// in#1 has rolled off, and the file `tape` has its bytes.
+fn with_archive(scene: fn()) {
+  scenarios.run(main, autostart: false, files: [("tape", "a\n"), ("new", "new\n")], () => {
+    _ = gens("init")
+    _ = gens("define in 1")
+    expect gens("put in -", "a\n") == "in#1v1\n"
+    expect gens("put in -", "bb\n") == "in#2v1\n"
+    scene()
+  })
+}
+
+const listed_newest = "in limit 1\n  in#2v1 3 bytes, @0\n"
+
+test "a file is restored under its own name, and gains no relative one" with scenarios {
+  (name, source) = each(("in#1", "tape"), ("in#1v1", "-"))
+  with_archive(() => {
+    for _ in 0..2 {
+      expect gens("restore '{name}' {source}", "a\n") == "in#1v1\n"
+      expect gens("list") == "{listed_newest}  in#1v1 2 bytes, restored\n"
+    }
+
+    _ = gens("limit in 2")
+    expect_error("get in@-1", 1, "in@-1 doesn't exist")
+    expect gens("get 'in#1'") == "a\n"
+    expect gens("lineage 'in#1'") == "in#1v1 stored\nput from outside\n"
+    expect gens("put in new") == "in#3v1\n"
+  })
+}
+
+test "other bytes are refused, and aren't left on the disk" with scenarios {
+  input = each("b\n", "a", "a\n\n", "", "bb\n")
+  with_archive(() => {
+    expect run_command("c restore 'in#1' -", input: input)
+      == CommandResult { exit_code: 1, stderr: "gens: those aren't the bytes of in#1v1\n" }
+    expect_error("restore in@0 tape", 1, "those aren't the bytes of in#2v1")
+    expect gens("list") == listed_newest
+    expect incoming_count() == 0 and read_file(stored_path("a\n")) is none
+  })
+}
+
+test "a file that was never sealed can't be restored" with scenarios {
+  name = each("in#3", "in#4", "in#1v2", "in@-1", "in@+1")
+  with_archive(() => {
+    _ = gens("start j in@+1")
+    _ = gens("write j s in@+1 tape")
+    expect_error("restore '{name}' tape", 1, "{name} doesn't exist")
+    expect_error("restore out@0 tape", 1, "there is no group out")
+    expect_error("restore in tape", 2, "in isn't a name like trades@0 or trades#3")
+  })
+}
+
+test "a file that rolled off under an earlier version is refused, with the reason" with scenarios {
+  with_archive(() => {
+    write_file("c/catalog", early_catalog)
+    expect_error(
+      "restore 'work#1' tape",
+      1,
+      "work#1v1 rolled off before checksums were kept, so it can't be checked",
+    )
+  })
+}
+
+test "restoring a stored file repairs it, and keeps it past its limit" with scenarios {
+  with_archive(() => {
+    if each(true, false) {
+      write_file(stored_path("bb\n"), "bp\n")
+    } else {
+      scenarios.main_host().edit_disk(disk => {
+        disk.files.retain((path, _) => not path.ends_with(stored_path("bb\n")))
+      })
+    }
+
+    expect run_command("c verify").stdout == "damaged in#2v1\n"
+    expect gens("restore in@0 -", "bb\n") == "in#2v1\n"
+    expect gens("verify") == ""
+    expect gens("list") == "in limit 1\n  in#2v1 3 bytes, restored, @0\n"
+    _ = gens("put in new")
+    expect gens("get 'in#2'") == "bb\n"
+  })
+}
+
+test "list says what else keeps a restored file" with scenarios {
+  with_waiting_plan(() => {
+    _ = gens("put in new")
+    _ = gens("restore 'in#1' -", "5\n")
+    expect gens("list").contains("\n  in#1v1 2 bytes, restored, held for the plan\n")
+    _ = gens("start look 'in#1'")
+    expect gens("list").contains("\n  in#1v1 2 bytes, restored, held by look\n")
+  })
+}
+
+test "a bad or tainted file is restored as it was, with a warning" with scenarios {
+  (group, input, listed) = each(("rate", "900\n", "bad"), ("out", "mon\n", "tainted"))
+  with_waiting_plan(() => {
+    _ = gens("put {group} new")
+    expect run_command("c restore '{group}#1' -", input: input) == CommandResult {
+      exit_code: 0,
+      stdout: "{group}#1v1\n",
+      stderr: "gens: warning: {group}#1 is {group}#1v1, which is tainted\n",
+    }
+
+    expect gens("list").contains("\n  {group}#1v1 4 bytes, {listed}, restored\n")
+    expect gens("plan") == supply_line + rerun_line
+  })
+}
+
+test "a restored file takes the place of a step that would recreate it" with scenarios {
+  with_two_nights(() => {
+    _ = gens("mark-bad rates@-1")
+    _ = gens("put in new")
+    _ = gens("restore 'work#1' -", "sort1\n")
+    expect gens("plan").lines()[1] == "rerun post1/s reads work#1v1 rates#1v2 writes ledger#1v2"
+    expect_error("get 'in#1'", 1, "in#1v1 has rolled off")
   })
 }

@@ -27,6 +27,8 @@ pub type Refusal =
   | not_in_step(Reference, Text)
   | not_read(FileName)
   | not_written(FileName)
+  | other_bytes(FileName)
+  | no_checksum(FileName)
 
 pub fn Refusal.message(self) -> Text {
   match self {
@@ -54,5 +56,7 @@ pub fn Refusal.message(self) -> Text {
     :not_in_step(reference, step) => "{reference} isn't one of the files of {step}"
     :not_read(file) => "the step hasn't read {file}"
     :not_written(file) => "the step hasn't written {file}"
+    :other_bytes(file) => "those aren't the bytes of {file}"
+    :no_checksum(file) => "{file} rolled off before checksums were kept, so it can't be checked"
   }
 }

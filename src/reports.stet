@@ -9,6 +9,9 @@ pub fn listing(catalog: Catalog) -> Text {
   active = catalog.active_files()
   holders = catalog.holders()
   tainted = catalog.history.tainted()
+
+  // Any file but a restored one is the plan's if nothing else keeps it, which is quicker to tell.
+  planned = if catalog.restored.is_empty() { Set<FileName>() } else { catalog.plan().inputs() }
   var text = ""
   for name in catalog.groups.keys().sorted() {
     group = catalog.groups[name]
@@ -16,15 +19,19 @@ pub fn listing(catalog: Catalog) -> Text {
     files = files_by_group.get(name) else continue
     var offset = 0
     for file in files.sorted_by(file => (-file.generation.number, -file.version)) {
-      text.add("  {file} {size_of(catalog.stored[file])}{health(catalog, tainted, file)}, ")
+      text.add("  {file} {size_of(catalog.stored[file])}{health(catalog, tainted, file)}")
+      is_restored = catalog.restored.has(file)
+      if is_restored { text.add(", restored") }
       if active.has(file) {
-        text.add("@{offset}\n")
+        text.add(", @{offset}")
         offset -= 1
       } else if holders.get(file) is some(names) {
-        text.add("held by {names.join(" ")}\n")
-      } else {
-        text.add("held for the plan\n")
+        text.add(", held by {names.join(" ")}")
+      } else if not is_restored or planned.has(file) {
+        text.add(", held for the plan")
       }
+
+      text.add("\n")
     }
   }
 
