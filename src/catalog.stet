@@ -24,7 +24,7 @@ pub type Catalog {
 
   // Each restored file is stored, and only an operator changes which those are.
   claim every file in @restored { @stored.has(file) }
-  claim every method except [restore] { identical(@restored, old @restored) }
+  claim every method except [restore, release] { identical(@restored, old @restored) }
 
   // A group has given out the number of each generation that was sealed, so a new one is unused.
   claim every generation, _ in @history.makers { is_given_out(@groups, generation) }
@@ -288,6 +288,13 @@ pub fn Catalog.resolve(self, reference: Reference) -> FileName {
   :exact(_, version) = reference.selector else return file
   if version > file.version { fail Refusal.unknown_file(reference) }
   FileName { ..file, version }
+}
+
+// Returns the version that a reference gives, or else every version of its generation, oldest
+// first.
+fn Catalog.versions_named(self, reference: Reference) -> List<FileName> {
+  file = @resolve(reference)
+  if reference.selector is :exact(_, _) { [file] } else { @history.versions(file.generation) }
 }
 
 pub fn Catalog.content(self, file: FileName) -> Content {

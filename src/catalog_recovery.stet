@@ -19,13 +19,7 @@ pub fn Catalog.mark_bad(edit self, reference: Reference) -> List<FileName> {
     }
   }
 
-  file = @resolve(reference)
-  files = if reference.selector is :exact(_, _) {
-    [file]
-  } else {
-    @history.versions(file.generation)
-  }
-
+  files = @versions_named(reference)
   @history.mark_bad(files)
   @roll_off()  // The plan has changed, and may no longer read a file that it held.
   files

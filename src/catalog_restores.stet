@@ -35,3 +35,27 @@ pub fn Catalog.restore(edit self, reference: Reference, content: Content) -> Fil
   proof plans.survives_additions(@history, old @stored, grown, @stored)
   file
 }
+
+// Ends the stay of one version, or else of every version of a generation. Returns the files that
+// were restored until now, oldest first.
+pub fn Catalog.release(edit self, reference: Reference) -> List<FileName> {
+  claim every file: FileName {
+    if (old self).means(reference, file) { succeeds }
+  }
+
+  // It releases every restored file under that name, and no other.
+  claim if succeeds {
+    meant = (old self).resolve(reference)
+    every file: FileName {
+      result.has(file) == ((old @restored).has(file) and covers(reference, meant, file))
+        and @restored.has(file) == ((old @restored).has(file) and not result.has(file))
+    }
+  }
+
+  claim identical(@history, old @history) and identical(@groups, old @groups)
+
+  files = @versions_named(reference).filter(file => @restored.has(file))
+  @restored.remove_all(Set.of(files))
+  @roll_off()
+  files
+}

@@ -34,6 +34,7 @@ type Command =
   | plan  // show what has to be rerun, in order
   | rerun(job: Name, RerunOptions)  // start a job that carries out the plan
   | restore(name: Text, file: cli.FileOrDash)  // store a sealed file again, until it's released
+  | release(name: Text)  // let a restored file roll off again
   | verify  // check every stored file against its checksum
 
 data RerunOptions {
@@ -91,6 +92,7 @@ fn run(dir: Path, command: Command) -> u8 {
     :rerun(job, options) =>
       begin(dir, job, (edit catalog) => catalog.start_rerun(job, options.partial))
     :restore(name, source) => restore(dir, parse_reference(name), source.path())
+    :release(name) => release(dir, parse_reference(name))
     :verify => return verify(dir)
   }
 
@@ -180,6 +182,10 @@ fn restore(dir: Path, reference: Reference, source: Path?) {
 
   warn(warnings)
   io.write_stdout("{file}\n")
+}
+
+fn release(dir: Path, reference: Reference) {
+  io.write_stdout(reports.lines(store.change(dir, (edit catalog) => catalog.release(reference))))
 }
 
 fn verify(dir: Path) -> u8 {

@@ -969,3 +969,87 @@ test "a restored file takes the place of a step that would recreate it" with sce
     expect_error("get 'in#1'", 1, "in#1v1 has rolled off")
   })
 }
+
+test "a released file rolls off, and can be restored again" with scenarios {
+  with_archive(() => {
+    for _ in 0..2 {
+      expect_error("restore 'in#1' new", 1, "those aren't the bytes of in#1v1")
+      expect gens("restore 'in#1' tape") == "in#1v1\n"
+      expect gens("restore 'in#1' tape") == "in#1v1\n"
+      expect gens("release 'in#1'") == "in#1v1\n"
+      expect gens("release 'in#1'") == ""
+      expect gens("list") == listed_newest
+      expect read_file(stored_path("a\n")) is none
+    }
+  })
+}
+
+test "a release needs a name that exists, and leaves a file within its limit" with scenarios {
+  with_archive(() => {
+    for name in ["in#3", "in#1v2", "in@-1", "in@+1"] {
+      expect_error("release '{name}'", 1, "{name} doesn't exist")
+    }
+
+    expect gens("release in@0") == ""
+    _ = gens("restore in@0 -", "bb\n")
+    expect gens("release in@0") == "in#2v1\n"
+    expect gens("list") == listed_newest
+  })
+}
+
+test "a release takes nothing from a job or the plan" with scenarios {
+  with_waiting_plan(() => {
+    _ = gens("put in new")
+    _ = gens("put out new")
+    _ = gens("restore 'in#1' -", "5\n")
+    _ = run_command("c restore 'out#1' -", input: "mon\n")
+    _ = run_command("c start look 'out#1'")
+    expect gens("release 'in#1'") + gens("release 'out#1'") == "in#1v1\nout#1v1\n"
+    expect gens("list").lines().filter(line => line.contains("held")).join("\n") == """
+        in#1v1 2 bytes, held for the plan
+        out#1v1 4 bytes, tainted, held by look
+      """
+    expect gens("plan").starts_with(supply_line + rerun_line)
+  })
+}
+
+test "a replaced version can be restored, and a release covers those that it names" with scenarios {
+  with_recreated_file(() => {
+    expect run_command("c restore 'work#1' -", input: "sort\n").stderr
+      == "gens: those aren't the bytes of work#1v2\n"
+    expect gens("restore 'work#1' -", "two\n") == "work#1v2\n"
+    expect gens("restore 'work#1v1' -", "sort\n") == "work#1v1\n"
+    expect gens("get 'work#1v1'") + gens("get 'work#1'") == "sort\ntwo\n"
+    if each(true, false) {
+      expect gens("release 'work#1'") == "work#1v1\nwork#1v2\n"
+    } else {
+      expect gens("release 'work#1v2'") == "work#1v2\n"
+      expect gens("list").ends_with("@0\n  work#1v1 5 bytes, restored\n")
+      expect gens("release 'work#1'") == "work#1v1\n"
+    }
+
+    expect gens("list").ends_with("work limit 1\n  work#2v1 4 bytes, @0\n")
+  })
+}
+
+const archive_reads: List<Text> = ["c list", "c get 'in#1'", "c verify"]
+
+test "a crash leaves a restore or a release done or not done" with scenarios {
+  set_time_limit(120s)
+  with_archive(() => {
+    is_restored = each(true, false)
+    if is_restored { _ = gens("restore 'in#1' tape") }
+    command = if is_restored { "c release 'in#1'" } else { "c restore 'in#1' tape" }
+    check_all_or_nothing(command, reads: archive_reads)
+  })
+}
+
+test "a restore or a release and another command act as if one ran after the other" with scenarios {
+  set_time_limit(120s)
+  first = each("c restore 'in#1' tape", "c release 'in#1'")
+  second = each("c release 'in#1'", "c start j 'in#1'", "c put in tape")
+  with_archive(() => {
+    if each(true, false) { _ = gens("restore 'in#1' tape") }
+    check_concurrent(first, second, reads: archive_reads)
+  })
+}
