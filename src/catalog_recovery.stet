@@ -27,6 +27,8 @@ pub fn Catalog.mark_bad(edit self, reference: Reference) -> List<FileName> {
 
 pub fn Catalog.plan(self) -> Plan { plans.make(@history, @stored) }
 
+pub fn Catalog.missing(self) -> Set<FileName> { plans.missing(@history, @stored) }
+
 // Starts a job that carries out the plan, and pins every file that the plan names. If the job is
 // an unfinished rerun, this restarts it.
 pub fn Catalog.start_rerun(edit self, name: Name, allows_blocked: Bool) {

@@ -33,6 +33,7 @@ type Command =
   | mark_bad(name: Text)  // mark a file as bad, and show the taint and the plan
   | plan  // show what has to be rerun, in order
   | rerun(job: Name, RerunOptions)  // start a job that carries out the plan
+  | missing  // list the files to restore, so that no step is blocked
   | restore(name: Text, file: cli.FileOrDash)  // store a sealed file again, until it's released
   | release(name: Text)  // let a restored file roll off again
   | verify  // check every stored file against its checksum
@@ -91,6 +92,7 @@ fn run(dir: Path, command: Command) -> u8 {
     :plan => return show_plan(dir)
     :rerun(job, options) =>
       begin(dir, job, (edit catalog) => catalog.start_rerun(job, options.partial))
+    :missing => io.write_stdout(reports.missing(store.load(dir)))
     :restore(name, source) => restore(dir, parse_reference(name), source.path())
     :release(name) => release(dir, parse_reference(name))
     :verify => return verify(dir)

@@ -1053,3 +1053,55 @@ test "a restore or a release and another command act as if one ran after the oth
     check_concurrent(first, second, reads: archive_reads)
   })
 }
+
+// Each night's job adds a feed to the balance. Only the newest of each is kept.
+fn with_balance(nights: Int, scene: fn()) {
+  scenarios.run(main, autostart: false, () => {
+    _ = gens("init")
+    for group in ["feed", "bal"] { _ = gens("define {group} 1") }
+    _ = gens("put bal -", "0\n")
+    for night in 1..=nights {
+      _ = gens("put feed -", "feed {night}\n")
+      run_job("n{night}", "feed@0 bal@0", "bal")
+    }
+
+    scene()
+  })
+}
+
+test "one archived balance unblocks a plan" with scenarios {
+  with_balance(3, () => {
+    expect gens("missing") == ""
+    expect gens("mark-bad 'feed#3'").contains("\nblocked n3/s missing ")
+    expect gens("missing") == "bal#3v1\n"
+    _ = gens("restore 'bal#3v1' -", "n2\n")
+    expect gens("missing") == ""
+    expect gens("plan") == """
+      supply feed#3 writes feed#3v2
+      rerun n3/s reads feed#3v2 bal#3v1 writes bal#4v2
+
+      """
+  })
+}
+
+test "missing goes by group and by rising number, and changes nothing" with scenarios {
+  with_balance(11, () => {
+    _ = gens("mark-bad 'feed#8'")
+    saved = read_file_bytes("c/catalog")
+    expect gens("missing") == "bal#8v1\nfeed#9v1\nfeed#10v1\n"
+    expect read_file_bytes("c/catalog") == saved
+  })
+}
+
+test "missing leaves out a file that its step can recreate" with scenarios {
+  with_two_nights(() => {
+    _ = gens("mark-bad 'ledger#1'")
+    expect gens("missing") == ""
+  })
+
+  with_two_nights(() => {
+    _ = gens("put rates new")
+    expect gens("mark-bad 'ledger#1'").contains("blocked post1/s")
+    expect gens("missing") == "rates#1v1\n"
+  })
+}

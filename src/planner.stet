@@ -173,3 +173,21 @@ fn want_makers(node: Node, edit wanted: List<Bool>) {
     if not need.is_ready { wanted[need.maker] = true }
   }
 }
+
+// Returns each file that a blocked step lacks, and whose maker is sound but can't make it again.
+pub fn nearest_missing(nodes: [Node]) -> Set<FileName> {
+  proved require is_in_order(nodes)
+
+  obstacles = find_obstacles(nodes)
+  var files = Set<FileName>()
+  for node in nodes {
+    if not node.is_tainted { continue }
+    for need in node.needs {
+      maker = nodes[need.maker]
+      if need.is_ready or maker.is_tainted { continue }
+      if maker.needs.is_empty() or obstacles[need.maker] is not none { files.add(need.file) }
+    }
+  }
+
+  files
+}

@@ -165,6 +165,12 @@ pub fn make(history: History, stored: Map<FileName, Content>) -> Plan {
   plan
 }
 
+// Returns the nearest files that would unblock the plan.
+pub fn missing(history: History, stored: Map<FileName, Content>) -> Set<FileName> {
+  tainted = history.tainted()
+  planner.nearest_missing(history.steps.map(step => node_for(step, history, stored, tainted)))
+}
+
 // A step is judged by its latest run.
 fn is_tainted(step: Step, tainted: Set<FileName>) -> Bool {
   run = step.runs[step.runs.size - 1]

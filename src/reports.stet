@@ -100,6 +100,13 @@ pub fn plan(catalog: Catalog, the_plan: Plan) -> Text {
   text
 }
 
+// Lists the files that would unblock the plan, by group and then by number.
+pub fn missing(catalog: Catalog) -> Text {
+  lines(
+    catalog.missing().keys().sorted_by(file => (file.generation.group[..], file.generation.number))
+  )
+}
+
 // Returns a warning for each of these names that means a bad or tainted file.
 pub fn warnings(catalog: Catalog, files: Map<Reference, FileName>) -> List<Text> {
   tainted = catalog.history.tainted()
