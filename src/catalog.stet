@@ -6,6 +6,7 @@ import ./groups { Group }
 import ./history { History, Run, StepId }
 import ./jobs { Draft, Job, State }
 import ./names { Content, FileName, Generation, Name, Number, Reference }
+import ./planner { Fetch }
 import ./plans { Action, Plan }
 import ./refusals { Refusal }
 

@@ -27,7 +27,9 @@ pub fn Catalog.mark_bad(edit self, reference: Reference) -> List<FileName> {
 
 pub fn Catalog.plan(self) -> Plan { plans.make(@history, @stored) }
 
-pub fn Catalog.missing(self) -> Set<FileName> { plans.missing(@history, @stored) }
+pub fn Catalog.missing(self, fetch: Fetch) -> Set<FileName> {
+  plans.missing(@history, @stored, fetch)
+}
 
 // Starts a job that carries out the plan, and pins every file that the plan names. If the job is
 // an unfinished rerun, this restarts it.

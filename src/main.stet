@@ -4,6 +4,7 @@ import io
 import system
 import ./catalog { Catalog }
 import ./names { BadReference, FileName, Name, Number, Reference, parse_reference }
+import ./planner { Fetch }
 import ./refusals { Refusal }
 import ./reports
 import ./store
@@ -33,13 +34,17 @@ type Command =
   | mark_bad(name: Text)  // mark a file as bad, and show the taint and the plan
   | plan  // show what has to be rerun, in order
   | rerun(job: Name, RerunOptions)  // start a job that carries out the plan
-  | missing  // list the files to restore, so that no step is blocked
+  | missing(MissingOptions)  // list the files to restore, so that no step is blocked
   | restore(name: Text, file: cli.FileOrDash)  // store a sealed file again, until it's released
   | release(name: Text)  // let a restored file roll off again
   | verify  // check every stored file against its checksum
 
 data RerunOptions {
   partial: Bool,  // go ahead without the steps that are blocked
+}
+
+data MissingOptions {
+  sources: Bool,  // list what came from outside, and not the nearest files
 }
 
 Options is cli.Cli { catalog as "CATALOG", command as "COMMAND" }
@@ -92,7 +97,10 @@ fn run(dir: Path, command: Command) -> u8 {
     :plan => return show_plan(dir)
     :rerun(job, options) =>
       begin(dir, job, (edit catalog) => catalog.start_rerun(job, options.partial))
-    :missing => io.write_stdout(reports.missing(store.load(dir)))
+    :missing(options) => {
+      fetch: Fetch = if options.sources { :sources } else { :nearest }
+      io.write_stdout(reports.missing(store.load(dir), fetch))
+    }
     :restore(name, source) => restore(dir, parse_reference(name), source.path())
     :release(name) => release(dir, parse_reference(name))
     :verify => return verify(dir)

@@ -1089,6 +1089,8 @@ test "missing goes by group and by rising number, and changes nothing" with scen
     _ = gens("mark-bad 'feed#8'")
     saved = read_file_bytes("c/catalog")
     expect gens("missing") == "bal#8v1\nfeed#9v1\nfeed#10v1\n"
+    feeds = [1, 2, 3, 4, 5, 6, 7, 9, 10].map(night => "feed#{night}v1\n").join("")
+    expect gens("missing --sources") == "bal#1v1\n{feeds}"
     expect read_file_bytes("c/catalog") == saved
   })
 }
@@ -1096,12 +1098,32 @@ test "missing goes by group and by rising number, and changes nothing" with scen
 test "missing leaves out a file that its step can recreate" with scenarios {
   with_two_nights(() => {
     _ = gens("mark-bad 'ledger#1'")
-    expect gens("missing") == ""
+    expect gens("missing") + gens("missing --sources") == ""
   })
 
   with_two_nights(() => {
     _ = gens("put rates new")
     expect gens("mark-bad 'ledger#1'").contains("blocked post1/s")
-    expect gens("missing") == "rates#1v1\n"
+    expect gens(each("missing", "missing --sources")) == "rates#1v1\n"
+  })
+}
+
+test "the files from outside unblock a plan too, by recreating the rest" with scenarios {
+  with_balance(3, () => {
+    expect gens("missing --sources") == ""
+    _ = gens("mark-bad 'feed#3'")
+    expect gens("missing --sources") == "bal#1v1\nfeed#1v1\nfeed#2v1\n"
+    _ = gens("restore 'bal#1' -", "0\n")
+    _ = gens("restore 'feed#2' -", "feed 2\n")
+    expect gens("missing --sources") == "feed#1v1\n"
+    _ = gens("restore 'feed#1' -", "feed 1\n")
+    expect gens("missing") + gens("missing --sources") == ""
+    expect gens("plan") == """
+      recreate n1/s reads feed#1v1 bal#1v1 writes bal#2v2
+      recreate n2/s reads feed#2v1 bal#2v2 writes bal#3v2
+      supply feed#3 writes feed#3v2
+      rerun n3/s reads feed#3v2 bal#3v2 writes bal#4v2
+
+      """
   })
 }

@@ -13,6 +13,9 @@ pub data Node { is_tainted: Bool, needs: List<Need> }
 
 pub type Verdict = leave | run | blocked(missing: FileName)
 
+// Which files to ask for, to unblock a plan.
+pub type Fetch = nearest | sources
+
 pub spec fn is_in_order(nodes: [Node]) -> Bool {
   every id, node in nodes {
     every need in node.needs { need.maker < id }
@@ -174,8 +177,18 @@ fn want_makers(node: Node, edit wanted: List<Bool>) {
   }
 }
 
+// Returns files that would leave no step blocked, if they were ready.
+pub fn missing(nodes: [Node], fetch: Fetch) -> Set<FileName> {
+  proved require is_in_order(nodes)
+
+  match fetch {
+    :nearest => nearest_missing(nodes)
+    :sources => missing_sources(nodes)
+  }
+}
+
 // Returns each file that a blocked step lacks, and whose maker is sound but can't make it again.
-pub fn nearest_missing(nodes: [Node]) -> Set<FileName> {
+fn nearest_missing(nodes: [Node]) -> Set<FileName> {
   proved require is_in_order(nodes)
 
   obstacles = find_obstacles(nodes)
@@ -186,6 +199,26 @@ pub fn nearest_missing(nodes: [Node]) -> Set<FileName> {
       maker = nodes[need.maker]
       if need.is_ready or maker.is_tainted { continue }
       if maker.needs.is_empty() or obstacles[need.maker] is not none { files.add(need.file) }
+    }
+  }
+
+  files
+}
+
+// Works back from the tainted steps, through what they lack, to each file that no step can make
+// again.
+fn missing_sources(nodes: [Node]) -> Set<FileName> {
+  proved require is_in_order(nodes)
+
+  var wanted = nodes.map(node => node.is_tainted), files = Set<FileName>()
+  for id in reverse 0..nodes.size {
+    if not wanted[id] { continue }
+    want_makers(nodes[id], edit wanted)
+    for need in nodes[id].needs {
+      maker = nodes[need.maker]
+      if not need.is_ready and maker.needs.is_empty() and not maker.is_tainted {
+        files.add(need.file)
+      }
     }
   }
 

@@ -3,7 +3,7 @@ part plans_rules, plans_proofs
 
 import ./history { History, Run, Step, StepId }
 import ./names { Content, FileName, Generation }
-import ./planner { Need, Node, Verdict }
+import ./planner { Fetch, Need, Node, Verdict }
 
 pub type Kind =
   | supply    // provide a correction for bad data that came from outside
@@ -165,10 +165,10 @@ pub fn make(history: History, stored: Map<FileName, Content>) -> Plan {
   plan
 }
 
-// Returns the nearest files that would unblock the plan.
-pub fn missing(history: History, stored: Map<FileName, Content>) -> Set<FileName> {
+// Returns files that would unblock the plan.
+pub fn missing(history: History, stored: Map<FileName, Content>, fetch: Fetch) -> Set<FileName> {
   tainted = history.tainted()
-  planner.nearest_missing(history.steps.map(step => node_for(step, history, stored, tainted)))
+  planner.missing(history.steps.map(step => node_for(step, history, stored, tainted)), fetch)
 }
 
 // A step is judged by its latest run.

@@ -1,6 +1,7 @@
 // The text that commands print.
 import ./catalog { Catalog }
 import ./names { Content, FileName, Generation, Name, Reference }
+import ./planner { Fetch }
 import ./plans { Action, Plan }
 
 // Lists each group, and below it its stored files, newest first.
@@ -101,10 +102,9 @@ pub fn plan(catalog: Catalog, the_plan: Plan) -> Text {
 }
 
 // Lists the files that would unblock the plan, by group and then by number.
-pub fn missing(catalog: Catalog) -> Text {
-  lines(
-    catalog.missing().keys().sorted_by(file => (file.generation.group[..], file.generation.number))
-  )
+pub fn missing(catalog: Catalog, fetch: Fetch) -> Text {
+  files = catalog.missing(fetch).keys()
+  lines(files.sorted_by(file => (file.generation.group[..], file.generation.number)))
 }
 
 // Returns a warning for each of these names that means a bad or tainted file.
