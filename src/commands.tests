@@ -47,7 +47,7 @@ fn Operator.work_on(edit self, name: Name) {
 
 fn Operator.give_a_command(edit self) {
   job = @any_job()
-  match @rng.below(20) {
+  match @rng.below(22) {
     0 => @catalog.set_limit(@one_of(group_names), 1 + @rng.below(4))
     1 => _ = @catalog.put(@one_of(group_names), content)
     2 | 3 => _ = @catalog.mark_bad(@any_reference())
@@ -60,6 +60,8 @@ fn Operator.give_a_command(edit self) {
     10 => @catalog.restart(job)
     11 => @catalog.finish(job)
     12 => @catalog.abandon(job)
+    13 => _ = @catalog.restore(@any_reference(), content)
+    14 => _ = @catalog.release(@any_reference())
     else => @work_on(job)
   }
 }
@@ -91,7 +93,7 @@ test "whatever commands came before, each job can be completed and the taint cle
     _ = operator.catalog.put(group, content)
   }
 
-  for _ in 0..80 {
+  for _ in 0..90 {
     operator.give_a_command() catch _ {}
     operator.expect_usable_catalog()
   }

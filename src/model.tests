@@ -2,6 +2,7 @@
 import random
 import ./catalog { Catalog }
 import ./names { Content, FileName, Generation, parse_reference }
+import ./planner { Fetch }
 import ./plans { Action }
 import ./reports
 
@@ -31,10 +32,15 @@ data Model {
   bad: List<FileName> = [],
   expired: List<Generation> = [],
   gone: List<FileName> = [],
+  restored: List<FileName> = [],
 }
 
 fn Model.file(self, name: FileName) -> read ModelFile {
   @files.first_where(file => file.name == name) else panic("it was sealed")
+}
+
+fn Model.maker(self, name: FileName) -> read ModelStep {
+  @steps.first_where(step => step.label == @file(name).step) else panic("it was made")
 }
 
 fn Model.is_sealed(self, name: FileName) -> Bool { @files.any(file => file.name == name) }
@@ -62,7 +68,8 @@ fn Model.age(edit self) {
   for name in @files.map(file => file.name) {
     is_old = @expired.has(name.generation) or @latest(name.generation) != name
     is_pinned = @jobs.any(job => job.pins.any(pin => pin.1 == name))
-    if is_old and not is_pinned and not @is_read_by(to_run, name) { @gone.push_unique(name) }
+    is_kept = is_pinned or @restored.has(name) or @is_read_by(to_run, name)
+    if is_old and not is_kept { @gone.push_unique(name) }
   }
 
   expect @steps_to_run() == to_run
@@ -124,7 +131,7 @@ fn Model.explore(
   for input in step.inputs {
     name = @latest(input.generation)
     if not @gone.has(name) and not tainted.has(name) { continue }
-    maker = @steps.first_where(other => other.label == @file(name).step) else panic("it was made")
+    maker = @maker(name)
     if maker.inputs.is_empty() and not maker.outputs.any(output => tainted.has(output)) {
       missing.add(name)
     } else {
@@ -145,6 +152,33 @@ fn Model.steps_to_run(self) -> Set<Text> {
   }
 
   to_run
+}
+
+// Returns the missing files that are in a step's way.
+fn Model.obstacles(self, step: ModelStep, tainted: Set<FileName>) -> Set<FileName> {
+  var steps = Set<Text>(), missing = Set<FileName>()
+  @explore(step, tainted, edit steps, edit missing)
+  missing
+}
+
+fn Model.missing(self, fetch: Fetch) -> Set<FileName> {
+  tainted = @tainted()
+  var files = Set<FileName>()
+  for step in @steps {
+    if not step.touches(tainted) { continue }
+    sources = @obstacles(step, tainted)
+    if sources.is_empty() { continue }
+    match fetch {
+      :sources => files.add_all(sources)
+      :nearest => for name in step.inputs.map(input => @latest(input.generation)) {
+        maker = @maker(name)
+        if not @gone.has(name) or maker.touches(tainted) { continue }
+        if maker.inputs.is_empty() or not @obstacles(maker, tainted).is_empty() { files.add(name) }
+      }
+    }
+  }
+
+  files
 }
 
 fn ModelStep.touches(self, files: Set<FileName>) -> Bool {
@@ -277,6 +311,49 @@ fn World.mark_bad(edit self) {
   @model.bad.extend(versions)
 }
 
+fn World.restore(edit self, name: FileName) {
+  is_latest = @model.latest(name.generation) == name
+  reference = if is_latest and @rng.below(2) == 0 {
+    name.generation.reference()
+  } else {
+    name.reference()
+  }
+
+  expect @catalog.restore(reference, @model.next_content(0)) fails :other_bytes(_)
+  expect @catalog.restore(reference, @model.file(name).content) == name
+  @model.gone.retain(other => other != name)
+  @model.restored.push_unique(name)
+}
+
+fn World.restore_any(edit self) {
+  @restore(@rng.choice(@model.files.last_items(20))?.name else return)
+}
+
+fn World.release(edit self) {
+  file = copy @rng.choice(@model.restored + @model.files.last_items(1).map(last => last.name))
+    else return
+  is_exact = @rng.below(2) == 0
+  released = @model.restored
+    .filter(name => if is_exact { name == file } else { name.generation == file.generation })
+    .sorted_by(name => name.version)
+  expect @catalog.release(parse_reference(if is_exact { "{file}" } else { "{file.generation}" }))
+    == released
+  @model.restored.retain(name => not released.has(name))
+}
+
+// Restores all that `missing` lists, in any order.
+fn World.unblock(edit self, fetch: Fetch) {
+  var files = @catalog.missing(fetch).keys()
+  @rng.shuffle(edit files)
+  for file in files {
+    @restore(file)
+    @model.age()
+    @expect_same_files()
+  }
+
+  expect @catalog.plan().blocked.is_empty()
+}
+
 fn World.start_rerun(edit self) -> Bool {
   todo = @catalog.plan().actions
   if todo.is_empty() or @model.jobs.any(job => not job.todo.is_empty()) { return false }
@@ -290,6 +367,7 @@ fn World.start_rerun(edit self) -> Bool {
 fn World.expect_same_files(self) {
   kept = @model.files.filter(file => not @model.gone.has(file.name))
   expect @catalog.stored == Map.of(kept, file => (copy file.name, file.content))
+  expect @catalog.restored == Set.of(@model.restored)
   for file in @model.files { expect @catalog.sealed_content(file.name) == file.content }
 }
 
@@ -314,8 +392,7 @@ fn World.expect_right_plan(self) {
   var blocked_count = 0
   for at, step in @model.steps {
     if not step.touches(tainted) { continue }
-    var steps = Set<Text>(), missing = Set<FileName>()
-    @model.explore(step, tainted, edit steps, edit missing)
+    missing = @model.obstacles(step, tainted)
     if not missing.is_empty() {
       expect plan.blocked.any(blocked => blocked.step == at and missing.has(blocked.missing))
       blocked_count += 1
@@ -323,6 +400,7 @@ fn World.expect_right_plan(self) {
   }
 
   expect plan.blocked.size == blocked_count
+  for fetch in Fetch.all { expect @catalog.missing(fetch) == @model.missing(fetch) }
   expect plan.actions.map(action => @model.steps[action.step].label).sorted()
     == @model.steps_to_run().keys().sorted()
 
@@ -343,27 +421,34 @@ fn generations(files: [FileName]) -> Set<Generation> { Set.of(files.map(file => 
 fn World.take_a_turn(edit self) {
   job = @rng.below(3)
   is_job = job < @model.jobs.size
-  match @rng.below(20) {
+  match @rng.below(22) {
     0 => @set_limit()
     1 => @mark_bad()
     2 | 3 => _ = @start_rerun()
     4..=6 => @put()
     7..=9 => if is_job { @end(job) } else { @start() }
+    10 => @restore_any()
+    11 => @release()
     else => if is_job { @advance(job) } else { @start() }
   }
 
   @model.age()
 }
 
-test "a catalog agrees with the model, and a rerun leaves only the blocked steps" (seed: u32) {
-  set_time_limit(120s)
+fn new_world(seed: u32) -> World {
   var world = World { catalog: Catalog.new(), model: Model {}, rng: random.new(seed) }
   for at, group in group_names {
     world.catalog.define(group, at + 1)
     world.model.limits[group] = at + 1
   }
 
-  for _ in 0..80 {
+  world
+}
+
+test "a catalog agrees with the model, and a rerun leaves only the blocked steps" (seed: u32) {
+  set_time_limit(120s)
+  var world = new_world(seed)
+  for _ in 0..90 {
     world.take_a_turn()
     world.expect_same_reads()
     world.expect_same_files()
@@ -379,4 +464,29 @@ test "a catalog agrees with the model, and a rerun leaves only the blocked steps
   after = world.catalog.plan()
   expect after.actions.is_empty() and after.blocked.map(entry => entry.step) == blocked
   world.expect_right_lineage()
+}
+
+test "restoring all that is missing unblocks the plan, which then clears the taint" (
+  seed: u32,
+  fetch: Fetch,
+) {
+  set_time_limit(120s)
+  var world = new_world(seed)
+  for _ in 0..120 { world.take_a_turn() }
+  world.unblock(fetch)
+  world.expect_right_plan()
+
+  // The plan holds what it reads, so the files needn't stay restored.
+  for file in copy world.model.restored { _ = world.catalog.release(file.reference()) }
+  world.model.restored.clear()
+  world.model.age()
+  world.expect_same_files()
+
+  while not world.model.jobs.is_empty() { world.end(0) }
+  if world.start_rerun() {
+    while not world.model.jobs.is_empty() { world.advance(0) }
+  }
+
+  after = world.catalog.plan()
+  expect after.actions.is_empty() and after.blocked.is_empty()
 }
