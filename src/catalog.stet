@@ -304,6 +304,8 @@ pub fn Catalog.content(self, file: FileName) -> Content {
 
 // Returns what a file was sealed with, or none if it rolled off before the catalog kept that.
 pub fn Catalog.sealed_content(self, file: FileName) -> Content? {
+  claim if @stored.has(file) { result == @stored.get(file) }
+
   @stored.get(file) else @expired.get(file)
 }
 
@@ -429,9 +431,28 @@ fn Catalog.roll_off(edit self) {
       or holders.has(file)
       or planned.has(file))
   )
-  for file, content in spare { @expired[file] = content }
-  @stored.retain((file, _) => not spare.has(file))
+  expire(spare, edit @stored, edit @expired)
+  prove every file: FileName {
+    is_kept = active.has(file) or @restored.has(file) or holders.has(file) or planned.has(file)
+    @stored.get(file) == if is_kept { (old @stored).get(file) } else { none }
+  }
+
   proof plans.survives_roll_off(@history, old @stored, @stored)
+}
+
+fn expire(
+  files: Map<FileName, Content>,
+  edit stored: Map<FileName, Content>,
+  edit expired: Map<FileName, Content>,
+) {
+  claim every file: FileName {
+    stored.get(file) == (if files.has(file) { none } else { (old stored).get(file) })
+      and expired.get(file)
+        == if files.has(file) { files.get(file) } else { (old expired).get(file) }
+  }
+
+  for file, content in files { expired[file] = content }
+  stored.retain((file, _) => not files.has(file))
 }
 
 // Returns all that the store has to keep: the sealed files, and what open steps have written.
