@@ -41,6 +41,26 @@ pub spec fn depends_on_lost(nodes: [Node], id: Int, missing: FileName) -> Bool {
   }
 }
 
+// Whether something that is lost keeps a step from running.
+pub spec fn is_stuck(nodes: [Node], id: Int) -> Bool {
+  any missing: FileName { depends_on_lost(nodes, id, missing) }
+}
+
+// Whether a file is one to ask for, on behalf of a tainted step.
+pub spec fn is_to_fetch(nodes: [Node], id: Int, file: FileName, fetch: Fetch) -> Bool {
+  0 <= id < nodes.size and nodes[id].is_tainted and match fetch {
+    :nearest => any need in nodes[id].needs { need.file == file and is_out_of_reach(nodes, need) }
+    :sources => depends_on_lost(nodes, id, file)
+  }
+}
+
+pub spec fn is_out_of_reach(nodes: [Node], need: Need) -> Bool {
+  not need.is_ready
+    and nodes.get(need.maker) is some(maker)
+    and not maker.is_tainted
+    and (is_irreplaceable(maker) or is_stuck(nodes, need.maker))
+}
+
 // Whether a step is clear to run, given which earlier ones are.
 spec fn is_clear(needs: [Need], nodes: [Node], obstacles: [FileName?]) -> Bool {
   every need in needs {
@@ -180,6 +200,9 @@ fn want_makers(node: Node, edit wanted: List<Bool>) {
 // Returns files that would leave no step blocked, if they were ready.
 pub fn missing(nodes: [Node], fetch: Fetch) -> Set<FileName> {
   proved require is_in_order(nodes)
+  claim every file: FileName {
+    result.has(file) == any id in 0..nodes.size { is_to_fetch(nodes, id, file, fetch) }
+  }
 
   match fetch {
     :nearest => nearest_missing(nodes)
@@ -190,12 +213,36 @@ pub fn missing(nodes: [Node], fetch: Fetch) -> Set<FileName> {
 // Returns each file that a blocked step lacks, and whose maker is sound but can't make it again.
 fn nearest_missing(nodes: [Node]) -> Set<FileName> {
   proved require is_in_order(nodes)
+  claim every file: FileName {
+    result.has(file) == any id in 0..nodes.size { is_to_fetch(nodes, id, file, :nearest) }
+  }
 
   obstacles = find_obstacles(nodes)
+  prove every id in 0..nodes.size { (obstacles[id] is not none) == is_stuck(nodes, id) } by {
+    clear_is_not_stuck(nodes, obstacles, id)
+  }
+
   var files = Set<FileName>()
-  for node in nodes {
+  for id, node in nodes {
+    invariant every file in files {
+      any done in 0..id { is_to_fetch(nodes, done, file, :nearest) }
+    }
+
+    invariant every done in 0..id {
+      every need in nodes[done].needs {
+        if nodes[done].is_tainted and is_out_of_reach(nodes, need) { files.has(need.file) }
+      }
+    }
+
     if not node.is_tainted { continue }
-    for need in node.needs {
+    spec earlier = files
+    for at, need in node.needs {
+      invariant every file in files { earlier.has(file) or is_to_fetch(nodes, id, file, :nearest) }
+      invariant every file in earlier { files.has(file) }
+      invariant every done in node.needs[..at] {
+        if is_out_of_reach(nodes, done) { files.has(done.file) }
+      }
+
       maker = nodes[need.maker]
       if need.is_ready or maker.is_tainted { continue }
       if maker.needs.is_empty() or obstacles[need.maker] is not none { files.add(need.file) }
@@ -205,22 +252,60 @@ fn nearest_missing(nodes: [Node]) -> Set<FileName> {
   files
 }
 
+proof fn clear_is_not_stuck(nodes: [Node], obstacles: [FileName?], id: Int) {
+  require obstacles.size == nodes.size, 0 <= id < nodes.size
+  require every other in 0..nodes.size {
+    if obstacles[other] is none { is_clear(nodes[other].needs, nodes, obstacles) }
+  }
+
+  decreases id
+  claim if obstacles[id] is none { not is_stuck(nodes, id) }
+
+  prove every maker in 0..id {
+    if obstacles[maker] is none { not is_stuck(nodes, maker) }
+  } by {
+    clear_is_not_stuck(nodes, obstacles, maker)
+  }
+}
+
 // Works back from the tainted steps, through what they lack, to each file that no step can make
 // again.
 fn missing_sources(nodes: [Node]) -> Set<FileName> {
   proved require is_in_order(nodes)
+  claim every file: FileName {
+    result.has(file) == any id in 0..nodes.size { is_to_fetch(nodes, id, file, :sources) }
+  }
 
   var wanted = nodes.map(node => node.is_tainted), files = Set<FileName>()
   for id in reverse 0..nodes.size {
+    // Each file is found already, or else lies behind a wanted step that is still to come.
+    invariant wanted.size == nodes.size
+    invariant every file: FileName {
+      (files.has(file) or any next in 0..id { wanted[next] and depends_on_lost(nodes, next, file) })
+        == any start in 0..nodes.size { is_to_fetch(nodes, start, file, :sources) }
+    }
+
     if not wanted[id] { continue }
     want_makers(nodes[id], edit wanted)
-    for need in nodes[id].needs {
-      maker = nodes[need.maker]
-      if not need.is_ready and maker.needs.is_empty() and not maker.is_tainted {
-        files.add(need.file)
-      }
-    }
+    add_irreplaceable(nodes[id].needs, nodes, edit files)
   }
 
   files
+}
+
+fn add_irreplaceable(needs: [Need], nodes: [Node], edit files: Set<FileName>) {
+  proved require every need in needs { need.maker < nodes.size }
+  claim every file: FileName {
+    files.has(file)
+      == ((old files).has(file) or any need in needs {
+        need.file == file and not need.is_ready and is_irreplaceable(nodes[need.maker])
+      })
+  }
+
+  for need in needs {
+    maker = nodes[need.maker]
+    if not need.is_ready and maker.needs.is_empty() and not maker.is_tainted {
+      files.add(need.file)
+    }
+  }
 }

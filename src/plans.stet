@@ -167,8 +167,22 @@ pub fn make(history: History, stored: Map<FileName, Content>) -> Plan {
 
 // Returns files that would unblock the plan.
 pub fn missing(history: History, stored: Map<FileName, Content>, fetch: Fetch) -> Set<FileName> {
+  spec now = Situation { history, stored, tainted: history.tainted() }
+  claim history.tainted() returns _
+  claim every file: FileName { result.has(file) == now.is_missing(file, fetch) }
+
   tainted = history.tainted()
-  planner.missing(history.steps.map(step => node_for(step, history, stored, tainted)), fetch)
+  nodes = history.steps.map(step => node_for(step, history, stored, tainted))
+  prove now.is_told_by(nodes)
+  prove every id in 0..nodes.size {
+    every file: FileName {
+      planner.is_to_fetch(nodes, id, file, fetch) == now.is_to_fetch(id, file, fetch)
+    }
+  } by {
+    fetches_agree(now, nodes, id, fetch)
+  }
+
+  planner.missing(nodes, fetch)
 }
 
 // A step is judged by its latest run.

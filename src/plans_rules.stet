@@ -124,6 +124,32 @@ spec fn Situation.waits_for(self, id: Int, missing: FileName) -> Bool {
   }
 }
 
+spec fn Situation.is_stuck(self, id: Int) -> Bool {
+  any missing: FileName { @is_lost(missing) and @waits_for(id, missing) }
+}
+
+// Whether a file is the latest version and is gone, and its step is sound but can't recreate it.
+spec fn Situation.is_out_of_reach(self, file: FileName) -> Bool {
+  not @stored.has(file)
+    and @history.latest(file.generation) == file
+    and @history.makers.get(file.generation) is some(maker)
+    and not @is_tainted(maker)
+    and (@is_lost(file) or @is_stuck(maker))
+}
+
+// Whether a file is one to ask for, on behalf of a tainted step.
+spec fn Situation.is_to_fetch(self, id: Int, file: FileName, fetch: Fetch) -> Bool {
+  @is_tainted(id) and match fetch {
+    :nearest => @is_out_of_reach(file)
+      and any input in @history.steps[id].runs[0].inputs { input.generation == file.generation }
+    :sources => @is_lost(file) and @waits_for(id, file)
+  }
+}
+
+spec fn Situation.is_missing(self, file: FileName, fetch: Fetch) -> Bool {
+  any id in 0..@history.steps.size { @is_to_fetch(id, file, fetch) }
+}
+
 // Whether the planner is told the truth about each step.
 spec fn Situation.is_told_by(self, nodes: [Node]) -> Bool {
   nodes.size == @history.steps.size and every id, node in nodes {
@@ -151,5 +177,51 @@ proof fn obstacle_is_real(now: Situation, nodes: [Node], id: Int, missing: FileN
     }
   } by {
     obstacle_is_real(now, nodes, need.maker, missing)
+  }
+}
+
+proof fn obstacle_is_found(now: Situation, nodes: [Node], id: Int, missing: FileName) {
+  require now.is_told_by(nodes), now.is_lost(missing), now.waits_for(id, missing)
+  decreases id
+  claim planner.depends_on_lost(nodes, id, missing)
+
+  prove every maker in 0..id {
+    if now.waits_for(maker, missing) { planner.depends_on_lost(nodes, maker, missing) }
+  } by {
+    obstacle_is_found(now, nodes, maker, missing)
+  }
+}
+
+proof fn obstacles_agree(now: Situation, nodes: [Node], id: Int) {
+  require now.is_told_by(nodes)
+  claim every file: FileName {
+    planner.depends_on_lost(nodes, id, file) == (now.is_lost(file) and now.waits_for(id, file))
+  } by {
+    if planner.depends_on_lost(nodes, id, file) { obstacle_is_real(now, nodes, id, file) }
+    if now.is_lost(file) and now.waits_for(id, file) { obstacle_is_found(now, nodes, id, file) }
+  }
+}
+
+// A tainted file taints the step that made it, unless that has run again since.
+proof fn sound_makes_sound(now: Situation, file: FileName, maker: Int) {
+  require now.history.latest(file.generation) == file,
+    now.history.makers.get(file.generation) == maker
+  claim if now.tainted.has(file) { now.is_tainted(maker) }
+
+  prove now.history.steps[maker].runs[file.version - 1].outputs.has(file)
+}
+
+proof fn fetches_agree(now: Situation, nodes: [Node], id: Int, fetch: Fetch) {
+  require now.is_told_by(nodes), 0 <= id < nodes.size
+  claim every file: FileName {
+    planner.is_to_fetch(nodes, id, file, fetch) == now.is_to_fetch(id, file, fetch)
+  }
+
+  obstacles_agree(now, nodes, id)
+  prove every need in nodes[id].needs {
+    planner.is_out_of_reach(nodes, need) == now.is_out_of_reach(need.file)
+  } by {
+    obstacles_agree(now, nodes, need.maker)
+    sound_makes_sound(now, need.file, need.maker)
   }
 }
