@@ -1,5 +1,5 @@
 // A rerun plan: the planner's verdicts on a history, with the files that each step is to use.
-part plans_rules, plans_proofs
+part plans_rules, plans_proofs, plans_unblocking
 
 import ./history { History, Run, Step, StepId }
 import ./names { Content, FileName, Generation }
