@@ -76,8 +76,6 @@ pub fn restoring_unblocks(start: Catalog, fetch: Fetch, archive: [(FileName, Con
   proof plans.missing_is_not_remade(start.history, start.stored, fetch)
   var catalog = copy start, plan = copy first
   for at, (file, content) in archive {
-    invariant identical(catalog.history, start.history) and identical(catalog.groups, start.groups)
-    invariant identical(catalog.jobs, start.jobs)
     invariant every kept in start.restored { catalog.restored.has(kept) }
     invariant every entry in archive[..at] { catalog.restored.has(entry.0) }
     invariant plans.make(start.history, catalog.stored) returns _

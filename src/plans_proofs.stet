@@ -118,7 +118,7 @@ proof fn same_work(plan: Plan, before: Situation, next: Plan, after: Situation) 
 
   // The same argument holds the other way round.
   prove every action in next.actions { plan.runs(action.step) } by {
-    runs_too(plan, before, next, after, action.step)
+    runs_too(plan, before, next, after, action.step)  // The two plans have changed places.
   }
 
   reads_too(plan, next, before.history)

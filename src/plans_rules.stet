@@ -207,8 +207,6 @@ proof fn sound_makes_sound(now: Situation, file: FileName, maker: Int) {
   require now.history.latest(file.generation) == file,
     now.history.makers.get(file.generation) == maker
   claim if now.tainted.has(file) { now.is_tainted(maker) }
-
-  prove now.history.steps[maker].runs[file.version - 1].outputs.has(file)
 }
 
 proof fn fetches_agree(now: Situation, nodes: [Node], id: Int, fetch: Fetch) {
@@ -221,7 +219,7 @@ proof fn fetches_agree(now: Situation, nodes: [Node], id: Int, fetch: Fetch) {
   prove every need in nodes[id].needs {
     planner.is_out_of_reach(nodes, need) == now.is_out_of_reach(need.file)
   } by {
-    obstacles_agree(now, nodes, need.maker)
+    obstacles_agree(now, nodes, need.maker)  // So both mean the same by a maker that is stuck.
     sound_makes_sound(now, need.file, need.maker)
   }
 }
