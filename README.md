@@ -89,9 +89,39 @@ still counts as sound.
 standard error, as in `gens: warning: report@0 is report#1v1, which is tainted`.
 
 Had trades#1 rolled off before the mark, the plan would say `blocked mon/price missing trades#1v1`.
-Then `rerun --partial` does just the steps that can run. Or, if you have the missing file elsewhere,
-mark it bad as well, and the plan asks you to supply it. Do that soon, since a blocked step holds no
-files, not even a correction.
+Then `rerun --partial` does just the steps that can run, or you can restore the file from an archive.
+Do that soon, since a blocked step holds no files, not even a correction.
+
+## A blocked plan
+Say that `feed` and `bal` keep one generation each, and that on each of three nights a job has made
+the next balance from the last one and a feed. Then feed#3 is marked bad, and the third job's step
+is blocked, since the balance that it read has rolled off. `missing` says what to fetch.
+```sh
+gens bank missing              # bal#3v1
+gens bank missing --sources    # bal#1v1, feed#1v1 and feed#2v1, each on its own line
+gens bank missing | while read -r file; do gens bank restore "$file" "archive/$file"; done
+gens bank plan
+```
+```text
+supply feed#3 writes feed#3v2
+rerun n3/s reads feed#3v2 bal#3v1 writes bal#4v2
+```
+`missing` prints the nearest files that would unblock the plan. If your archive keeps only what came
+from outside, restore what `missing --sources` prints, and the plan recreates the rest.
+
+`restore NAME FILE` accepts only the bytes that were sealed, and FILE may be `-`. It makes no new
+version, and a bad or tainted file stays so, with a warning. Restoring a file that is still stored
+repairs a copy that `verify` calls damaged.
+
+A restored file stays whatever its group's limit, even if a rerun replaces it, and `list` says
+`restored`. It gains no relative name, so get or pin it by number. When you're done with it, run
+`gens bank release 'bal#3'`, which covers every version unless you name one. The file then stays or
+rolls off by the usual rules, and can be restored again.
+
+**A file that rolled off before this program had `restore` can't be restored,** since its checksum
+wasn't kept. `missing` still lists it. If you have it, mark it bad as well, and the plan has it
+supplied or made again, and reruns all that read it. The files that an old catalog still stores can
+be restored later. Once this version has changed a catalog, earlier ones refuse to open it.
 
 **Exit codes:** 1 if the catalog refuses the command, 2 for a wrong command line, 3 if `plan` or
 `rerun` finds a blocked step, and 4 if the catalog or a file can't be read or written.
@@ -107,13 +137,17 @@ files, not even a correction.
 - *Rolling off.* A file that an unfinished job has pinned is stored from when it's sealed until that
   job ends, even if it's already past its limit. A generation leaves its group only when the group
   has its limit of newer ones. The latest version of each that remains is stored, and nothing else
-  is, unless a job holds it or the plan reads it. Rolling off never blocks a step: after each
-  command, the plan runs the same steps and reads the same files as if nothing had just gone.
+  is, unless it's restored, a job holds it or the plan reads it. Rolling off never blocks a step:
+  after each command, even `release`, the plan runs the same steps and reads the same files as if
+  nothing had just gone.
 - *The record.* A seal stores what its step wrote since its job last started or restarted, and
   records one run with just those outputs. In an ordinary job, its inputs are exactly what the step
   read in any try. Their order is only tested. A stored file's contents never change, and one that
-  has rolled off never returns. No run or bad mark is changed or lost, and a refused command changes
-  nothing.
+  has rolled off returns only by `restore`. No run or bad mark is changed or lost, and a refused
+  command changes nothing.
+- *Restoring.* The size and checksum that a file was sealed with are never changed or lost, and
+  `restore` accepts just what matches them. It changes no version, step, mark or relative name. The
+  file is then stored until `release` names it or its generation.
 - *Taint.* `mark-bad` marks the version that you name, or else every version of the generation. The
   tainted files are exactly the bad ones and those that the recorded reads derive from them.
 - *Plans.* A plan lists every step whose latest run read or made a tainted file, to be run or as
@@ -123,6 +157,10 @@ files, not even a correction.
 - *Blocked steps.* Only a tainted step is blocked. The file that is named is gone, came from a sound
   step that read nothing, and is reached from the blocked step through generations whose latest
   versions are gone or tainted.
+- *Missing files.* `missing` finds just the files that a blocked step needs, that have rolled off,
+  and whose own step is sound but read nothing or waits for a lost file. `--sources` finds just those
+  that could be named for a blocked step. Once all of either list has been restored, in any order
+  and with no other command between, no step is blocked, whatever rolled off on the way.
 - *Reruns.* A rerun job has just the plan's steps, and each file that it pins is stored or is
   written by one of them. A step is sealed only when it has read and written all that its plan
   lists, and the job finishes only when all its steps are sealed. One runs at a time.
@@ -143,14 +181,15 @@ That proof stops at the names in files/, and doesn't cover the lock or what the 
   and that following a plan clears the taint. Random histories are compared with a slow model, and
   after a run of random commands, right or wrong, every job has to be completed.
 - The other refusals, such as of two jobs that would update one group.
-- The command line, and all that is printed, including which files get a warning.
-- The rest of what happens on disk. A simulation kills commands, cuts the power and fails the disk
-  at each file operation, and runs pairs of commands at once. Scripts run the built program, and a
-  catalog that the first version saved has to load.
+- The command line, and all that is printed, including its order and which files get a warning.
+- The rest of what happens on disk, such as working out a checksum and repairing a copy. A
+  simulation kills commands, cuts the power and fails the disk at each file operation, and runs
+  pairs of commands at once. Scripts run the built program, and a catalog that the first version
+  saved has to load.
 
 Files are streamed, so memory doesn't limit their size. But a command reads the whole catalog, which
-keeps all history, and a change rewrites it. After a year of 50 jobs a night, that was about 10 MB.
-A look at it took about 0.14 s, and a change about 0.2 s. Each `read`, `write` and `seal` is a
-change, so at that size allow a quarter of an hour for each thousand steps of a rerun. While any
-step is tainted, a command that may roll files off also works out the plan, which makes it
-about a fifth slower.
+keeps all history and every file's checksum, and a change rewrites it. After a year of 50 jobs a
+night, that was about 16 MB. A look at it took about 0.06 s, and a change about 0.1 s. Each `read`,
+`write` and `seal` is a change, so at that size allow ten minutes for each thousand steps of a
+rerun. While any step is tainted, a command that may roll files off also works out the plan, which
+adds about 0.03 s. So does `list`, if any file is restored.

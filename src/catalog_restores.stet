@@ -68,6 +68,7 @@ pub fn restoring_unblocks(start: Catalog, fetch: Fetch, archive: [(FileName, Con
   proved require start.has_no_spare_file()
   claim if succeeds { result }
 
+  // The rule is about an archive that has all of the missing files, and nothing else.
   wanted = start.missing(fetch)
   if not archive.all(entry => wanted.has(entry.0)) { return true }
   if not wanted.all(file => archive.any(entry => entry.0 == file)) { return true }
@@ -82,6 +83,7 @@ pub fn restoring_unblocks(start: Catalog, fetch: Fetch, archive: [(FileName, Con
     invariant identical(plans.make(start.history, catalog.stored), plan)
     invariant plan.carries_on(first, start.history, start.stored, catalog.stored)
 
+    // The proof compares each plan with the one that there was just before the roll-off.
     spec stored = catalog.stored
     var grown = copy catalog.stored
     grown[file] = content
