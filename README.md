@@ -119,9 +119,10 @@ A restored file stays whatever its group's limit, even if a rerun replaces it, a
 rolls off by the usual rules, and can be restored again.
 
 **A file that rolled off before this program had `restore` can't be restored,** since its checksum
-wasn't kept. `missing` still lists it. If you have it, mark it bad as well, and the plan has it
-supplied or made again, and reruns all that read it. The files that an old catalog still stores can
-be restored later. Once this version has changed a catalog, earlier ones refuse to open it.
+wasn't kept. `missing` still lists it. If it came from outside and you have it, mark it bad as well.
+The plan then asks you to supply it, and reruns all that was made from it. The files that an old
+catalog still stores can be restored later. Once this version has changed a catalog, earlier ones
+refuse to open it.
 
 **Exit codes:** 1 if the catalog refuses the command, 2 for a wrong command line, 3 if `plan` or
 `rerun` finds a blocked step, and 4 if the catalog or a file can't be read or written.
