@@ -21,6 +21,8 @@ None.
    or the plan.
 10. Restoring all that either form of `missing` prints, with no other change meanwhile, leaves no
     step blocked.
+11. `@all` gives each of its generations once, whole and oldest first.
+12. Marking any one of those files bad taints a step that read them by `@all`.
 
 ## Other rules
 - A name of a group, a job or a step has ASCII letters, digits, `.`, `_`, `-` and `$`. Case matters.
@@ -36,7 +38,7 @@ None.
   reads back, each file once, in the order first read. In a rerun, it has to read them all again.
 - `finish` is refused while a step is open. An ordinary job needn't write every name that it listed.
 - A generation that is past its limit, and restored or held by a job or the plan, has no relative
-  name. It can be got or pinned by number. A higher limit doesn't bring it back.
+  name, and isn't in `@all`. It can be got or pinned by number. A higher limit doesn't bring it back.
 - What the plan holds is decided after each command's change, before anything rolls off. A file goes
   in the command after which nothing keeps it, even if that is `mark-bad` or `restore`. So restoring
   a file that the plan was to recreate lets go of the sources that were held just for that.
@@ -64,6 +66,9 @@ None.
 - One rerun job runs at a time. Each of its steps has to read and write all that the plan lists, and
   can use no other file, even one that its first job had pinned.
 - In a rerun, a name that the step's first job pinned means the planned version, even `trades#3v1`.
+- In a rerun, `@all` means the generations that the step's first job pinned for it. It's refused if
+  the step read only some of them, by other names.
+- If one of the files of `@all` is lost or damaged, none of them is printed.
 - A rerun makes a new version of each of the step's outputs, even current ones. Steps that read a
   sound older version aren't rerun, so mark every output that is wrong.
 - A recreated file is taken to be the same as the first. The bytes aren't compared.
