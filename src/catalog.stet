@@ -42,9 +42,11 @@ pub type Catalog {
   // won't be given to anyone else.
   // allow(slow-guard): the loops are nested, but look at each pin once.
   claim every _, job in @jobs {
-    job.state != :running or every _, file in job.pins {
-      is_given_out(@groups, file.generation)
-        and (@stored.has(file) or not @history.was_sealed(file))
+    job.state != :running or every _, files in job.pins {
+      every file in files {
+        is_given_out(@groups, file.generation)
+          and (@stored.has(file) or not @history.was_sealed(file))
+      }
     }
   }
 
@@ -59,8 +61,9 @@ pub type Catalog {
   // it.
   // allow(slow-guard): the loops are nested, but look at each pin once.
   claim every _, job in @jobs {
-    not job.is_running_rerun()
-      or every _, file in job.pins { @stored.has(file) or job.is_to_write(file, @history) }
+    not job.is_running_rerun() or every _, files in job.pins {
+      every file in files { @stored.has(file) or job.is_to_write(file, @history) }
+    }
   }
 
   // Each step that it has still to seal is to write the next version of that step's generations.
@@ -109,8 +112,10 @@ pub type Catalog {
   claim every method {
     every _, job in @jobs {
       if job.state == :running {
-        every _, file in job.pins {
-          if (old @stored).has(file) { @stored.has(file) }
+        every _, files in job.pins {
+          every file in files {
+            if (old @stored).has(file) { @stored.has(file) }
+          }
         }
       }
     }

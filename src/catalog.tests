@@ -3,6 +3,8 @@ import ./names { parse_reference }
 // Different sizes are enough to tell contents apart.
 fn content(size: Size) -> Content { Content { size, sha256: [0; 32] } }
 
+fn spaced(files: [FileName]) -> Text { files.map(file => "{file}").join(" ") }
+
 fn Catalog.stored_names(self) -> Text { @stored.map((file, _) => "{file}").sorted().join(" ") }
 
 fn Catalog.meaning(self, reference: Str) -> Text { "{@resolve(parse_reference(reference))}" }
@@ -47,7 +49,7 @@ fn Catalog.begin(edit self, job: Name, references: Str) {
   @start(job, Set.of(references.words().map(word => parse_reference(word))))
 }
 
-fn Catalog.pinned(self, job: Name) -> Text { @job(job).pins.map((_, file) => "{file}").join(" ") }
+fn Catalog.pinned(self, job: Name) -> Text { spaced(@job(job).pinned_files()) }
 
 test "a file is held until the last job that pinned it has ended" {
   var catalog = with_inputs(limit: 1, count: 1)
@@ -96,7 +98,7 @@ test "a job's name isn't used for another job" {
 }
 
 fn Catalog.reads(edit self, job: Name, step: Text, reference: Str) -> Text {
-  "{@read(job, step, parse_reference(reference))}"
+  spaced(@read(job, step, parse_reference(reference)))
 }
 
 fn Catalog.writes(edit self, job: Name, step: Text, reference: Str) {

@@ -16,24 +16,26 @@ pub fn Catalog.start(edit self, name: Name, references: Set<Reference>) {
     }
   }
 
-  // Each name is pinned to the file that it means now, or to a number that nobody has been given.
+  // Each name is pinned to the files that it means now, or to a number that nobody has been given.
   claim if succeeds and not (old @jobs).has(name) {
     (old self).is_pinning(@jobs[name].pins, references)
   }
 
   // So it's never to write a generation that exists, or that another job is to write.
   claim if succeeds and not (old @jobs).has(name) {
-    every reference, file in @jobs[name].pins {
+    every reference, files in @jobs[name].pins {
       if reference.selector is :ahead(_) {
-        not @history.makers.has(file.generation) and not is_held(old @jobs, file)
+        every file in files {
+          not @history.makers.has(file.generation) and not is_held(old @jobs, file)
+        }
       }
     }
   }
 
   // A job never starts with an input that is already gone.
   claim if succeeds and not (old @jobs).has(name) {
-    every reference, file in @jobs[name].pins {
-      reference.selector is :ahead(_) or @stored.has(file)
+    every reference, files in @jobs[name].pins {
+      reference.selector is :ahead(_) or every file in files { @stored.has(file) }
     }
   }
 
@@ -45,11 +47,11 @@ pub fn Catalog.start(edit self, name: Name, references: Set<Reference>) {
 
   for reference in references { @check_addition(reference, references) }
   pins = @pins_for(references)
-  prove every reference, file in pins {
+  prove every reference, files in pins {
     if reference.selector is :ahead(_) {
-      not is_given_out(@groups, file.generation)
+      every file in files { not is_given_out(@groups, file.generation) }
     } else {
-      @stored.has(file)
+      every file in files { @stored.has(file) }
     }
   }
 
@@ -57,17 +59,20 @@ pub fn Catalog.start(edit self, name: Name, references: Set<Reference>) {
   @jobs[name] = Job { pins }
 }
 
-fn Catalog.pins_for(self, references: Set<Reference>) -> Map<Reference, FileName> {
+fn Catalog.pins_for(self, references: Set<Reference>) -> Map<Reference, List<FileName>> {
   claim if succeeds { @is_pinning(result, references) }
 
-  var pins = Map<Reference, FileName>()
-  for reference in references { pins[reference] = @file_to_pin(reference) }
+  var pins = Map<Reference, List<FileName>>()
+  for reference in references { pins[reference] = @files_to_pin(reference) }
   pins
 }
 
 // Gives out the numbers of the new generations among a job's pins.
-fn reserve(pins: Map<Reference, FileName>, edit groups: Map<Name, Group>) {
-  claim every _, file in pins { is_given_out(groups, file.generation) }
+fn reserve(pins: Map<Reference, List<FileName>>, edit groups: Map<Name, Group>) {
+  claim every _, files in pins {
+    every file in files { is_given_out(groups, file.generation) }
+  }
+
   claim every name, _ in groups { (old groups).has(name) }
   claim every name, was in old groups {
     groups.get(name) is some(group)
@@ -76,8 +81,10 @@ fn reserve(pins: Map<Reference, FileName>, edit groups: Map<Name, Group>) {
       and group.last_number >= was.last_number
   }
 
-  for _, file in pins {
-    groups[file.generation.group].reserve_up_to(file.generation.number)
+  for _, files in pins {
+    for file in files {
+      groups[file.generation.group].reserve_up_to(file.generation.number)
+    }
   }
 }
 
@@ -128,16 +135,19 @@ pub fn Catalog.holders(self) -> Map<FileName, List<Name>> {
     invariant every file, _ in holders { is_held(@jobs, file) }
     invariant every other, done in @jobs {
       if done.state == :running and not _rest.has(other) {
-        every _, file in done.pins { holders.has(file) }
+        every _, files in done.pins {
+          every file in files { holders.has(file) }
+        }
       }
     }
 
     if job.state != :running { continue }
     spec earlier = holders
-    for _, file in job.pins {
+    pinned = job.pinned_files()
+    for at, file in pinned {
       invariant every held, _ in holders { is_held(@jobs, held) }
       invariant every held, _ in earlier { holders.has(held) }
-      invariant every reference, held in job.pins { _rest.has(reference) or holders.has(held) }
+      invariant every held in pinned[..at] { holders.has(held) }
 
       holders.get_or_insert(file, []).push_unique(name)
     }
@@ -180,25 +190,25 @@ fn Catalog.check_addition(self, reference: Reference, references: Set<Reference>
 fn Catalog.job_adding_to(self, group: Name) -> Name? {
   for name, job in @jobs {
     if job.state != :running { continue }
-    for reference, file in job.pins {
+    for reference, files in job.pins {
       is_addition = reference.group == group and reference.selector is :ahead(_)
-      if is_addition and not @history.was_sealed(file) { return name }
+      if is_addition and not files.all(file => @history.was_sealed(file)) { return name }
     }
   }
 
   none
 }
 
-fn Catalog.file_to_pin(self, reference: Reference) -> FileName {
+fn Catalog.files_to_pin(self, reference: Reference) -> List<FileName> {
   claim if succeeds { @is_pin(reference, result) }
 
   if reference.selector is :ahead(count) {
     group = @groups.get(reference.group) else fail Refusal.unknown_group(reference.group)
     generation = Generation { group: reference.group, number: group.last_number + count }
-    return FileName { generation, version: 1 }
+    return [FileName { generation, version: 1 }]
   }
 
   file = @resolve(reference)
   if not @stored.has(file) { fail Refusal.rolled_off(file) }
-  file
+  [file]
 }

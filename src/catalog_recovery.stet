@@ -43,7 +43,7 @@ pub fn Catalog.start_rerun(edit self, name: Name, allows_blocked: Bool) {
   claim if succeeds and not (old @jobs).has(name) {
     plan = plans.make(old @history, old @stored)
     @jobs[name].planned.values() == plan.actions
-      and (every _, file in @jobs[name].pins { plan.names(file) })
+      and (every _, files in @jobs[name].pins { files.all(file => plan.names(file)) })
       and (allows_blocked or plan.blocked.is_empty())
   }
 
@@ -81,8 +81,10 @@ pub fn Catalog.start_rerun(edit self, name: Name, allows_blocked: Bool) {
     }
   }
 
-  prove every _, file in job.pins {
-    @history.makers.has(file.generation) and (@stored.has(file) or not @history.was_sealed(file))
+  prove every _, files in job.pins {
+    every file in files {
+      @history.makers.has(file.generation) and (@stored.has(file) or not @history.was_sealed(file))
+    }
   }
 
   @jobs[name] = job
@@ -108,7 +110,7 @@ fn job_for(plan: Plan, history: History) -> Job {
   }
 
   claim result.pins_plan()
-  claim every _, file in result.pins { plan.names(file) }
+  claim every _, files in result.pins { files.all(file => plan.names(file)) }
 
   var planned = Map<Text, Action>()
   for action in plan.actions {
@@ -120,39 +122,41 @@ fn job_for(plan: Plan, history: History) -> Job {
   Job { pins: pins_by_generation(plan.files()), planned }
 }
 
-fn pins_by_generation(files: [FileName]) -> Map<Reference, FileName> {
+fn pins_by_generation(files: [FileName]) -> Map<Reference, List<FileName>> {
   proved require every a in files {
     every b in files { a.generation != b.generation or a == b }
   }
 
-  claim every file in files { result.get(file.generation.reference()) == file }
-  claim every _, file in result { files.has(file) }
+  claim every file in files { result.get(file.generation.reference()) == [file] }
+  claim every _, pinned in result { pinned.all(file => files.has(file)) }
 
-  var pins = Map<Reference, FileName>()
-  for file in files { pins[file.generation.reference()] = file }
+  var pins = Map<Reference, List<FileName>>()
+  for file in files { pins[file.generation.reference()] = [file] }
   pins
 }
 
 // Returns what a reference means to a step that is being rerun. The names of its first job still
 // mean the same generations, so its program needn't change.
-fn Catalog.file_for_action(self, action: Action, reference: Reference) -> FileName? {
-  claim if result is some(file) { action.names(file) and @means_again(action, reference, file) }
+fn Catalog.files_for_action(self, action: Action, reference: Reference) -> List<FileName>? {
+  claim if result is some(files) { @means_again(action, reference, files) }
   claim if result is none {
-    every file: FileName {
-      not (action.names(file) and @means_again(action, reference, file))
-    }
+    every files: List<FileName> { not @means_again(action, reference, files) }
   }
 
   first_job = @history.steps[action.step].runs[0].job
-  first_file = if first_job is some(job) { @jobs[job].pins.get(reference) } else { none }
-  files = action.inputs + action.outputs
-  if first_file is some(first) {
-    return files.first_where(file => file.generation == first.generation)
+  planned = action.inputs + action.outputs
+  if first_job is some(job) and @jobs[job].pins.get(reference) is some(first) {
+    by_generation = Map.of(planned, file => (file.generation, copy file))
+
+    // Part of what a name meant would pass for all of it.
+    if not first.all(file => by_generation.has(file.generation)) { return none }
+    return first.map(file => by_generation[file.generation])
   }
 
-  files.first_where(
+  spelled_out = try planned.first_where(
     file => reference == file.generation.reference() or reference == file.reference()
   )
+  [spelled_out]
 }
 
 // A rerun clears its step's taint, so it has to redo all of that step.

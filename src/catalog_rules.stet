@@ -93,16 +93,17 @@ spec fn covers(reference: Reference, meant: FileName, file: FileName) -> Bool {
   }
 }
 
-// Whether a reference can mean a file to a step that is being rerun. A name that the step's first
-// job pinned means the generation that it did then. Any other has to spell the file out.
-spec fn Catalog.means_again(self, action: Action, reference: Reference, file: FileName) -> Bool {
+// Whether a reference means these planned files to a step that is being rerun. A name that the
+// step's first job pinned means the generations that it did then. Any other has to spell one out.
+spec fn Catalog.means_again(self, action: Action, reference: Reference, files: [FileName]) -> Bool {
+  if not files.all(file => action.names(file)) { return false }
   if @history.steps.get(action.step) is some(step)
       and step.runs[0].job is some(name)
       and @jobs.get(name) is some(job)
       and job.pins.get(reference) is some(first) {
-    file.generation == first.generation
+    files.size == first.size and every at, file in files { file.generation == first[at].generation }
   } else {
-    reference.group == file.generation.group and match reference.selector {
+    files is [file] and reference.group == file.generation.group and match reference.selector {
       :numbered(number) => number == file.generation.number
       :exact(number, version) => number == file.generation.number and version == file.version
       :back(_) | :ahead(_) => false
@@ -110,21 +111,19 @@ spec fn Catalog.means_again(self, action: Action, reference: Reference, file: Fi
   }
 }
 
-// Whether a reference means a file to a step of a job.
+// Whether a reference means these files to a step of a job.
 spec fn Catalog.means_to_step(
   self,
   name: Name,
   step: Text,
   reference: Reference,
-  file: FileName,
+  files: [FileName],
 ) -> Bool {
   @jobs.get(name) is some(job)
     and if job.planned.is_empty() {
-      job.pins.get(reference) == file
+      job.pins.get(reference) is some(pinned) and pinned == files
     } else {
-      job.planned.get(step) is some(action)
-        and action.names(file)
-        and @means_again(action, reference, file)
+      job.planned.get(step) is some(action) and @means_again(action, reference, files)
     }
 }
 
@@ -136,7 +135,8 @@ spec fn Catalog.may_work(self, name: Name, step: Text) -> Bool {
     and if job.planned.is_empty() { names.is_name(step) } else { job.planned.has(step) }
 }
 
-spec fn Catalog.is_pin(self, reference: Reference, file: FileName) -> Bool {
+spec fn Catalog.is_pin(self, reference: Reference, files: [FileName]) -> Bool {
+  [file] = files else return false
   if reference.selector is :ahead(count) {
     @groups.get(reference.group) is some(group)
       and file.generation.group == reference.group
@@ -149,11 +149,11 @@ spec fn Catalog.is_pin(self, reference: Reference, file: FileName) -> Bool {
 
 spec fn Catalog.is_pinning(
   self,
-  pins: Map<Reference, FileName>,
+  pins: Map<Reference, List<FileName>>,
   references: Set<Reference>,
 ) -> Bool {
   (every reference in references { pins.has(reference) })
-    and every reference, file in pins { references.has(reference) and @is_pin(reference, file) }
+    and every reference, files in pins { references.has(reference) and @is_pin(reference, files) }
 }
 
 // Whether a file with these bytes is stored, or is what an open step has written.

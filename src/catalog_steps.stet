@@ -1,42 +1,46 @@
 // A step's reads and writes, and sealing them.
 part of catalog
 
-// Records that a step reads a file, and returns which file that is.
-pub fn Catalog.read(edit self, job: Name, step: Text, reference: Reference) -> FileName {
+// Records that a step reads the files that a name means, and returns which those are.
+pub fn Catalog.read(edit self, job: Name, step: Text, reference: Reference) -> List<FileName> {
   claim if succeeds {
     @jobs[job].is_rerun() or @jobs[job].pins.get(reference) == result
   }
 
-  // In a rerun, it's one of the step's planned inputs, from the generation that the name first
+  // In a rerun, they're among the step's planned inputs, from the generations that the name first
   // meant.
   claim if succeeds and @jobs[job].is_rerun() {
     @jobs[job].planned.get(step) is some(action)
-      and action.inputs.has(result)
+      and result.all(file => action.inputs.has(file))
       and (old self).means_again(action, reference, result)
   }
 
-  // A step that isn't sealed can read any sealed file that a name means to it.
-  claim every file: FileName {
+  // A step that isn't sealed can read any sealed files that a name means to it.
+  claim every files: List<FileName> {
     if (old self).may_work(job, step)
-        and (old self).means_to_step(job, step, reference, file)
-        and @history.was_sealed(file) {
-      succeeds and result == file
+        and (old self).means_to_step(job, step, reference, files)
+        and files.all(file => @history.was_sealed(file)) {
+      succeeds and result == files
     }
   }
 
-  // It's never a file that has rolled off.
-  claim if succeeds { @stored.has(result) }
+  // None of them has rolled off.
+  claim if succeeds { result.all(file => @stored.has(file)) }
 
-  // The step has then read that file as well, and nothing else has changed in any draft.
+  // The step has then read each of them as well, and nothing else has changed in any draft.
   claim @keeps_other_steps(old self, job, step)
   claim if succeeds {
-    @draft_of(job, step) is some(draft) and draft.adds_input((old @jobs)[job].work_of(step), result)
+    @draft_of(job, step) is some(draft)
+      and draft.adds_inputs((old @jobs)[job].work_of(step), result)
   }
 
-  file = @file_for_step(job, step, reference)
-  if not @history.was_sealed(file) { fail Refusal.not_sealed(file) }
-  @jobs[job].draft(step).inputs.add(file)
-  file
+  files = @files_for_step(job, step, reference)
+  for file in files {
+    if not @history.was_sealed(file) { fail Refusal.not_sealed(file) }
+  }
+
+  @jobs[job].draft(step).inputs.extend(files)
+  files
 }
 
 // Keeps a step's output, which nobody can read until the step is sealed. A second write by the
@@ -47,13 +51,13 @@ pub fn Catalog.write(edit self, job: Name, step: Text, reference: Reference, con
   claim @keeps_other_steps(old self, job, step)
   claim if succeeds {
     @draft_of(job, step) is some(draft) and any file, _ in draft.outputs {
-      (old self).means_to_step(job, step, reference, file)
+      (old self).means_to_step(job, step, reference, [file])
         and not @history.was_sealed(file)
         and draft.adds_output((old @jobs)[job].work_of(step), file, content)
     }
   }
 
-  file = @file_for_step(job, step, reference)
+  [file] = @files_for_step(job, step, reference) else panic("a write names one file")
   if @history.was_sealed(file) { fail Refusal.immutable(file) }
   if @jobs[job].writer_of(file) is some(writer) and writer != step {
     fail Refusal.other_writer(file, writer)
@@ -118,18 +122,20 @@ pub fn Catalog.seal(edit self, job: Name, step: Text) -> List<FileName> {
 }
 
 // Returns what a reference means to a step that is still open.
-fn Catalog.file_for_step(self, name: Name, step: Text, reference: Reference) -> FileName {
+fn Catalog.files_for_step(self, name: Name, step: Text, reference: Reference) -> List<FileName> {
   claim if succeeds {
-    @jobs.get(name) is some(job) and job.state == :running and job.has_pinned(result)
+    @jobs.get(name) is some(job)
+      and job.state == :running
+      and result.all(file => job.has_pinned(file))
   }
 
   claim if succeeds {
     @may_work(name, step) and @means_to_step(name, step, reference, result)
   }
 
-  claim every file: FileName {
-    if @may_work(name, step) and @means_to_step(name, step, reference, file) {
-      succeeds and result == file
+  claim every files: List<FileName> {
+    if @may_work(name, step) and @means_to_step(name, step, reference, files) {
+      succeeds and result == files
     }
   }
 
@@ -137,7 +143,7 @@ fn Catalog.file_for_step(self, name: Name, step: Text, reference: Reference) -> 
   if job.sealed.has(step) { fail Refusal.step_sealed(step) }
   if job.is_rerun() {
     action = job.planned.get(step) else fail Refusal.not_planned(step)
-    return @file_for_action(action, reference) else fail Refusal.not_in_step(reference, step)
+    return @files_for_action(action, reference) else fail Refusal.not_in_step(reference, step)
   }
 
   if not names.is_name(step) { fail Refusal.bad_step_name(step) }

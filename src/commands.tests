@@ -71,7 +71,7 @@ fn Operator.complete(edit self, name: Name) {
   job = copy @catalog.job(name)
   for step, action in job.planned {
     if job.sealed.has(step) { continue }
-    for file in action.inputs { expect @catalog.read(name, step, file.reference()) == file }
+    for file in action.inputs { expect @catalog.read(name, step, file.reference()) == [file] }
     for file in action.outputs { @catalog.write(name, step, file.reference(), content) }
     expect Set.of(@catalog.seal(name, step)) == Set.of(action.outputs)
   }

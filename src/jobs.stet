@@ -1,4 +1,5 @@
 // One job: the names that were fixed for it, and how far it has got.
+import bytes { Bytes }
 import ./history { History }
 import ./names { Content, FileName, Reference }
 import ./plans { Action }
@@ -8,9 +9,9 @@ pub type State = running | finished | abandoned
 // What an open step has done: all that its seal would record.
 pub data Draft { inputs: Set<FileName> = Set(), outputs: Map<FileName, Content> = Map() }
 
-pub spec fn Draft.adds_input(self, before: Draft, added: FileName) -> Bool {
+pub spec fn Draft.adds_inputs(self, before: Draft, added: [FileName]) -> Bool {
   every file: FileName {
-    @inputs.has(file) == (file == added or before.inputs.has(file))
+    @inputs.has(file) == (added.has(file) or before.inputs.has(file))
       and @outputs.get(file) == before.outputs.get(file)
   }
 }
@@ -29,13 +30,46 @@ pub spec fn Draft.completes(self, action: Action) -> Bool {
 
 pub data Job {
   state: State = :running,
-  pins: Map<Reference, FileName>,  // what each name means to this job, for as long as it exists
+  pins: Map<Reference, List<FileName>>,  // what each name means, for as long as this job exists
   drafts: Map<Text, Draft> = Map(),  // the open steps
   sealed: Map<Text, List<FileName>> = Map(),  // the sealed steps, and their outputs
   planned: Map<Text, Action> = Map(),  // the steps of a rerun job, in order
 
   // What each step had read when a restart closed it. That goes into its draft if it opens again.
   earlier_reads: Map<Text, Set<FileName>> = Map(),
+}
+
+pub Job is Bytes {
+  version = 2
+
+  fn upgrade(take old: JobV1) -> Job {
+    Job {
+      state: old.state,
+      pins: as_lists(old.pins),
+      drafts: old.drafts,
+      sealed: old.sealed,
+      planned: old.planned,
+      earlier_reads: old.earlier_reads,
+    }
+  }
+}
+
+// A job as it was saved when each name meant one file.
+data JobV1 {
+  state: State = :running,
+  pins: Map<Reference, FileName>,
+  drafts: Map<Text, Draft> = Map(),
+  sealed: Map<Text, List<FileName>> = Map(),
+  planned: Map<Text, Action> = Map(),
+  earlier_reads: Map<Text, Set<FileName>> = Map(),
+}
+
+pub JobV1 is Bytes
+
+fn as_lists(pins: Map<Reference, FileName>) -> Map<Reference, List<FileName>> {
+  var lists = Map<Reference, List<FileName>>()
+  for reference, file in pins { lists[reference] = [file] }
+  lists
 }
 
 pub fn Job.is_rerun(self) -> Bool { not @planned.is_empty() }
@@ -64,7 +98,14 @@ pub spec fn Job.has_written(self, file: FileName, content: Content) -> Bool {
 }
 
 pub spec fn Job.has_pinned(self, file: FileName) -> Bool {
-  any _, pinned in @pins { pinned == file }
+  any _, files in @pins { files.has(file) }
+}
+
+// A file comes once for each name that means it.
+pub fn Job.pinned_files(self) -> List<FileName> {
+  claim every file: FileName { result.has(file) == @has_pinned(file) }
+
+  @pins.values().flat_map(files => files)
 }
 
 pub spec fn Job.pins_plan(self) -> Bool {
@@ -72,8 +113,12 @@ pub spec fn Job.pins_plan(self) -> Bool {
 }
 
 pub spec fn Job.pins_action(self, action: Action) -> Bool {
-  (every file in action.inputs { @pins.get(file.generation.reference()) == file })
-    and (every file in action.outputs { @pins.get(file.generation.reference()) == file })
+  (every file in action.inputs { @pins_by_number(file) })
+    and (every file in action.outputs { @pins_by_number(file) })
+}
+
+pub spec fn Job.pins_by_number(self, file: FileName) -> Bool {
+  @pins.get(file.generation.reference()) is some([pinned]) and pinned == file
 }
 
 pub spec fn Job.pins_drafts(self) -> Bool {

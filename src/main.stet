@@ -115,16 +115,16 @@ fn put(dir: Path, group: Name, source: Path?) {
 }
 
 fn get(dir: Path, reference: Reference) {
-  store.inspect(dir, catalog => open(dir, catalog, reference, catalog.resolve(reference))).print()
+  store.inspect(dir, catalog => open(dir, catalog, reference, [catalog.resolve(reference)])).print()
 }
 
-// A file that a command is to print, once the folder is no longer locked.
+// The files that a command is to print, once the folder is no longer locked.
 type Input { opened: store.Opened, warnings: List<Text> }
 
-fn open(dir: Path, catalog: Catalog, reference: Reference, file: FileName) -> Input {
+fn open(dir: Path, catalog: Catalog, reference: Reference, files: List<FileName>) -> Input {
   Input {
-    opened: store.open(dir, catalog, file),
-    warnings: reports.warnings(catalog, Map.of_pairs([(reference, file)])),
+    opened: store.open(dir, catalog, files),
+    warnings: reports.warnings(catalog, Map.of_pairs([(reference, files)])),
   }
 }
 
@@ -146,8 +146,8 @@ fn begin(dir: Path, job: Name, start: fn(edit Catalog) fails Refusal) {
 
 fn read_input(dir: Path, job: Name, step: Text, reference: Reference) {
   input = store.change(dir, (edit catalog) => {
-    file = catalog.read(job, step, reference)
-    open(dir, catalog, reference, file)
+    files = catalog.read(job, step, reference)
+    open(dir, catalog, reference, files)
   })
 
   input.print()
@@ -187,7 +187,7 @@ fn show_plan(dir: Path) -> u8 {
 fn restore(dir: Path, reference: Reference, source: Path?) {
   (file, warnings) = store.change_with_file(dir, source, (edit catalog, content) => {
     restored = catalog.restore(reference, content)
-    (restored, reports.warnings(catalog, Map.of_pairs([(reference, restored)])))
+    (restored, reports.warnings(catalog, Map.of_pairs([(reference, [restored])])))
   })
 
   warn(warnings)

@@ -241,7 +241,7 @@ fn World.run_step(
   outputs: List<(Text, FileName)>,
 ) -> Bool {
   for (reference, file) in inputs {
-    expect @catalog.read(job.name, step, parse_reference(reference)) == file
+    expect @catalog.read(job.name, step, parse_reference(reference)) == [file]
     expect @catalog.content(file) == @model.file(file).content
     while job.todo.is_empty() and not outputs.is_empty() and @rng.below(8) == 0 {
       @catalog.restart(job.name)

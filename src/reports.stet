@@ -46,7 +46,10 @@ pub fn jobs(catalog: Catalog) -> Text {
 pub fn status(catalog: Catalog, name: Name) -> Text {
   job = catalog.job(name)
   var text = "{name} {job.state.name}\n"
-  for reference, file in job.pins { text.add("pin {reference} {file}\n") }
+  for reference, files in job.pins {
+    for file in files { text.add("pin {reference} {file}\n") }
+  }
+
   for step, _ in job.sealed { text.add("sealed {step}\n") }
   for step, action in job.planned {
     if not job.sealed.has(step) { text.add("todo {action_line(step, action)}") }
@@ -94,7 +97,7 @@ pub fn plan(catalog: Catalog, the_plan: Plan) -> Text {
   tainted = catalog.history.tainted()
   for name, job in catalog.jobs {
     if job.state != :running { continue }
-    files = job.pins.values().filter(file => tainted.has(file))
+    files = job.pinned_files().filter(file => tainted.has(file))
     if not files.is_empty() { text.add("unfinished {name}{file_list("pins", files)}\n") }
   }
 
@@ -107,12 +110,17 @@ pub fn missing(catalog: Catalog, fetch: Fetch) -> Text {
   lines(files.sorted_by(file => (file.generation.group[..], file.generation.number)))
 }
 
-// Returns a warning for each of these names that means a bad or tainted file.
-pub fn warnings(catalog: Catalog, files: Map<Reference, FileName>) -> List<Text> {
+// Returns a warning for each bad or tainted file that one of these names means.
+pub fn warnings(catalog: Catalog, meanings: Map<Reference, List<FileName>>) -> List<Text> {
   tainted = catalog.history.tainted()
-  files.filter_map((reference, file) => {
-    if tainted.has(file) { "{reference} is {file}, which is tainted" } else { none }
-  })
+  var texts = List<Text>()
+  for reference, files in meanings {
+    for file in files {
+      if tainted.has(file) { texts.push("{reference} is {file}, which is tainted") }
+    }
+  }
+
+  texts
 }
 
 // Returns a warning for each version of a generation that may repeat its bad data, and that no plan
@@ -124,7 +132,7 @@ pub fn unmarked_versions(catalog: Catalog, generation: Generation) -> List<Text>
     .map(file => "{file} still counts as sound, so mark it too if it has the same fault")
   for name, job in catalog.jobs {
     if job.state == :running
-        and job.pins.get(generation.reference()) is some(file)
+        and job.pins.get(generation.reference()) is some([file])
         and not catalog.history.was_sealed(file) {
       texts.push("the unfinished job {name} is to seal {file}, which will count as the correction")
     }

@@ -117,8 +117,10 @@ pub fn reclaim(dir: Path) {
   io.sync("{dir}/files")  // Otherwise a power cut could fill the disk again.
 }
 
-// A stored file that stays readable even if it rolls off meanwhile.
-pub type Opened { name: FileName, content: Content, file: io.File }
+// Stored files that stay readable even if they roll off meanwhile.
+pub type Opened { files: List<OpenedFile> }
+
+type OpenedFile { name: FileName, content: Content, file: io.File }
 
 // Looks at the catalog with the folder locked, so that its files can be opened, and changes
 // nothing.
@@ -128,8 +130,8 @@ pub fn inspect<T: Owned, E>(dir: Path, look: fn(Catalog) -> T fails E | io.Error
 }
 
 // Call this only while the folder is locked, as it is inside `change` and `inspect`.
-pub fn open(dir: Path, catalog: Catalog, name: FileName) -> Opened {
-  open_content(dir, name, catalog.content(name))
+pub fn open(dir: Path, catalog: Catalog, names: [FileName]) -> Opened {
+  Opened { files: names.map(name => open_content(dir, name, catalog.content(name))) }
 }
 
 // Returns the files whose bytes are lost or damaged. The long first pass takes no lock, so that
@@ -149,21 +151,21 @@ fn damaged_among(dir: Path, files: [(FileName, Content)]) -> List<FileName> {
   damaged
 }
 
-fn open_content(dir: Path, name: FileName, content: Content) -> Opened {
+fn open_content(dir: Path, name: FileName, content: Content) -> OpenedFile {
   file = io.open(content_path(dir, content)) catch io.Error { reason: :missing, .. } {
     fail Problem.damaged_file(name)
   }
 
-  Opened { name, content, file }
+  OpenedFile { name, content, file }
 }
 
-// Checks all of the file before printing any, since a pipeline may not notice an exit code.
+// Checks all of the files before printing any, since a pipeline may not notice an exit code.
 pub fn Opened.print(self) {
-  @check()
-  @file.read_with(chunk => io.write_stdout(chunk))
+  for opened in @files { opened.check() }
+  for opened in @files { opened.file.read_with(chunk => io.write_stdout(chunk)) }
 }
 
-fn Opened.check(self) {
+fn OpenedFile.check(self) {
   var hash = Sha256.new()
   @file.read_with(chunk => hash.add(chunk))
   if content_of(hash) != @content { fail Problem.damaged_file(@name) }
