@@ -272,7 +272,7 @@ pub fn Catalog.put(edit self, name: Name, content: Content) -> FileName {
   file
 }
 
-// Returns the file that a reference means now. It was sealed once, but may have rolled off.
+// Returns the one file that a reference means now. It was sealed once, but may have rolled off.
 pub fn Catalog.resolve(self, reference: Reference) -> FileName {
   claim if succeeds { @means(reference, result) }
 
@@ -284,7 +284,7 @@ pub fn Catalog.resolve(self, reference: Reference) -> FileName {
   group = @groups.get(reference.group) else fail Refusal.unknown_group(reference.group)
   wanted = match reference.selector {
     :back(count) => group.back(count)
-    :ahead(_) => none
+    :ahead(_) | :all => none
     :numbered(number) | :exact(number, _) => some(number)
   }
 
@@ -294,6 +294,17 @@ pub fn Catalog.resolve(self, reference: Reference) -> FileName {
   :exact(_, version) = reference.selector else return file
   if version > file.version { fail Refusal.unknown_file(reference) }
   FileName { ..file, version }
+}
+
+// Like `resolve`, for a reference that may be `@all`.
+pub fn Catalog.resolve_files(self, reference: Reference) -> List<FileName> {
+  if reference.selector is not :all { return [@resolve(reference)] }
+  group = @groups.get(reference.group) else fail Refusal.unknown_group(reference.group)
+  if group.active.is_empty() { fail Refusal.unknown_file(reference) }
+  group.active.map(number => {
+    generation = Generation { group: reference.group, number }
+    @history.latest(generation) else panic("an active generation was sealed")
+  })
 }
 
 // Returns the version that a reference gives, or else every version of its generation, oldest

@@ -76,7 +76,7 @@ spec fn Catalog.means(self, reference: Reference, file: FileName) -> Bool {
     and @groups.get(reference.group) is some(group)
     and match reference.selector {
       :back(count) => @is_current(file) and group.active.count(other => other > number) == count
-      :ahead(_) => false
+      :ahead(_) | :all => false
       :numbered(wanted) => number == wanted and @history.latest(file.generation) == file
       :exact(wanted, version) =>
         number == wanted and file.version == version and @history.was_sealed(file)
@@ -106,7 +106,7 @@ spec fn Catalog.means_again(self, action: Action, reference: Reference, files: [
     files is [file] and reference.group == file.generation.group and match reference.selector {
       :numbered(number) => number == file.generation.number
       :exact(number, version) => number == file.generation.number and version == file.version
-      :back(_) | :ahead(_) => false
+      :back(_) | :ahead(_) | :all => false
     }
   }
 }

@@ -3,7 +3,9 @@ import cli
 import io
 import system
 import ./catalog { Catalog }
-import ./names { BadReference, FileName, Name, Number, Reference, parse_reference }
+import ./names {
+  BadReference, FileName, Name, NotOneFile, Number, Reference, parse_reference, parse_single,
+}
 import ./planner { Fetch }
 import ./refusals { Refusal }
 import ./reports
@@ -12,6 +14,7 @@ import ./store
 // Keeps generations of files for batch jobs, in the folder CATALOG.
 // A NAME is relative, as in trades@0, trades@-1 and trades@+1, or fixed, as in trades#3 and
 // trades#3v1.
+// For get, start and read, trades@all is every generation that has a relative name, oldest first.
 data Options { catalog: cli.File, command: Command }
 
 type Command =
@@ -85,15 +88,15 @@ fn run(dir: Path, command: Command) -> u8 {
     :restart(job) => begin(dir, job, (edit catalog) => catalog.restart(job))
     :read(job, step, name) => read_input(dir, job, step, parse_reference(name))
     :write(job, step, name, source) =>
-      write_output(dir, job, step, parse_reference(name), source.path())
+      write_output(dir, job, step, parse_single(name), source.path())
     :seal(job, step) =>
       io.write_stdout(reports.lines(store.change(dir, (edit catalog) => catalog.seal(job, step))))
     :finish(job) => store.change(dir, (edit catalog) => catalog.finish(job))
     :abandon(job) => store.change(dir, (edit catalog) => catalog.abandon(job))
     :status(job) => io.write_stdout(reports.status(store.load(dir), job))
     :jobs => io.write_stdout(reports.jobs(store.load(dir)))
-    :lineage(name) => show_lineage(dir, parse_reference(name))
-    :mark_bad(name) => mark_bad(dir, parse_reference(name))
+    :lineage(name) => show_lineage(dir, parse_single(name))
+    :mark_bad(name) => mark_bad(dir, parse_single(name))
     :plan => return show_plan(dir)
     :rerun(job, options) =>
       begin(dir, job, (edit catalog) => catalog.start_rerun(job, options.partial))
@@ -101,8 +104,8 @@ fn run(dir: Path, command: Command) -> u8 {
       fetch: Fetch = if options.sources { :sources } else { :nearest }
       io.write_stdout(reports.missing(store.load(dir), fetch))
     }
-    :restore(name, source) => restore(dir, parse_reference(name), source.path())
-    :release(name) => release(dir, parse_reference(name))
+    :restore(name, source) => restore(dir, parse_single(name), source.path())
+    :release(name) => release(dir, parse_single(name))
     :verify => return verify(dir)
   }
 
@@ -115,7 +118,12 @@ fn put(dir: Path, group: Name, source: Path?) {
 }
 
 fn get(dir: Path, reference: Reference) {
-  store.inspect(dir, catalog => open(dir, catalog, reference, [catalog.resolve(reference)])).print()
+  input = store.inspect(dir, catalog => {
+    files = catalog.resolve_files(reference)
+    open(dir, catalog, reference, files)
+  })
+
+  input.print()
 }
 
 // The files that a command is to print, once the folder is no longer locked.
@@ -222,6 +230,7 @@ fn main() -> u8 {
         refusal.message(),
       )
       BadReference(bad) => report(exit_usage, "{bad.text} isn't a name like trades@0 or trades#3")
+      NotOneFile(bad) => report(exit_usage, "only get, start and read accept {bad.reference}")
       store.Problem(problem) => report(exit_storage, problem.message())
       io.Error(error) => {
         // If this fails too, the full disk is still the thing to report.

@@ -92,7 +92,7 @@ test "a crash leaves a change to a group done or not done" with scenarios {
 }
 
 test "two commands on a group act as if one ran after the other" with scenarios {
-  first = each("c put in new", "c limit in 1", "c get in@-1", "c verify")
+  first = each("c put in new", "c limit in 1", "c get in@-1", "c get in@all", "c verify")
   second = each("c put in new", "c limit in 1")
   with_catalog(() => check_concurrent(first, second, reads: file_reads))
 }
@@ -1125,5 +1125,85 @@ test "the files from outside unblock a plan too, by recreating the rest" with sc
       rerun n3/s reads feed#3v2 bal#3v2 writes bal#4v2
 
       """
+  })
+}
+
+// The group `day` has two generations, and the first doesn't end its last line.
+fn with_days(scene: fn()) {
+  scenarios.run(main, autostart: false, files: [("new", "new\n")], () => {
+    expect gens("init") + gens("define day 31") == ""
+    expect gens("put day -", "a\nb") == "day#1v1\n"
+    expect gens("put day -", "c\n") == "day#2v1\n"
+    scene()
+  })
+}
+
+test "@all prints each generation, oldest first, with nothing between them" with scenarios {
+  with_days(() => {
+    expect gens("get day@all") == "a\nbc\n"
+    for input in ["", "c\n"] { _ = gens("put day -", input) }
+    expect gens("get day@all") == "a\nbc\nc\n"
+  })
+}
+
+test "@all leaves out a file that is past the limit, whatever keeps it" with scenarios {
+  keeper = each("plan", "start look 'in#1'", "restore 'in#1' -")
+  with_waiting_plan(() => {
+    _ = gens("put in new")
+    _ = gens(keeper, "5\n")
+    _ = gens("limit in 2")
+    expect gens("get 'in#1'") == "5\n"
+    expect gens("get in@all") == "new\n"
+  })
+}
+
+test "@all has only the latest version of a generation, in that generation's place" with scenarios {
+  with_rerun(() => {
+    expect run_command("c restore 'rates#1v1' new").exit_code == 0
+    expect gens("get rates@all") == "corrected\nlonger\n"
+  })
+}
+
+test "@all needs a group that has a generation" with scenarios {
+  with_open_step(() => {
+    expect_error("get out@all", 1, "out@all doesn't exist")
+    expect_error("get day@all", 1, "there is no group day")
+  })
+}
+
+test "a command for one file treats @all as a wrong command line" with scenarios {
+  with_open_step(() => {
+    _ = gens("limit in 1")
+    for command in [
+      "write night post in@all new",
+      "lineage in@all",
+      "mark-bad in@all",
+      "restore in@all new",
+      "release in@all",
+    ] {
+      expect_error(command, 2, "only get, start and read accept in@all")
+    }
+
+    expect run_command("--help").stdout.contains("trades@all")
+  })
+}
+
+test "@all prints nothing if any of its files is damaged" with scenarios {
+  with_days(() => {
+    write_file(stored_path("c\n"), "d\n")
+    expect_error("get day@all", 4, "the stored copy of day#2v1 is lost or damaged")
+  })
+}
+
+test "@all warns of each bad or tainted file, and of no other" with scenarios {
+  stderr = """
+    gens: warning: ledger@all includes ledger#1v1, which is tainted
+    gens: warning: ledger@all includes ledger#2v1, which is tainted
+
+    """
+  with_two_nights(() => {
+    for command in ["limit ledger 3", "put ledger new", "mark-bad 'ledger#1'"] { _ = gens(command) }
+    printed = CommandResult { exit_code: 0, stdout: "post1\npost2\nnew\n", stderr }
+    expect run_command("c get ledger@all") == printed
   })
 }

@@ -16,7 +16,7 @@ pub data FileName { generation: Generation, version: Number }
 // Identifies a file's bytes, which the store keeps.
 pub data Content { size: Size, sha256: [u8; 32] }
 
-// What a job or an operator calls a file.
+// What a job or an operator calls a file, or all of a group's.
 pub data Reference { group: Name, selector: Selector }
 
 pub type Selector =
@@ -24,12 +24,14 @@ pub type Selector =
   | ahead(Number)          // `trades@+1` is the next one
   | numbered(Number)       // `trades#3` is the latest version of that generation
   | exact(Number, Number)  // `trades#3v1`
+  | all                    // `trades@all` is each generation that has a relative name, oldest first
 
 pub Generation is Bytes
 pub FileName is Bytes
 pub Reference is Bytes
 
 pub data BadReference { text: Text }
+pub data NotOneFile { reference: Reference }
 
 const name_bytes =
   ascii_set_where(c => c is 'a'..='z' | 'A'..='Z' | '0'..='9' | '.' | '_' | '-' | '$')
@@ -54,6 +56,7 @@ pub Reference is Shown {
       :ahead(count) => "{@group}@+{count}"
       :numbered(number) => "{@group}#{number}"
       :exact(number, version) => "{@group}#{number}v{version}"
+      :all => "{@group}@all"
     }
   }
 }
@@ -70,6 +73,13 @@ pub fn parse_reference(text: Str) -> Reference {
   try_reference(text) else fail BadReference { text }
 }
 
+// Reads a reference for a command that works on just one file or generation.
+pub fn parse_single(text: Str) -> Reference {
+  reference = parse_reference(text)
+  if reference.selector is :all { fail NotOneFile { reference } }
+  reference
+}
+
 fn try_reference(text: Str) -> Reference? {
   if text.cut('@') is (group, some(offset)) {
     return Reference { group: try Name.of(group), selector: try parse_offset(offset) }
@@ -81,6 +91,7 @@ fn try_reference(text: Str) -> Reference? {
 
 fn parse_offset(text: Str) -> Selector? {
   if text == "0" { return :back(0) }
+  if text == "all" { return :all }
   if text.strip_prefix("+") is some(digits) { return :ahead(try parse_number(digits)) }
   :back(try Size.of(try parse_number(try text.strip_prefix("-"))))
 }

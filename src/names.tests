@@ -4,6 +4,7 @@ test "each form of reference is read" {
   expect parse_reference("v@+1").selector == :ahead(1)
   expect parse_reference("v#30").selector == :numbered(30)
   expect parse_reference("v#3v2").selector == :exact(3, 2)
+  expect parse_reference("v@all").selector == :all
 }
 
 test "anything else is refused" {
@@ -16,6 +17,9 @@ test "anything else is refused" {
     "a@+0",
     "a@-0",
     "a@+-1",
+    "a@ALL",
+    "a@-all",
+    "a#all",
     "a#0",
     "a#-1",
     "a#1v",

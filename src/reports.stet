@@ -115,8 +115,9 @@ pub fn warnings(catalog: Catalog, meanings: Map<Reference, List<FileName>>) -> L
   tainted = catalog.history.tainted()
   var texts = List<Text>()
   for reference, files in meanings {
+    verb = if reference.selector is :all { "includes" } else { "is" }
     for file in files {
-      if tainted.has(file) { texts.push("{reference} is {file}, which is tainted") }
+      if tainted.has(file) { texts.push("{reference} {verb} {file}, which is tainted") }
     }
   }
 
