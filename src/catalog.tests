@@ -202,3 +202,54 @@ test "in a rerun, a name for the bad version means its correction" {
   expect catalog.reads("fix", "j/s", each("in#1v1", "in#1", "in#1v2")) == "in#1v2"
   expect catalog.reads("j", "t", "in#1v1") == "in#1v1"
 }
+
+test "@all goes by number, whichever was sealed last, and passes over an unused one" {
+  var catalog = with_inputs(limit: 5, count: 1)
+  catalog.begin("j", "in@+1 in@+2")
+  _ = catalog.put("in", content(7))
+  catalog.writes("j", "a", "in@+2")
+  _ = catalog.seal("j", "a")
+  catalog.begin("month", "in@all")
+  expect catalog.pinned("month") == "in#1v1 in#3v1 in#4v1"
+  expect catalog.begin("update", "in@all in@+1") fails :update_pending("in", "j")
+}
+
+// Starts a rerun for a bad generation, and writes its correction without sealing it.
+fn Catalog.begin_correction(edit self, job: Name, generation: Text) {
+  _ = @mark_bad(parse_reference(generation))
+  @start_rerun(job, allows_blocked: false)
+  @writes(job, generation, generation)
+}
+
+test "in a rerun, @all is read whole or not at all" {
+  var catalog = with_inputs(limit: 2, count: 2)
+  catalog.begin("j", "in@all in@0")
+  for (step, reference) in [("whole", "in@all"), ("part", "in@0")] {
+    _ = catalog.reads("j", step, reference)
+    _ = catalog.seal("j", step)
+  }
+
+  catalog.begin_correction("fix", "in#2")
+  expect catalog.reads("fix", "j/whole", "in@all") fails :not_sealed(_)
+  _ = catalog.seal("fix", "in#2")
+  expect catalog.reads("fix", "j/part", "in@all") fails :not_in_step(_, "j/part")
+  expect catalog.job("fix").drafts.is_empty()
+  expect catalog.reads("fix", "j/whole", "in@all") == "in#1v1 in#2v2"
+  expect catalog.reads("j", "later", "in@all") == "in#1v1 in#2v1"
+}
+
+test "in a rerun, @all isn't changed by what else the step read from the group" {
+  var catalog = with_inputs(limit: 3, count: 3)
+  catalog.begin("holder", "in@all")
+  catalog.set_limit("in", 2)
+  catalog.begin_correction("early", "in#3")
+  _ = catalog.seal("early", "in#3")
+  catalog.finish("early")
+
+  references = "in#3v1 in#1 in@all"
+  catalog.begin("j", references)
+  for reference in references.words() { _ = catalog.reads("j", "s", reference) }
+  _ = catalog.seal("j", "s")
+  catalog.start_rerun("fix", allows_blocked: false)
+  expect catalog.reads("fix", "j/s", "in@all") == "in#2v1 in#3v2"
+}

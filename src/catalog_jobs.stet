@@ -208,7 +208,10 @@ fn Catalog.files_to_pin(self, reference: Reference) -> List<FileName> {
     return [FileName { generation, version: 1 }]
   }
 
-  file = @resolve(reference)
-  if not @stored.has(file) { fail Refusal.rolled_off(file) }
-  [file]
+  files = @resolve_files(reference)
+  for file in files {
+    if not @stored.has(file) { fail Refusal.rolled_off(file) }
+  }
+
+  files
 }

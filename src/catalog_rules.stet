@@ -83,6 +83,19 @@ spec fn Catalog.means(self, reference: Reference, file: FileName) -> Bool {
     }
 }
 
+// Whether a reference means just these files now. `@all` has each current file of its group once,
+// oldest first.
+spec fn Catalog.means_files(self, reference: Reference, files: [FileName]) -> Bool {
+  if reference.selector is not :all { return files is [file] and @means(reference, file) }
+  files.size > 0
+    and (every at in 1..files.size {
+      files[at - 1].generation.number < files[at].generation.number
+    })
+    and every file: FileName {
+      files.has(file) == (file.generation.group == reference.group and @is_current(file))
+    }
+}
+
 // Whether a file is part of what a reference names, given the file that it means now. Without a
 // version it names a whole generation.
 spec fn covers(reference: Reference, meant: FileName, file: FileName) -> Bool {
@@ -136,14 +149,14 @@ spec fn Catalog.may_work(self, name: Name, step: Text) -> Bool {
 }
 
 spec fn Catalog.is_pin(self, reference: Reference, files: [FileName]) -> Bool {
-  [file] = files else return false
   if reference.selector is :ahead(count) {
     @groups.get(reference.group) is some(group)
+      and files is [file]
       and file.generation.group == reference.group
       and file.generation.number == group.last_number + count
       and file.version == 1
   } else {
-    @means(reference, file) and @stored.has(file)
+    @means_files(reference, files) and every file in files { @stored.has(file) }
   }
 }
 

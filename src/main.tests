@@ -1166,8 +1166,10 @@ test "@all has only the latest version of a generation, in that generation's pla
 
 test "@all needs a group that has a generation" with scenarios {
   with_open_step(() => {
-    expect_error("get out@all", 1, "out@all doesn't exist")
-    expect_error("get day@all", 1, "there is no group day")
+    for command in ["get", "start month"] {
+      expect_error("{command} out@all", 1, "out@all doesn't exist")
+      expect_error("{command} day@all", 1, "there is no group day")
+    }
   })
 }
 
@@ -1191,7 +1193,10 @@ test "a command for one file treats @all as a wrong command line" with scenarios
 test "@all prints nothing if any of its files is damaged" with scenarios {
   with_days(() => {
     write_file(stored_path("c\n"), "d\n")
-    expect_error("get day@all", 4, "the stored copy of day#2v1 is lost or damaged")
+    _ = gens("start month day@all")
+    for command in ["get", "read month sum"] {
+      expect_error("{command} day@all", 4, "the stored copy of day#2v1 is lost or damaged")
+    }
   })
 }
 
@@ -1205,5 +1210,93 @@ test "@all warns of each bad or tainted file, and of no other" with scenarios {
     for command in ["limit ledger 3", "put ledger new", "mark-bad 'ledger#1'"] { _ = gens(command) }
     printed = CommandResult { exit_code: 0, stdout: "post1\npost2\nnew\n", stderr }
     expect run_command("c get ledger@all") == printed
+    expect run_command("c start month ledger@all").stderr == stderr
+    expect run_command("c restart month").stderr == stderr
+    expect run_command("c read month sum ledger@all") == printed
+  })
+}
+
+const month_status = "month running\npin day@all day#1v1\npin day@all day#2v1\n"
+
+test "a job pins each file of @all, and its step is recorded as reading each" with scenarios {
+  with_days(() => {
+    expect gens("start month day@all") == month_status
+    expect gens("read month sum day@all") == "a\nbc\n"
+    expect gens("status month") == "{month_status}open sum\n  read day#1v1\n  read day#2v1\n"
+  })
+}
+
+test "a restarted job's @all has the same files, which stay until it ends" with scenarios {
+  with_days(() => {
+    for command in ["start month day@all", "put day new", "limit day 1"] { _ = gens(command) }
+    expect gens(each("restart month", "start month day@all")) == month_status
+    expect gens("read month sum day@all") == "a\nbc\n"
+    _ = gens("abandon month")
+    expect gens("list") == "day limit 1\n  day#3v1 4 bytes, @0\n"
+  })
+}
+
+test "a job may list a group's other names beside @all, and can use only its own" with scenarios {
+  with_days(() => {
+    expect gens("start month day@all day@0 day@+1")
+      == "{month_status}pin day@0 day#2v1\npin day@+1 day#3v1\n"
+    _ = gens("write month add day@+1 new")
+    _ = gens("seal month add")
+    expect gens("read month sum day@0") == "c\n"
+    expect gens("read month sum day@all") == "a\nbc\n"
+    expect gens("status month").ends_with("open sum\n  read day#2v1\n  read day#1v1\n")
+    expect_error("read month sum day@-1", 1, "the job wasn't started with the name day@-1")
+
+    _ = gens("start other day@0 day@-1 day@-2")
+    expect_error("read other sum day@all", 1, "the job wasn't started with the name day@all")
+  })
+}
+
+const month_reads: List<Text> = ["c list", "c status month", "c status other"]
+
+test "a crash leaves all of the files of @all pinned or read, or none" with scenarios {
+  set_time_limit(120s)
+  command = each("c start other day@all", "c read month sum day@all")
+  with_days(() => {
+    _ = gens("start month day@all")
+    check_all_or_nothing(command, reads: month_reads)
+  })
+}
+
+test "a use of @all and another command act as if one ran after the other" with scenarios {
+  set_time_limit(120s)
+  first = each("c start other day@all", "c read month sum day@all")
+  second = each("c put day new", "c abandon month")
+  with_days(() => {
+    for command in ["start month day@all", "limit day 2", "put day new"] { _ = gens(command) }
+    check_concurrent(first, second, reads: month_reads)
+  })
+}
+
+// Starts the rerun job `fix`, and supplies the file `new` in place of a bad generation.
+fn supply(generation: Str) {
+  _ = gens("rerun fix")
+  _ = gens("write fix '{generation}' '{generation}' new")
+  _ = gens("seal fix '{generation}'")
+}
+
+test "any file of @all taints its reader, whose rerun gets the same generations" with scenarios {
+  (bad, reads, total) =
+    each(("day#1", "day#1v2 day#2v1", "new\nc\n"), ("day#2", "day#1v1 day#2v2", "a\nbnew\n"))
+  with_days(() => {
+    _ = gens("define total 1")
+    run_job("month", "day@all", "total")
+    _ = gens("put day -", "too late\n")
+    expect gens("mark-bad '{bad}'") == """
+      bad {bad}v1
+      tainted total#1v1
+      supply {bad} writes {bad}v2
+      rerun month/s reads {reads} writes total#1v2
+
+      """
+    _ = gens("limit day 1")
+    supply(bad)
+    expect redo("month/s", "day@all", "total") == "total#1v2\n"
+    expect gens("get total@0") == total
   })
 }
