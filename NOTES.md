@@ -75,6 +75,8 @@ None.
 - No room is set aside for the catalog. If the disk has none for a second copy of it, even `finish`
   and `limit` fail, until someone frees space elsewhere.
 - A command that finds the disk full removes whatever failed commands have left, so try it again.
+- While a command is printing more than 40 files by `@all`, whatever rolls off keeps its space on the
+  disk, until the first change after that command ends.
 - A change warns of each entry in files/ or incoming/ that it can't remove, such as a folder that
   isn't empty, and removes the other spare files.
 - A `read` is recorded even if printing the file then fails.

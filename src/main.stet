@@ -59,6 +59,7 @@ claim never uses files except [
   store.change,
   store.change_with_file,
   store.lock,
+  store.put_off_sweep,
   store.reclaim,
 ]
 

@@ -117,8 +117,17 @@ pub fn reclaim(dir: Path) {
   io.sync("{dir}/files")  // Otherwise a power cut could fill the disk again.
 }
 
-// Stored files that stay readable even if they roll off meanwhile.
-pub type Opened { files: List<OpenedFile> }
+// A group may have more files than a process can have open. This is enough for a month of them.
+const max_open_files = 40
+
+// Stored files that stay readable even if they roll off meanwhile. The first are held open. If
+// there are more, a shared lock on files/ puts off the sweep, so that each can be opened in turn.
+pub type Opened {
+  dir: Path,
+  first: List<OpenedFile>,
+  rest: List<(FileName, Content)>,
+  _lock: io.Lock?,
+}
 
 type OpenedFile { name: FileName, content: Content, file: io.File }
 
@@ -131,7 +140,19 @@ pub fn inspect<T: Owned, E>(dir: Path, look: fn(Catalog) -> T fails E | io.Error
 
 // Call this only while the folder is locked, as it is inside `change` and `inspect`.
 pub fn open(dir: Path, catalog: Catalog, names: [FileName]) -> Opened {
-  Opened { files: names.map(name => open_content(dir, name, catalog.content(name))) }
+  files = names.map(name => (copy name, catalog.content(name)))
+  first =
+    files.first_items(max_open_files).map(((name, content)) => open_content(dir, name, content))
+  rest = copy files[first.size..]
+  Opened { dir, first, rest, _lock: if rest.is_empty() { none } else { put_off_sweep(dir) } }
+}
+
+fn put_off_sweep(dir: Path) -> io.Lock { io.lock("{dir}/files/", shared: true) }
+
+// Call this only while the folder is locked, so that no reader can begin before the sweep ends.
+fn is_sweep_put_off(dir: Path) -> Bool {
+  _lock = io.lock("{dir}/files/", wait: 0s) catch io.Error { reason: :busy, .. } { return true }
+  false
 }
 
 // Returns the files whose bytes are lost or damaged. The long first pass takes no lock, so that
@@ -161,8 +182,13 @@ fn open_content(dir: Path, name: FileName, content: Content) -> OpenedFile {
 
 // Checks all of the files before printing any, since a pipeline may not notice an exit code.
 pub fn Opened.print(self) {
-  for opened in @files { opened.check() }
-  for opened in @files { opened.file.read_with(chunk => io.write_stdout(chunk)) }
+  @each_file(opened => opened.check())
+  @each_file(opened => opened.file.read_with(chunk => io.write_stdout(chunk)))
+}
+
+fn Opened.each_file(self, visit: fn(OpenedFile) fails io.Error | Problem) {
+  for opened in @first { visit(opened) }
+  for (name, content) in @rest { visit(open_content(@dir, name, content)) }
 }
 
 fn OpenedFile.check(self) {
@@ -231,8 +257,9 @@ fn sweep_files(dir: Path, catalog: Catalog) {
     }
   }
 
-  claim never uses files except [files.read, remove_content]
+  claim never uses files except [files.read, is_sweep_put_off, remove_content]
 
+  if is_sweep_put_off(dir) { return }
   needed = Set.of(catalog.files_to_keep().map(((_, content)) => content_name(content)))
   for name in io.list_names("{dir}/files") {
     if needed.has(name) { continue }
