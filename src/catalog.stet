@@ -52,9 +52,9 @@ pub type Catalog {
 
   // An unfinished job has pinned all that its steps are planned to use, and all that they have
   // used.
-  // allow(slow-guard): it searches the pins only for the few files of the open steps.
+  // allow(slow-guard): the loops are nested, but look at each pin and each file of a step once.
   claim every _, job in @jobs {
-    job.state != :running or (job.pins_plan() and job.pins_drafts() and job.pins_earlier_reads())
+    job.state != :running or (job.pins_plan() and job.pins_work())
   }
 
   // Each file that an unfinished rerun has pinned is stored, or one of its own steps is to write

@@ -134,6 +134,16 @@ pub spec fn Job.pins_earlier_reads(self) -> Bool {
   }
 }
 
+// Each load tests this, and a step may have read a whole group, so the pins go in a set.
+pub fn Job.pins_work(self) -> Bool {
+  claim result == (@pins_drafts() and @pins_earlier_reads())
+
+  pinned = Set.of(@pinned_files())
+  @drafts.all((_, draft) => pinned.has_all(draft.inputs))
+    and @drafts.all((_, draft) => draft.outputs.all((file, _) => pinned.has(file)))
+    and @earlier_reads.all((_, files) => pinned.has_all(files))
+}
+
 // The draft that a step has, or would open with.
 pub spec fn Job.work_of(self, step: Text) -> Draft {
   @drafts.get(step) else Draft { inputs: @earlier_reads.get(step) else Set() }
