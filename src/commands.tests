@@ -10,6 +10,7 @@ const group_names: List<Text> = ["a", "b", "c"]
 
 const selectors: List<Text> = [
   "@0", "@0", "@0", "@-1", "@+1", "@+1", "@+1", "@+2", "#1", "#2", "#3", "#1v1", "#2v1", "#2v2",
+  "@all",
 ]
 
 const step_names: List<Text> = ["s", "t", "u"]
@@ -39,6 +40,7 @@ fn Operator.work_on(edit self, name: Name) {
   for reference in job.pins.keys() + [@any_reference()] {
     if @rng.below(4) == 0 { continue }
     _ = @catalog.read(name, step, reference) catch _ {}
+    if reference.selector is :all { continue }  // The command line refuses it for a write.
     @catalog.write(name, step, reference, content) catch _ {}
   }
 

@@ -15,7 +15,7 @@ data ModelStep { label: Text, inputs: List<FileName>, outputs: List<FileName> }
 
 data ModelJob {
   name: Text,
-  pins: List<(Text, FileName)>,
+  pins: List<(Text, FileName)>,  // `@all` has one for each of its files
   todo: List<Action> = [],
   sealed_count: Int = 0,
   reads: List<FileName> = [],  // all that its next step has read, in any try
@@ -29,6 +29,7 @@ data Model {
   jobs: List<ModelJob> = [],  // the unfinished ones
   // each step's label, with each file that any run of it read
   reads: Set<(Text, FileName)> = Set(),
+  first_names: Map<Text, List<(Text, FileName)>> = Map(),  // the pins that each step first read by
   bad: List<FileName> = [],
   expired: List<Generation> = [],
   gone: List<FileName> = [],
@@ -217,11 +218,18 @@ fn World.start(edit self) {
       pins.push(("{group}@{-back}", @model.latest(generations[back])))
     }
 
+    is_all_read = not generations.is_empty() and @rng.below(5) == 0
+    if is_all_read {
+      for generation in reverse generations {
+        pins.push(("{group}@all", @model.latest(generation)))
+      }
+    }
+
     is_contested = @model.jobs.any(job => job.pins.any(((_, file)) => {
       file.generation.group == group and file.version == 1 and not @model.is_sealed(file)
     }))
 
-    if @rng.below(2) == 0 and not (is_read and is_contested) {
+    if @rng.below(2) == 0 and not ((is_read or is_all_read) and is_contested) {
       pins.push(("{group}@+1", @model.next_file(group)))
     }
   }
@@ -240,9 +248,10 @@ fn World.run_step(
   inputs: List<(Text, FileName)>,
   outputs: List<(Text, FileName)>,
 ) -> Bool {
-  for (reference, file) in inputs {
-    expect @catalog.read(job.name, step, parse_reference(reference)) == [file]
-    expect @catalog.content(file) == @model.file(file).content
+  for reference in Set.of(inputs.map(pin => pin.0)) {
+    files = inputs.filter(pin => pin.0 == reference).map(pin => pin.1)
+    expect @catalog.read(job.name, step, parse_reference(reference)) == files
+    for file in files { expect @catalog.content(file) == @model.file(file).content }
     while job.todo.is_empty() and not outputs.is_empty() and @rng.below(8) == 0 {
       @catalog.restart(job.name)
     }
@@ -265,7 +274,12 @@ fn World.advance(edit self, at: Int) {
   job = copy @model.jobs[at]
   if job.todo.first() is some(action) {
     label = copy @model.steps[action.step].label
-    inputs = action.inputs.map(file => ("{file.generation}", copy file))
+    var inputs = action.inputs.map(file => ("{file.generation}", copy file))
+    for (reference, first) in @model.first_names.get(label) else [] {
+      planned = action.inputs.first_where(file => file.generation == first.generation)
+      inputs.push((reference, planned else panic("a rerun reads the same generations")))
+    }
+
     if not @run_step(job, label, inputs, action.outputs.map(file => ("{file}", copy file))) {
       return
     }
@@ -278,9 +292,10 @@ fn World.advance(edit self, at: Int) {
   }
 
   var inputs = List<(Text, FileName)>(), outputs = List<(Text, FileName)>()
-  for pin in job.pins {
+  for reference in Set.of(job.pins.map(pin => pin.0)) {
     if @rng.below(3) == 0 { continue }
-    if @model.is_sealed(pin.1) { inputs.push(pin) } else { outputs.push(pin) }
+    pins = job.pins.filter(pin => pin.0 == reference)
+    if @model.is_sealed(pins[0].1) { inputs.extend(pins) } else { outputs.extend(pins) }
   }
 
   step = "s{job.sealed_count}"
@@ -288,6 +303,7 @@ fn World.advance(edit self, at: Int) {
   if inputs.size + outputs.size > 0 and @run_step(job, step, inputs, outputs) {
     reads = replace(edit @model.jobs[at].reads, [])
     @model.record("{job.name}/{step}", reads, outputs.map(pin => pin.1))
+    @model.first_names["{job.name}/{step}"] = inputs
     @model.jobs[at].sealed_count += 1
   }
 }
