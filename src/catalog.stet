@@ -52,9 +52,9 @@ pub type Catalog {
 
   // An unfinished job has pinned all that its steps are planned to use, and all that they have
   // used.
-  // allow(slow-guard): the loops are nested, but look at each pin and each file of a step once.
+  // allow(slow-guard): it finds each file that a step has read by a binary search.
   claim every _, job in @jobs {
-    job.state != :running or (job.pins_plan() and job.pins_work())
+    job.state != :running or (job.pins_plan() and job.pins_drafts() and job.pins_earlier_reads())
   }
 
   // Each file that an unfinished rerun has pinned is stored, or one of its own steps is to write
@@ -298,6 +298,15 @@ pub fn Catalog.resolve(self, reference: Reference) -> FileName {
 
 // Like `resolve`, for a reference that may be `@all`.
 pub fn Catalog.resolve_files(self, reference: Reference) -> List<FileName> {
+  claim if succeeds { @means_files(reference, result) }
+
+  // `@all` is refused only if it would have no file.
+  claim every file: FileName {
+    is_included =
+      reference.selector is :all and file.generation.group == reference.group and @is_current(file)
+    if is_included or @means(reference, file) { succeeds }
+  }
+
   if reference.selector is not :all { return [@resolve(reference)] }
   group = @groups.get(reference.group) else fail Refusal.unknown_group(reference.group)
   if group.active.is_empty() { fail Refusal.unknown_file(reference) }

@@ -101,6 +101,19 @@ pub spec fn Job.has_pinned(self, file: FileName) -> Bool {
   any _, files in @pins { files.has(file) }
 }
 
+// Each load asks this of every file that an open step has read, which may be a whole group. The
+// files of `@all` are in order, so the binary search finds them, and the full one isn't reached.
+spec fn Job.finds_pinned(self, file: FileName) -> Bool {
+  claim result == @has_pinned(file)
+
+  number = file.generation.number
+  is_found = any _, files in @pins {
+    files.get(files.partition_point(other => other.generation.number < number)) == file
+  }
+
+  is_found or @has_pinned(file)
+}
+
 // A file comes once for each name that means it.
 pub fn Job.pinned_files(self) -> List<FileName> {
   claim every file: FileName { result.has(file) == @has_pinned(file) }
@@ -123,25 +136,15 @@ pub spec fn Job.pins_by_number(self, file: FileName) -> Bool {
 
 pub spec fn Job.pins_drafts(self) -> Bool {
   every _, draft in @drafts {
-    (every file in draft.inputs { @has_pinned(file) })
+    (every file in draft.inputs { @finds_pinned(file) })
       and (every file, _ in draft.outputs { @has_pinned(file) })
   }
 }
 
 pub spec fn Job.pins_earlier_reads(self) -> Bool {
   every _, files in @earlier_reads {
-    every file in files { @has_pinned(file) }
+    every file in files { @finds_pinned(file) }
   }
-}
-
-// Each load tests this, and a step may have read a whole group, so the pins go in a set.
-pub fn Job.pins_work(self) -> Bool {
-  claim result == (@pins_drafts() and @pins_earlier_reads())
-
-  pinned = Set.of(@pinned_files())
-  @drafts.all((_, draft) => pinned.has_all(draft.inputs))
-    and @drafts.all((_, draft) => draft.outputs.all((file, _) => pinned.has(file)))
-    and @earlier_reads.all((_, files) => pinned.has_all(files))
 }
 
 // The draft that a step has, or would open with.
