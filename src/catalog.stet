@@ -52,7 +52,7 @@ pub type Catalog {
 
   // An unfinished job has pinned all that its steps are planned to use, and all that they have
   // used.
-  // allow(slow-guard): it finds each file that a step has read by a binary search.
+  // allow(slow-guard): it finds each file that a step has read by a lookup or a binary search.
   claim every _, job in @jobs {
     job.state != :running or (job.pins_plan() and job.pins_drafts() and job.pins_earlier_reads())
   }

@@ -101,11 +101,12 @@ pub spec fn Job.has_pinned(self, file: FileName) -> Bool {
   any _, files in @pins { files.has(file) }
 }
 
-// Each load asks this of every file that an open step has read, which may be a whole group. The
-// files of `@all` are in order, so the binary search finds them, and the full one isn't reached.
+// Each load asks this of every file that an open step has read, which may be a whole group. A
+// rerun pins by number, and the files of `@all` are in order, so the full search isn't reached.
 spec fn Job.finds_pinned(self, file: FileName) -> Bool {
   claim result == @has_pinned(file)
 
+  if @pins_by_number(file) { return true }
   number = file.generation.number
   is_found = any _, files in @pins {
     files.get(files.partition_point(other => other.generation.number < number)) == file
