@@ -191,7 +191,6 @@ pub fn marking_taints_reader(
   prove runs[runs.size - 1].inputs.has(bad) and runs[runs.size - 1].outputs == outputs
   _ = catalog.mark_bad(bad.reference())
   prove catalog.history.bad.has(bad)
-  prove catalog.history.steps[id].runs == runs
   tainted = catalog.history.tainted()
   outputs.all(file => tainted.has(file))
 }

@@ -111,7 +111,6 @@ proof fn same_work(plan: Plan, before: Situation, next: Plan, after: Situation) 
   claim next.has_same_work(plan)
 
   still_provides(plan, before, after)
-  prove next.provides(before)
   prove every action in plan.actions { next.runs(action.step) } by {
     runs_too(next, after, plan, before, action.step)
   }
