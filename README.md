@@ -10,6 +10,7 @@ Build it with `stet build`, and put tmp/main on your PATH as `gens`. `gens --hel
 |-|-|
 | `trades@0`, `trades@-1` | the current generation of the group `trades`, and the one before it |
 | `trades@+1` | the next generation, which the job will write |
+| `trades@all` | every generation that has a relative name, oldest first, each in its latest version |
 | `trades#3` | generation 3, in its latest version |
 | `trades#3v1` | one file that never changes. A rerun makes `trades#3v2` |
 
@@ -86,7 +87,8 @@ faults as the first. To mark just one, name it, as in `sorted#1v2`. It then warn
 still counts as sound.
 
 `start`, `get` and `read` still accept a bad or tainted file, and exit with 0. But they warn on
-standard error, as in `gens: warning: report@0 is report#1v1, which is tainted`.
+standard error, as in `gens: warning: report@0 is report#1v1, which is tainted`. Each such file of
+`@all` gets its own, as in `gens: warning: report@all includes report#1v1, which is tainted`.
 
 Had trades#1 rolled off before the mark, the plan would say `blocked mon/price missing trades#1v1`.
 Then `rerun --partial` does just the steps that can run, or you can restore the file from an archive.
@@ -124,6 +126,19 @@ The plan then asks you to supply it, and reruns all that was made from it. The f
 catalog still stores can be restored later. Once this version has changed a catalog, earlier ones
 refuse to open it.
 
+## A month's end
+```sh
+gens bank start month trades@all report@+1
+gens bank read month total trades@all > in
+```
+`get` and `read` print the files of `@all` one after another, with nothing between them, and `read`
+records each one. The job's status has a line for each, as in `pin trades@all trades#1v1`. A restart
+or a rerun gets the same generations, whatever has been added since.
+
+A file that is past the group's limit is left out, even if it's restored or held, so set the limit
+to cover the month. A group with no generation has no `@all`. `write`, `lineage`, `mark-bad`,
+`restore` and `release` treat the name as a wrong command line.
+
 **Exit codes:** 1 if the catalog refuses the command, 2 for a wrong command line, 3 if `plan` or
 `rerun` finds a blocked step, and 4 if the catalog or a file can't be read or written.
 
@@ -132,9 +147,13 @@ refuse to open it.
 - *Names.* A new job's names are pinned to the stored files that they mean then, with `@-1` the
   second newest within the limit. Its `@+1` is a generation that doesn't exist, and that no other
   unfinished job has pinned. No command changes a job's pins.
-- *Reads.* An open step can read any sealed file that its names mean, and that file is stored. In an
-  ordinary job it's the pinned file. In a rerun it's one of the step's planned inputs, and a name
-  that the step's first job pinned means the same generation as it did then.
+- *`@all`.* It means the latest version of each generation within the group's limit, once each and
+  oldest first, and no other file. Looking it up fails only if there is none. Printing them whole
+  and in that order is only tested.
+- *Reads.* An open step can read any of its names whose files are all sealed. Those are stored, and
+  each is recorded. In an ordinary job they're the pinned files. In a rerun they're among the step's
+  planned inputs, and a name that the step's first job pinned means the same generations as it did
+  then, in the same order.
 - *Rolling off.* A file that an unfinished job has pinned is stored from when it's sealed until that
   job ends, even if it's already past its limit. A generation leaves its group only when the group
   has its limit of newer ones. The latest version of each that remains is stored, and nothing else
@@ -150,7 +169,8 @@ refuse to open it.
   `restore` accepts just what matches them. It changes no version, step, mark or relative name. The
   file is then stored until `release` names it or its generation.
 - *Taint.* `mark-bad` marks the version that you name, or else every version of the generation. The
-  tainted files are exactly the bad ones and those that the recorded reads derive from them.
+  tainted files are exactly the bad ones and those that the recorded reads derive from them. Marking
+  any one of the files that a step read by `@all` taints all that it sealed.
 - *Plans.* A plan lists every step whose latest run read or made a tainted file, to be run or as
   blocked. A planned step reads the generations that it first read, each in a version that is stored
   and untainted or is written earlier in the plan, and writes the next version of each of its own.
@@ -193,4 +213,5 @@ keeps all history and every file's checksum, and a change rewrites it. After a y
 night, that was about 16 MB. A look at it took about 0.06 s, and a change about 0.1 s. Each `read`,
 `write` and `seal` is a change, so at that size allow ten minutes for each thousand steps of a
 rerun. While any step is tainted, a command that may roll files off also works out the plan, which
-adds about 0.03 s. So does `list`, if any file is restored.
+adds about 0.03 s. So does `list`, if any file is restored. Printing 25,000 small files by `@all`
+took about 0.2 s.
