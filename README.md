@@ -143,13 +143,14 @@ to cover the month. A group with no generation has no `@all`. `write`, `lineage`
 `rerun` finds a blocked step, and 4 if the catalog or a file can't be read or written.
 
 ## How sure it is
-**Proved,** of the catalog as a value in memory, for each command that returns:
+**Proved of the catalog's records,** for any command that doesn't panic. Here "stored" means that
+the catalog counts a file as stored. Keeping its bytes on the disk and printing them are only
+tested, apart from what is proved of the store below.
 - *Names.* A new job's names are pinned to the stored files that they mean then, with `@-1` the
   second newest within the limit. Its `@+1` is a generation that doesn't exist, and that no other
   unfinished job has pinned. No command changes a job's pins.
 - *`@all`.* It means the latest version of each generation within the group's limit, once each and
-  oldest first, and no other file. Looking it up fails only if there is none. Printing them whole
-  and in that order is only tested.
+  oldest first, and no other file. Looking it up fails only if there is none.
 - *Reads.* An open step can read any of its names whose files are all sealed. Those are stored, and
   each is recorded. In an ordinary job they're the pinned files. In a rerun they're among the step's
   planned inputs, and a name that the step's first job pinned means the same generations as it did
@@ -157,9 +158,10 @@ to cover the month. A group with no generation has no `@all`. `write`, `lineage`
 - *Rolling off.* A file that an unfinished job has pinned is stored from when it's sealed until that
   job ends, even if it's already past its limit. A generation leaves its group only when the group
   has its limit of newer ones. The latest version of each that remains is stored, and nothing else
-  is, unless it's restored, a job holds it or the plan reads it. Rolling off never blocks a step:
-  after each command, even `release`, the plan runs the same steps and reads the same files as if
-  nothing had just gone.
+  is, unless it's restored, a job holds it or the plan reads it.
+- *A waiting plan.* Rolling off never blocks a step that the plan could run, even after `release`.
+  That doesn't cover a step that isn't in the plan yet. So a correction can roll off before an
+  unfinished job seals the step that needs it, and that step is then blocked.
 - *The record.* A seal stores what its step wrote since its job last started or restarted, and
   records one run with just those outputs. In an ordinary job, its inputs are exactly what the step
   read in any try. Their order is only tested. A stored file's contents never change, and one that
@@ -171,38 +173,43 @@ to cover the month. A group with no generation has no `@all`. `write`, `lineage`
 - *Taint.* `mark-bad` marks the version that you name, or else every version of the generation. The
   tainted files are exactly the bad ones and those that the recorded reads derive from them. Marking
   any one of the files that a step read by `@all` taints all that it sealed.
-- *Plans.* A plan lists every step whose latest run read or made a tainted file, to be run or as
-  blocked. A planned step reads the generations that it first read, each in a version that is stored
-  and untainted or is written earlier in the plan, and writes the next version of each of its own.
-  A sound step runs only to make something that another planned step lacks.
-- *Blocked steps.* Only a tainted step is blocked. The file that is named is gone, came from a sound
-  step that read nothing, and is reached from the blocked step through generations whose latest
-  versions are gone or tainted.
-- *Missing files.* `missing` finds just the files that a blocked step needs, that have rolled off,
-  and whose own step is sound but read nothing or waits for a lost file. `--sources` finds just those
-  that could be named for a blocked step. Once all of either list has been restored, in any order
-  and with no other command between, no step is blocked, whatever rolled off on the way.
+- *Plans.* A plan lists every sealed step whose latest run read or made a tainted file, to be run or
+  as blocked. A planned step reads the generations that it first read. Each is stored and untainted,
+  or is written earlier in the plan. The step writes the next version of each of its outputs. A
+  sound step runs only to make something that another planned step lacks.
+- *Blocked steps.* Only a tainted step is blocked. The file that its line names is sound, has rolled
+  off, and can't be recreated, since it was put or its step read nothing. The blocked step needs it,
+  either as an input or to remake an input that is gone or tainted.
+- *Missing files.* `missing` finds each input of a blocked step that has rolled off, and whose own
+  step is sound but can't recreate it. `--sources` finds each file that a `blocked` line could name.
+  Neither finds any other. Once all of either list has been restored, in any order and with no other
+  command between, no step is blocked.
 - *Reruns.* A rerun job has just the plan's steps, and each file that it pins is stored or is
   written by one of them. A step is sealed only when it has read and written all that its plan
   lists, and the job finishes only when all its steps are sealed. One runs at a time.
 
-**Proved of the store:** a change that succeeds has been saved. The sweep runs only after the
-catalog is saved or synced, and spares each file that it stores or that an open step has written.
-That proof stops at the names in files/, and doesn't cover the lock or what the disk does.
+**Proved of the store:** a change succeeds only after a catalog has been saved to the disk. That the
+saved catalog has the change, and loads again, is only tested. The folder files/ is cleared of spare
+files only after the catalog is safely on the disk, and never of a stored file or an open step's
+output. That proof doesn't cover the lock, what the disk does, or the folder incoming/. Keep no
+files of your own in either folder, since a change removes them.
 
 **Checked on every call:**
 - A seal makes only new generations, or the next version of all its step's own, from what earlier
   steps made. No two steps of a rerun have the same label. The proofs rely on these checks, which
   would stop the command before it saved.
-- A file or a catalog matches its checksum before it's used. A catalog that is loaded is also tested
-  against the claims about its state, apart from the one that it stores no spare file.
+- A file matches its checksum before `get` or `read` prints it. `start`, `seal` and `plan` don't
+  look at a file's bytes, so use `verify` to find damage sooner.
+- A catalog matches its checksum when it's loaded. It's also tested against the claims about its
+  state, apart from the one that it stores no spare file.
 
 **Only tested:**
 - That no command panics, that a valid `start`, `rerun`, `write`, `seal` or `finish` is accepted,
   and that following a plan clears the taint. Random histories are compared with a slow model, and
   after a run of random commands, right or wrong, every job has to be completed.
 - The other refusals, such as of two jobs that would update one group.
-- The command line, and all that is printed, including its order and which files get a warning.
+- The command line, and all that is printed. That includes printing the files of `@all` whole and in
+  order, the order of a plan's lines, and which files get a warning.
 - The rest of what happens on disk, such as working out a checksum and repairing a copy. A
   simulation kills commands, cuts the power and fails the disk at each file operation, and runs
   pairs of commands at once. Scripts run the built program, and a catalog that the first version
