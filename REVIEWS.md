@@ -55,3 +55,74 @@ Each was seen, and could hurt a user. Most follow from a rule in NOTES.md or REA
    output, or its `seal` publishes only what it wrote afterwards.
 9. **A stalled reader of more than 40 files keeps all that rolls off on the disk.** A group with a
    limit of one had 51 files there, until the first change after the reader ended.
+
+## 2027-01-07, of afe7953
+A second look at the same code, where the review above didn't go. Two more bugs, and the first loses
+data. The bugs and cases above still stand.
+
+### Tried
+- 5,375 runs of 13 commands under `strace`, with a full disk, an I/O error, an interruption or a
+  kill injected at each file call. Each command was done or not done, lost no file, and could be
+  tried again.
+- A catalog that was swapped while in use, put back from a backup, copied by hard links, or had its
+  parts behind links. Odd entries in files/ and incoming/, and files' modes.
+- Files that were cut, grown, touched or renamed during a `put` or a `get`. Signals and a size limit
+  during a `put`, half-read input, and paths that aren't UTF-8.
+- A balance recovered through 1,500 nights by `missing --sources`, `restore`, `rerun` and `release`.
+  The total was right. Steps that read or wrote 4,000 groups took about 0.02 s a command.
+- Not tried: a real power cut, a disk that is really full, a network disk, or a second user.
+
+### Bugs
+1. **Switching a link to the catalog during a change destroys the catalog that it's switched to.**
+   An operator might do that to go over to a standby or a repaired copy.
+   ```sh
+   gens A init; gens A define g 3
+   gens B init; gens B define h 3; echo precious | gens B put h -
+   ln -s A cur; echo x > f
+   (while gens cur put g f; do :; done) & sleep 0.1; ln -sfn B cur; sleep 0.05; rm f; wait
+   gens B get h@0
+   ```
+   That should print `precious`, since no command named `h` and its file is within its limit. The
+   `put` under way should go wholly to A, or fail. In 30 of 100 runs, the file's bytes were deleted.
+   In 17 of those, `get` said `the stored copy of h#1v1 is lost or damaged`. In the other 13 it said
+   `there is no group h`, since B's records had been replaced too. The `put` that did it exited with
+   0, and gave no warning. `mv A old; mv B A` did the same to a command that was slowed by `strace`,
+   but not in 100 runs at full speed.
+2. **One unreadable file makes `verify` report no damaged file at all.** Put `a`, `b` and `c` in a
+   group `g`. In files/, overwrite the first and delete the third. `verify` rightly prints
+   `damaged g#1v1` and `damaged g#3v1`. Now make the second unreadable: inject EIO into its reads as
+   a bad sector would, or move it elsewhere and leave a link, or put a folder in its place. `verify`
+   should still list the other two, and name g#2v1, since it's to "check every stored file". It
+   prints no `damaged` line, and exits with 4 and one error, such as
+   `gens: c/files/0263…813f: the system reported an error`. So on a failing disk, the operator is
+   given no name to restore.
+
+### For the owner to decide
+Each was seen, and could hurt a user. Most follow from a rule in NOTES.md or README.md.
+
+1. **Putting back an older `catalog` file deletes the newer files.** A damaged catalog has no other
+   cure. Put Monday, copy `catalog`, put Tuesday, and copy it back. `verify` passes, and the next
+   `put` silently removes Tuesday's bytes and gives its name, g#2v1, to other bytes. README.md
+   doesn't say how to back up a catalog.
+2. **Abandoning a job and starting a new one can post twice.** Job n seals `bal@+1`, and is
+   abandoned. `start n2 bal@0 bal@+1` pins n's balance as `bal@0`, and neither command says so.
+3. **Repeating `mark-bad r#1` after the rerun condemns the correction,** and all that was remade
+   from it. That can't be taken back, so the whole rerun has to be done again.
+4. **A step that read a bad file and wasn't sealed leaves no trace once its job ends.** Run
+   `read j pay r@0`, and then `abandon j`, or else `restart j` and `finish j`. Neither `mark-bad r#1`
+   nor `lineage r#1` mentions j, though the step may have sent payments.
+5. **A plan can ask for a sound file that it let go.** A step that read nothing wrote a#1 and b#1,
+   and another read both. Mark a#1 bad, and put a newer `b`, whose limit is one. b#1v1 rolls off and
+   `missing` prints nothing, but the `supply` step can't be sealed without b#1. Had the two files
+   been `put`, it would have been held for the plan.
+6. **A `put` that exits with 4 may have added its generation,** as `put g f > /dev/full` does, or
+   one whose last sync fails. A script that retries then has that day twice in `@all`.
+7. **A feed that is still being written is sealed short.** With `(echo one; sleep 0.5; echo two) >
+   feed &`, a `put g feed` stores just `one`, exits with 0, and can roll off the good generation.
+8. **A private file becomes readable by all.** A source with mode 600 is stored with 644 under the
+   usual umask. Putting the same bytes again, even in another group, gives the first copy the second
+   caller's mode, which may open it up or shut its readers out.
+9. **The very bytes that were marked bad count as sound when they come again,** as the correction or
+   by `put`. There's no warning, so an operator who picks the wrong file gets an empty plan.
+10. **`@-1` can skip a generation.** With a limit of one, run `start j g@+1`, two `put`s and
+    `limit g 3`, and then let j write and seal. `g@0` is g#3 and `g@-1` is g#1, though g#2 was sealed.
