@@ -4,7 +4,10 @@ import server/scenarios {
   start_command, write_file,
 }
 import codec
+import file_details
+import io
 import sha256
+import sim
 import tasks
 
 const early_catalog: [u8] = embed "samples/mid-rerun.catalog"
@@ -1298,5 +1301,28 @@ test "any file of @all taints its reader, whose rerun gets the same generations"
     supply(bad)
     expect redo("month/s", "day@all", "total") == "total#1v2\n"
     expect gens("get total@0") == total
+  })
+}
+
+// Points the link `at` to `target`, as `ln -sfn` does.
+fn link(target: Path, at: Path) {
+  file_details.make_symlink(target, "new-link")
+  io.rename("new-link", at)
+}
+
+test "switching a link during a put leaves the standby catalog alone" with scenarios {
+  operation = each(1..=80)
+  with_catalog(() => {
+    for command in ["init", "define h 3", "put h long"] { _ = run_command("standby {command}") }
+    link("c", "cur")
+    (_, switched) = sim.pause_at_file_operation(
+      operation,
+      1m,
+      () => run_command("cur put in new"),
+      _ => link("standby", "cur"),
+    )
+
+    if operation == 80 { expect switched is none }  // So no operation was left out.
+    expect run_command("standby get h@0") == CommandResult { stdout: "longer\n" }
   })
 }
