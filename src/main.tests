@@ -1326,3 +1326,85 @@ test "switching a link during a put leaves the standby catalog alone" with scena
     expect run_command("standby get h@0") == CommandResult { stdout: "longer\n" }
   })
 }
+
+// The ways in which a path that led to c can come to lead to standby.
+table Switch  | path: Str {
+  last_link   | "cur"
+  middle_link | "cur/files/.."
+  linked_link | "via"
+  rename      | "c"
+}
+
+fn Switch.apply(self) {
+  if self == :rename {
+    io.rename("c", "retired")
+    io.rename("standby", "c")
+  } else {
+    link("standby", "cur")
+  }
+}
+
+data Outcome { result: CommandResult, first: Map<Text, List<u8>>, standby: Map<Text, List<u8>> }
+
+// Returns all the files in a folder and below it.
+fn files_in(folder: Path) -> Map<Text, List<u8>> {
+  top = io.Folder.open_to_read(folder)
+  files = top.walk(enter: _ => true).filter(entry => entry.stat.kind == :file)
+  Map.of(files, file => (copy file.name, top.read(file.name)))
+}
+
+// Runs a command, and switches its path just before one of its file operations, if it has that
+// many. The two catalogs have the same names, and different bytes.
+fn run_switched(arguments: Str, switch: Switch, operation: Int) -> (Outcome, Bool) {
+  var outcome: Outcome? = none, was_switched = false
+  scenarios.run(main, autostart: false, files: [("new", "new\n")], () => {
+    setup = ["init", "define in 1", "put in -", "start j in@0 in@+1", "write j s in@+1 -"]
+    for command in setup.flat_map(words => ["c {words}", "standby {words}"]) {
+      expect run_command(command, input: command).exit_code == 0
+    }
+
+    link("c", "cur")
+    link("cur", "via")
+    (result, switched) = sim.pause_at_file_operation(
+      operation,
+      1m,
+      () => run_command("{switch.path} {arguments}"),
+      _ => switch.apply(),
+    )
+
+    was_switched = switched is not none
+    outcome = if was_switched and switch == :rename {
+      Outcome { result, first: files_in("retired"), standby: files_in("c") }
+    } else {
+      Outcome { result, first: files_in("c"), standby: files_in("standby") }
+    }
+  })
+
+  (outcome else panic("the scene ran"), was_switched)
+}
+
+test "a command keeps to one catalog, whenever and however its path is switched" with scenarios {
+  set_time_limit(300s)
+  switch = each(Switch.all)
+  arguments = each(
+    "put in new",
+    "write j s in@+1 new",
+    "seal j s",
+    "abandon j",
+    "read j s in@0",
+    "get in@0",
+    "verify",
+  )
+  var outcomes = List<Outcome>()
+  loop {
+    (outcome, was_switched) = run_switched(arguments, switch, outcomes.size + 1)
+    outcomes.push(outcome)
+    if not was_switched { break }
+  }
+
+  // The first ran wholly on the standby, and the last wholly on the first catalog.
+  whole_runs = [outcomes[0], outcomes[outcomes.size - 1]]
+  for outcome in outcomes {
+    expect outcome.result.exit_code == 0 and whole_runs.has(outcome)
+  }
+}
