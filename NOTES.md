@@ -23,6 +23,7 @@ None.
     step blocked.
 11. `@all` gives each of its generations once, whole and oldest first.
 12. Marking any one of those files bad taints a step that read them by `@all`.
+13. A command never changes one catalog by another's records, when a link is switched.
 
 ## Other rules
 - A name of a group, a job or a step has ASCII letters, digits, `.`, `_`, `-` and `$`. Case matters.
@@ -72,6 +73,8 @@ None.
 - A rerun makes a new version of each of the step's outputs, even current ones. Steps that read a
   sound older version aren't rerun, so mark every output that is wrong.
 - A recreated file is taken to be the same as the first. The bytes aren't compared.
+- `catalog`, `files` and `incoming` may each be a link to another place in the catalog's folder, but
+  not to one outside it. A stored file may not be a link.
 - No room is set aside for the catalog. If the disk has none for a second copy of it, even `finish`
   and `limit` fail, until someone frees space elsewhere.
 - A command that finds the disk full removes whatever failed commands have left, so try it again.

@@ -139,6 +139,12 @@ A file that is past the group's limit is left out, even if it's restored or held
 to cover the month. A group with no generation has no `@all`. `write`, `lineage`, `mark-bad`,
 `restore` and `release` treat the name as a wrong command line.
 
+## The catalog's folder
+A command opens the folder once, and keeps to it until it ends. So you can go over to a standby
+catalog at any time, by switching any link in the path or by renaming the folder. A command that is
+under way finishes on the old catalog, or fails with exit code 4. A job's next command goes to the
+new one.
+
 **Exit codes:** 1 if the catalog refuses the command, 2 for a wrong command line, 3 if `plan` or
 `rerun` finds a blocked step, and 4 if the catalog or a file can't be read or written.
 
@@ -212,8 +218,9 @@ files of your own in either folder, since a change removes them.
   order, the order of a plan's lines, and which files get a warning.
 - The rest of what happens on disk, such as working out a checksum and repairing a copy. A
   simulation kills commands, cuts the power and fails the disk at each file operation, and runs
-  pairs of commands at once. Scripts run the built program, and a catalog that the first version
-  saved has to load.
+  pairs of commands at once. It also switches a link to the catalog, and renames its folder, before
+  each file operation. Scripts run the built program, and a catalog that the first version saved has
+  to load.
 
 Files are streamed, so memory doesn't limit their size. But a command reads the whole catalog, which
 keeps all history and every file's checksum, and a change rewrites it. After a year of 50 jobs a

@@ -9,7 +9,7 @@ import ./names {
 import ./planner { Fetch }
 import ./refusals { Refusal }
 import ./reports
-import ./store
+import ./store { Dir }
 
 // Keeps generations of files for batch jobs, in the folder CATALOG.
 // A NAME is relative, as in trades@0, trades@-1 and trades@+1, or fixed, as in trades#3 and
@@ -55,6 +55,7 @@ Options is cli.Cli { catalog as "CATALOG", command as "COMMAND" }
 // Only the store writes files, and each caller of its sweep first makes the catalog durable.
 claim never uses files except [
   files.read,
+  store.open_dir,
   store.create,
   store.change,
   store.change_with_file,
@@ -67,14 +68,38 @@ claim never uses store.remove_content except [store.sweep_files]
 claim never uses store.sweep_files except [store.change, store.reclaim]
 
 // No command prints a stored file without first giving any warnings.
-claim before store.Opened.print(_) { warn called }
+claim before store.Opened.print(_, _) { warn called }
 
 const exit_refused: u8 = 1
 const exit_usage: u8 = 2
 const exit_blocked: u8 = 3
 const exit_storage: u8 = 4
 
-fn run(dir: Path, command: Command) -> u8 {
+// A wrong name is a wrong command line, even if there's no catalog.
+fn Command.check_names(self) {
+  match self {
+    :get(name) | :read(_, _, name) => _ = parse_reference(name)
+    :start(_, names) => for name in names { _ = parse_reference(name) }
+    :write(_, _, name, _) | :lineage(name) | :mark_bad(name) | :restore(name, _) | :release(name) =>
+      _ = parse_single(name)
+    else => {}
+  }
+}
+
+fn open_and_run(path: Path, command: Command) -> u8 {
+  command.check_names()
+  dir = store.open_dir(path, creates: command is :init)
+  run(dir, command) catch io.Error(error) {
+    // If this fails too, the full disk is still the thing to report.
+    if error.reason is :full {
+      store.reclaim(dir) catch _ {}
+    }
+
+    fail error
+  }
+}
+
+fn run(dir: Dir, command: Command) -> u8 {
   match command {
     :init => store.create(dir)
     :define(group, limit) => store.change(dir, (edit catalog) => catalog.define(group, limit))
@@ -113,37 +138,37 @@ fn run(dir: Path, command: Command) -> u8 {
   0
 }
 
-fn put(dir: Path, group: Name, source: Path?) {
+fn put(dir: Dir, group: Name, source: Path?) {
   file = store.change_with_file(dir, source, (edit catalog, content) => catalog.put(group, content))
   io.write_stdout("{file}\n")
 }
 
-fn get(dir: Path, reference: Reference) {
+fn get(dir: Dir, reference: Reference) {
   input = store.inspect(dir, catalog => {
     files = catalog.resolve_files(reference)
     open(dir, catalog, reference, files)
   })
 
-  input.print()
+  input.print(dir)
 }
 
 // The files that a command is to print, once the folder is no longer locked.
 type Input { opened: store.Opened, warnings: List<Text> }
 
-fn open(dir: Path, catalog: Catalog, reference: Reference, files: List<FileName>) -> Input {
+fn open(dir: Dir, catalog: Catalog, reference: Reference, files: List<FileName>) -> Input {
   Input {
     opened: store.open(dir, catalog, files),
     warnings: reports.warnings(catalog, Map.of_pairs([(reference, files)])),
   }
 }
 
-fn Input.print(self) {
+fn Input.print(self, dir: Dir) {
   warn(@warnings)
-  @opened.print()
+  @opened.print(dir)
 }
 
 // Starts or restarts a job, and prints its status.
-fn begin(dir: Path, job: Name, start: fn(edit Catalog) fails Refusal) {
+fn begin(dir: Dir, job: Name, start: fn(edit Catalog) fails Refusal) {
   (status, warnings) = store.change(dir, (edit catalog) => {
     start(edit catalog)
     (reports.status(catalog, job), reports.warnings(catalog, catalog.job(job).pins))
@@ -153,27 +178,27 @@ fn begin(dir: Path, job: Name, start: fn(edit Catalog) fails Refusal) {
   io.write_stdout(status)
 }
 
-fn read_input(dir: Path, job: Name, step: Text, reference: Reference) {
+fn read_input(dir: Dir, job: Name, step: Text, reference: Reference) {
   input = store.change(dir, (edit catalog) => {
     files = catalog.read(job, step, reference)
     open(dir, catalog, reference, files)
   })
 
-  input.print()
+  input.print(dir)
 }
 
-fn write_output(dir: Path, job: Name, step: Text, reference: Reference, source: Path?) {
+fn write_output(dir: Dir, job: Name, step: Text, reference: Reference, source: Path?) {
   store.change_with_file(dir, source, (edit catalog, content) => {
     catalog.write(job, step, reference, content)
   })
 }
 
-fn show_lineage(dir: Path, reference: Reference) {
+fn show_lineage(dir: Dir, reference: Reference) {
   catalog = store.load(dir)
   io.write_stdout(reports.lineage(catalog, catalog.resolve(reference)))
 }
 
-fn mark_bad(dir: Path, reference: Reference) {
+fn mark_bad(dir: Dir, reference: Reference) {
   (text, warnings) = store.change(dir, (edit catalog) => {
     marked = catalog.mark_bad(reference)
     (
@@ -186,14 +211,14 @@ fn mark_bad(dir: Path, reference: Reference) {
   io.write_stdout(text)
 }
 
-fn show_plan(dir: Path) -> u8 {
+fn show_plan(dir: Dir) -> u8 {
   catalog = store.load(dir)
   plan = catalog.plan()
   io.write_stdout(reports.plan(catalog, plan))
   if plan.blocked.is_empty() { 0 } else { exit_blocked }
 }
 
-fn restore(dir: Path, reference: Reference, source: Path?) {
+fn restore(dir: Dir, reference: Reference, source: Path?) {
   (file, warnings) = store.change_with_file(dir, source, (edit catalog, content) => {
     restored = catalog.restore(reference, content)
     (restored, reports.warnings(catalog, Map.of_pairs([(reference, [restored])])))
@@ -203,11 +228,11 @@ fn restore(dir: Path, reference: Reference, source: Path?) {
   io.write_stdout("{file}\n")
 }
 
-fn release(dir: Path, reference: Reference) {
+fn release(dir: Dir, reference: Reference) {
   io.write_stdout(reports.lines(store.change(dir, (edit catalog) => catalog.release(reference))))
 }
 
-fn verify(dir: Path) -> u8 {
+fn verify(dir: Dir) -> u8 {
   damaged = store.find_damage(dir)
   for file in damaged { io.write_stdout("damaged {file}\n") }
   if damaged.is_empty() { 0 } else { exit_storage }
@@ -223,8 +248,7 @@ fn report(exit_code: u8, message: Str) -> u8 {
 
 fn main() -> u8 {
   options = cli.read<Options>("gens") catch e { return cli.report(e) }
-  dir = options.catalog.path()
-  run(dir, options.command) catch e {
+  open_and_run(options.catalog.path(), options.command) catch e {
     match e {
       Refusal(refusal) => report(
         if refusal is :blocked(_, _) { exit_blocked } else { exit_refused },
@@ -233,14 +257,7 @@ fn main() -> u8 {
       BadReference(bad) => report(exit_usage, "{bad.text} isn't a name like trades@0 or trades#3")
       NotOneFile(bad) => report(exit_usage, "only get, start and read accept {bad.reference}")
       store.Problem(problem) => report(exit_storage, problem.message())
-      io.Error(error) => {
-        // If this fails too, the full disk is still the thing to report.
-        if error.reason is :full {
-          store.reclaim(dir) catch _ {}
-        }
-
-        report(exit_storage, error.unquoted())
-      }
+      io.Error(error) => report(exit_storage, error.unquoted())
     }
   }
 }

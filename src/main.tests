@@ -1408,3 +1408,39 @@ test "a command keeps to one catalog, whenever and however its path is switched"
     expect outcome.result.exit_code == 0 and whole_runs.has(outcome)
   }
 }
+
+test "a part of a catalog may be a link to another place in its folder" with scenarios {
+  part: Path = each("c/catalog", "c/files", "c/incoming")
+  target: Path = each("disk/moved", "/here/c/disk/moved", "../cur/disk/moved")
+  with_catalog(() => {
+    link("c", "cur")
+    io.make_folders("c/disk")
+    io.rename(part, "c/disk/moved")
+    link(target, part)
+    expect gens("put in new") == "in#3v1\n"
+    expect gens("get in@all") + gens("verify") == "two\nnew\n"
+    expect io.stat_no_follow(part)?.kind == :link
+  })
+}
+
+test "a wrong name is reported before a missing catalog is" with scenarios {
+  command = each(
+    "get in",
+    "start j in@0 in",
+    "read j s in",
+    "write j s in@all -",
+    "lineage in",
+    "mark-bad in@all",
+    "restore in -",
+    "release in",
+  )
+  scenarios.run(main, autostart: false, () => { expect run_command("c {command}").exit_code == 2 })
+}
+
+test "a catalog's path may end in a slash or a dot" with scenarios {
+  path = each("c/", "c/.", "c/./")
+  with_catalog(() => {
+    expect run_command("{path} put in new") == CommandResult { stdout: "in#3v1\n" }
+    expect run_command("{path} get in@0") == CommandResult { stdout: "new\n" }
+  })
+}

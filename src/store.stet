@@ -29,14 +29,46 @@ pub fn Problem.message(self) -> Text {
   }
 }
 
+// A catalog's folder, and where its three parts are in it. A command opens it once and keeps no
+// path to it, since that may come to lead to another catalog.
+pub type Dir { folder: io.Folder, catalog: Text, files: Text, incoming: Text }
+
+pub fn open_dir(path: Path, creates: Bool) -> Dir {
+  folder = if creates {
+    io.Folder.open_or_create(path)
+  } else {
+    io.Folder.open_to_edit(path) catch io.Error { reason: :missing, .. } { fail Problem.no_catalog }
+  }
+
+  Dir {
+    catalog: find_part(folder, path, "catalog", "{path}/catalog"),
+    files: find_part(folder, path, "files", "{path}/files"),
+    incoming: find_part(folder, path, "incoming", "{path}/incoming"),
+    folder,
+  }
+}
+
+// An open folder follows no link, so if a part is a link to another place in the folder, this
+// returns that place. Any other link is left to fail when it's used, since not every command needs
+// every part.
+fn find_part(folder: io.Folder, path: Path, name: Str, part: Path) -> Text {
+  if folder.stat(name)?.kind is not some(:link) { return name }
+  target = io.real_path(part) catch _ { return name }
+  top = io.real_path(path)
+  is_same_folder =
+    io.stat(path) is some(now) and folder.stat() is some(opened) and now.is_same_file(opened)
+  if not is_same_folder { fail io.error(path, :changed) }
+  target.strip_prefix("{top}/") else name
+}
+
 // Makes an empty catalog. It refuses a folder with other files, which a sweep would remove.
-pub fn create(dir: Path) {
-  io.make_folders("{dir}/files")
-  io.make_folders("{dir}/incoming")
+pub fn create(dir: Dir) {
+  dir.folder.make_folders(dir.files)
+  dir.folder.make_folders(dir.incoming)
   _lock = lock(dir)
-  if io.exists("{dir}/catalog")
-      or not io.list_names("{dir}/files").is_empty()
-      or not io.list_names("{dir}/incoming").is_empty() {
+  if dir.folder.exists(dir.catalog)
+      or not dir.folder.list_names(dir.files).is_empty()
+      or not dir.folder.list_names(dir.incoming).is_empty() {
     fail Problem.folder_in_use
   }
 
@@ -44,8 +76,8 @@ pub fn create(dir: Path) {
 }
 
 // This needs no lock, since the catalog is replaced in one step.
-pub fn load(dir: Path) -> Catalog {
-  saved = io.read("{dir}/catalog") catch io.Error { reason: :missing, .. } {
+pub fn load(dir: Dir) -> Catalog {
+  saved = dir.folder.read(dir.catalog) catch io.Error { reason: :missing, .. } {
     fail Problem.no_catalog
   }
 
@@ -54,7 +86,7 @@ pub fn load(dir: Path) -> Catalog {
 
 // Applies a change, and saves the result unless the change fails.
 pub fn change<T: Owned, E>(
-  dir: Path,
+  dir: Dir,
   apply: fn(edit Catalog) -> T fails E | io.Error | Problem,
 ) -> T {
   // Files are swept only by a catalog that has just been saved.
@@ -80,41 +112,44 @@ pub fn change<T: Owned, E>(
 
 // Like `change`, for a change that adds the bytes of `source`, or of standard input if it's none.
 pub fn change_with_file<T: Owned>(
-  dir: Path,
+  dir: Dir,
   source: Path?,
   apply: fn(edit Catalog, Content) -> T fails Refusal,
 ) -> T {
-  path: Path = "{dir}/incoming/{codec.hex(Random.bytes(16))}"
+  path = "{dir.incoming}/{codec.hex(Random.bytes(16))}"
   file = create_incoming(dir, path)
   {
     content = receive(source, file)
     change(dir, (edit catalog) => {
       outcome = apply(edit catalog, content)
-      io.rename(path, content_path(dir, content))
+      dir.folder.rename(path, content_path(dir, content))
       outcome
     })
   } catch e {
-    io.remove(path, durable: false) catch _ {}  // If this fails too, a later sweep removes it.
+    // If this fails too, a later sweep removes it.
+    dir.folder.remove(path, durable: false) catch _ {}
     fail e
   }
 }
 
 // Removes what failed commands have left. It's for a disk that is full, where no change could be
 // saved, and so none would sweep.
-pub fn reclaim(dir: Path) {
+pub fn reclaim(dir: Dir) {
   // A killed command may have left a catalog that isn't yet durable, so it's synced first.
   claim before sweep_files(_, swept) {
-    last load(_) returned loaded and identical(loaded, swept) and io.sync(dir) returned _
+    last load(_) returned loaded
+      and identical(loaded, swept)
+      and io.Folder.sync(dir.folder, "") returned _
   }
 
-  claim never uses files except [files.read, lock, io.sync, sweep_files, sweep_incoming]
+  claim never uses files except [files.read, lock, io.Folder.sync, sweep_files, sweep_incoming]
 
   _lock = lock(dir)
   catalog = load(dir)
   sweep_incoming(dir) catch e { warn_of_spare_file(e) }
-  io.sync(dir)
+  dir.folder.sync()
   sweep_files(dir, catalog)
-  io.sync("{dir}/files")  // Otherwise a power cut could fill the disk again.
+  dir.folder.sync(dir.files)  // Otherwise a power cut could fill the disk again.
 }
 
 // A group may have more files than a process can have open. This is enough for a month of them.
@@ -122,48 +157,46 @@ const max_open_files = 40
 
 // Stored files that stay readable even if they roll off meanwhile. The first are held open. If
 // there are more, a shared lock on files/ puts off the sweep, so that each can be opened in turn.
-pub type Opened {
-  dir: Path,
-  first: List<OpenedFile>,
-  rest: List<(FileName, Content)>,
-  _lock: io.Lock?,
-}
+pub type Opened { first: List<OpenedFile>, rest: List<(FileName, Content)>, _lock: io.Lock? }
 
 type OpenedFile { name: FileName, content: Content, file: io.File }
 
 // Looks at the catalog with the folder locked, so that its files can be opened, and changes
 // nothing.
-pub fn inspect<T: Owned, E>(dir: Path, look: fn(Catalog) -> T fails E | io.Error | Problem) -> T {
+pub fn inspect<T: Owned, E>(dir: Dir, look: fn(Catalog) -> T fails E | io.Error | Problem) -> T {
   _lock = lock(dir)
   look(load(dir))
 }
 
 // Call this only while the folder is locked, as it is inside `change` and `inspect`.
-pub fn open(dir: Path, catalog: Catalog, names: [FileName]) -> Opened {
+pub fn open(dir: Dir, catalog: Catalog, names: [FileName]) -> Opened {
   files = names.map(name => (copy name, catalog.content(name)))
   first =
     files.first_items(max_open_files).map(((name, content)) => open_content(dir, name, content))
   rest = copy files[first.size..]
-  Opened { dir, first, rest, _lock: if rest.is_empty() { none } else { put_off_sweep(dir) } }
+  Opened { first, rest, _lock: if rest.is_empty() { none } else { put_off_sweep(dir) } }
 }
 
-fn put_off_sweep(dir: Path) -> io.Lock { io.lock("{dir}/files/", shared: true) }
+fn put_off_sweep(dir: Dir) -> io.Lock { dir.folder.subfolder(dir.files).lock(shared: true) }
 
 // Call this only while the folder is locked, so that no reader can begin before the sweep ends.
-fn is_sweep_put_off(dir: Path) -> Bool {
-  _lock = io.lock("{dir}/files/", wait: 0s) catch io.Error { reason: :busy, .. } { return true }
+fn is_sweep_put_off(dir: Dir) -> Bool {
+  _lock = dir.folder.subfolder(dir.files).lock(wait: 0s) catch io.Error { reason: :busy, .. } {
+    return true
+  }
+
   false
 }
 
 // Returns the files whose bytes are lost or damaged. The long first pass takes no lock, so that
 // jobs can go on. A file that fails it may just have rolled off, so it's checked again under one.
-pub fn find_damage(dir: Path) -> List<FileName> {
+pub fn find_damage(dir: Dir) -> List<FileName> {
   suspects = Set.of(damaged_among(dir, load(dir).files_to_keep()))
   _lock = lock(dir)
   damaged_among(dir, load(dir).files_to_keep().filter(((name, _)) => suspects.has(name)))
 }
 
-fn damaged_among(dir: Path, files: [(FileName, Content)]) -> List<FileName> {
+fn damaged_among(dir: Dir, files: [(FileName, Content)]) -> List<FileName> {
   var damaged = List<FileName>()
   for (name, content) in files {
     open_content(dir, name, content).check() catch Problem.damaged_file(file) { damaged.push(file) }
@@ -172,8 +205,8 @@ fn damaged_among(dir: Path, files: [(FileName, Content)]) -> List<FileName> {
   damaged
 }
 
-fn open_content(dir: Path, name: FileName, content: Content) -> OpenedFile {
-  file = io.open(content_path(dir, content)) catch io.Error { reason: :missing, .. } {
+fn open_content(dir: Dir, name: FileName, content: Content) -> OpenedFile {
+  file = dir.folder.open(content_path(dir, content)) catch io.Error { reason: :missing, .. } {
     fail Problem.damaged_file(name)
   }
 
@@ -181,14 +214,14 @@ fn open_content(dir: Path, name: FileName, content: Content) -> OpenedFile {
 }
 
 // Checks all of the files before printing any, since a pipeline may not notice an exit code.
-pub fn Opened.print(self) {
-  @each_file(opened => opened.check())
-  @each_file(opened => opened.file.read_with(chunk => io.write_stdout(chunk)))
+pub fn Opened.print(self, dir: Dir) {
+  @each_file(dir, opened => opened.check())
+  @each_file(dir, opened => opened.file.read_with(chunk => io.write_stdout(chunk)))
 }
 
-fn Opened.each_file(self, visit: fn(OpenedFile) fails io.Error | Problem) {
+fn Opened.each_file(self, dir: Dir, visit: fn(OpenedFile) fails io.Error | Problem) {
   for opened in @first { visit(opened) }
-  for (name, content) in @rest { visit(open_content(@dir, name, content)) }
+  for (name, content) in @rest { visit(open_content(dir, name, content)) }
 }
 
 fn OpenedFile.check(self) {
@@ -197,14 +230,12 @@ fn OpenedFile.check(self) {
   if content_of(hash) != @content { fail Problem.damaged_file(@name) }
 }
 
-fn lock(dir: Path) -> io.Lock {
-  io.lock("{dir}/") catch io.Error { reason: :missing, .. } { fail Problem.no_catalog }
-}
+fn lock(dir: Dir) -> io.Lock { dir.folder.lock() }
 
-fn save(dir: Path, catalog: Catalog) {
-  claim if succeeds { io.save(durable: true) returned _ }
+fn save(dir: Dir, catalog: Catalog) {
+  claim if succeeds { io.Folder.save(durable: true) returned _ }
 
-  io.save("{dir}/catalog", encode(catalog))
+  dir.folder.save(dir.catalog, encode(catalog))
 }
 
 fn encode(catalog: Catalog) -> List<u8> {
@@ -221,18 +252,18 @@ fn decode(saved: [u8]) -> Catalog? {
 
 fn content_name(content: Content) -> Text { codec.hex(content.sha256) }
 
-fn content_path(dir: Path, content: Content) -> Path { "{dir}/files/{content_name(content)}" }
+fn content_path(dir: Dir, content: Content) -> Text { "{dir.files}/{content_name(content)}" }
 
 fn content_of(hash: Sha256) -> Content { Content { size: hash.size(), sha256: hash.digest() } }
 
 // The folder's lock keeps a sweep from finding the new file before it has a lock of its own.
-fn create_incoming(dir: Path, path: Path) -> io.File {
+fn create_incoming(dir: Dir, path: Str) -> io.File {
   _lock = lock(dir)
-  if not io.exists("{dir}/catalog") { fail Problem.no_catalog }
+  if not dir.folder.exists(dir.catalog) { fail Problem.no_catalog }
 
   // This may be a killed writer's second try.
   sweep_incoming(dir) catch e { warn_of_spare_file(e) }
-  file = io.create_new(path, replacing: none)
+  file = dir.folder.create_new(path, replacing: none)
   file.lock()
   file
 }
@@ -249,10 +280,10 @@ fn receive(source: Path?, file: io.File) -> Content {
 }
 
 // Removes the files that have rolled off, and those that a crash left behind.
-fn sweep_files(dir: Path, catalog: Catalog) {
+fn sweep_files(dir: Dir, catalog: Catalog) {
   // It never removes the bytes of a stored file, or of an open step's output.
   claim before remove_content(folder, name) {
-    folder == dir and every entry: (FileName, Content) {
+    identical(folder, dir) and every entry: (FileName, Content) {
       if catalog.needs(entry.0, entry.1) { name != content_name(entry.1) }
     }
   }
@@ -261,25 +292,28 @@ fn sweep_files(dir: Path, catalog: Catalog) {
 
   if is_sweep_put_off(dir) { return }
   needed = Set.of(catalog.files_to_keep().map(((_, content)) => content_name(content)))
-  for name in io.list_names("{dir}/files") {
+  for name in dir.folder.list_names(dir.files) {
     if needed.has(name) { continue }
     remove_content(dir, name) catch e { warn_of_spare_file(e) }
   }
 }
 
-fn remove_content(dir: Path, name: Str) { io.remove("{dir}/files/{name}", durable: false) }
+fn remove_content(dir: Dir, name: Str) { dir.folder.remove("{dir.files}/{name}", durable: false) }
 
 // Removes the incoming files whose writers have died.
-fn sweep_incoming(dir: Path) {
-  for name in io.list_names("{dir}/incoming") {
-    remove_unless_locked("{dir}/incoming/{name}") catch e { warn_of_spare_file(e) }
+fn sweep_incoming(dir: Dir) {
+  for name in dir.folder.list_names(dir.incoming) {
+    remove_unless_locked(dir, "{dir.incoming}/{name}") catch e { warn_of_spare_file(e) }
   }
 }
 
-fn remove_unless_locked(path: Path) {
-  file = io.open(path) catch io.Error { reason: :missing, .. } { return }
-  file.lock(wait: 0s, shared: true) catch io.Error { reason: :busy, .. } { return }
-  io.remove(path, durable: false)
+fn remove_unless_locked(dir: Dir, path: Str) {
+  if dir.folder.stat(path)?.kind is some(:file) {
+    file = dir.folder.open(path) catch io.Error { reason: :missing, .. } { return }
+    file.lock(wait: 0s, shared: true) catch io.Error { reason: :busy, .. } { return }
+  }
+
+  dir.folder.remove(path, durable: false)
 }
 
 fn warn_of_spare_file(e: io.Error) { Log.line("gens: warning: couldn't remove a spare file: {e}") }
