@@ -1444,3 +1444,13 @@ test "a catalog's path may end in a slash or a dot" with scenarios {
     expect run_command("{path} get in@0") == CommandResult { stdout: "new\n" }
   })
 }
+
+test "a feed in the catalog's folder is stored, and left where it was" with scenarios {
+  path = each("c/incoming/t.csv", "c/files/t.csv")
+  with_catalog(() => {
+    write_file(path, "feed\n")
+    expect gens("put in {path}") == "in#3v1\n"
+    expect gens("get in@0") == "feed\n"
+    expect read_file(path) == "feed\n"
+  })
+}
