@@ -64,6 +64,8 @@ claim never uses files except [
   store.reclaim,
 ]
 
+// These two take only the names that the store gives its own files.
+claim never uses io.Folder.remove except [store.remove_content, store.remove_incoming]
 claim never uses store.remove_content except [store.sweep_files]
 claim never uses store.sweep_files except [store.change, store.reclaim]
 

@@ -1454,3 +1454,47 @@ test "a feed in the catalog's folder is stored, and left where it was" with scen
     expect read_file(path) == "feed\n"
   })
 }
+
+// Names that are close to the store's own. The first is its own in the other folder.
+fn other_names(folder: Str) -> List<Text> {
+  digits = if folder == "c/files" { 64 } else { 32 }
+  hex = "a".repeat(digits - 1)
+  [
+    "a".repeat(96 - digits),
+    hex,
+    "{hex}aa",
+    "{hex}A",
+    "{hex}g",
+    "{hex}`",
+    "{hex}:",
+    " {hex}",
+    "{hex[1..]}é",
+    "{hex}a.csv",
+    ".{hex}a",
+    ".hidden",
+    "0",
+  ]
+}
+
+test "no command touches an entry whose name the store couldn't have given" with scenarios {
+  command = each(
+    "put in new",
+    "put in -",  // The disk has no room for this.
+    "put absent new",
+    "limit in 1",
+    "write night post out@+1 new",
+    "restore in@0 new",
+    "abandon night",
+    "init",
+  )
+  suffix = each("", "/inside")
+  paths = ["c/files", "c/incoming"].flat_map(
+    folder => other_names(folder).map(name => "{folder}/{name}{suffix}")
+  )
+  with_open_step(() => {
+    for path in paths { write_file(path, "mine\n") }
+    set_free_bytes(5000)
+    expect not run_command("c {command}", input: "x".repeat(6000)).stderr.contains("warning")
+    for path in paths { expect read_file(path) == "mine\n" }
+  })
+}

@@ -116,7 +116,8 @@ pub fn change_with_file<T: Owned>(
   source: Path?,
   apply: fn(edit Catalog, Content) -> T fails Refusal,
 ) -> T {
-  path = "{dir.incoming}/{codec.hex(Random.bytes(16))}"
+  name = codec.hex(Random.bytes(16))
+  path = incoming_path(dir, name)
   file = create_incoming(dir, path)
   {
     content = receive(source, file)
@@ -126,8 +127,7 @@ pub fn change_with_file<T: Owned>(
       outcome
     })
   } catch e {
-    // If this fails too, a later sweep removes it.
-    dir.folder.remove(path, durable: false) catch _ {}
+    remove_incoming(dir, name) catch _ {}  // If this fails too, a later sweep removes it.
     fail e
   }
 }
@@ -254,6 +254,12 @@ fn content_name(content: Content) -> Text { codec.hex(content.sha256) }
 
 fn content_path(dir: Dir, content: Content) -> Text { "{dir.files}/{content_name(content)}" }
 
+fn incoming_path(dir: Dir, name: Str) -> Text { "{dir.incoming}/{name}" }
+
+fn is_hex(name: Str, digits: Int) -> Bool {
+  name.size == digits and name.bytes.all(byte => byte is '0'..='9' | 'a'..='f')
+}
+
 fn content_of(hash: Sha256) -> Content { Content { size: hash.size(), sha256: hash.digest() } }
 
 // The folder's lock keeps a sweep from finding the new file before it has a lock of its own.
@@ -298,22 +304,35 @@ fn sweep_files(dir: Dir, catalog: Catalog) {
   }
 }
 
-fn remove_content(dir: Dir, name: Str) { dir.folder.remove("{dir.files}/{name}", durable: false) }
+fn remove_content(dir: Dir, name: Str) {
+  proved require is_hex(name, 64)  // Any other name is somebody else's.
+
+  dir.folder.remove("{dir.files}/{name}", durable: false)
+}
 
 // Removes the incoming files whose writers have died.
 fn sweep_incoming(dir: Dir) {
   for name in dir.folder.list_names(dir.incoming) {
-    remove_unless_locked(dir, "{dir.incoming}/{name}") catch e { warn_of_spare_file(e) }
+    remove_unless_locked(dir, name) catch e { warn_of_spare_file(e) }
   }
 }
 
-fn remove_unless_locked(dir: Dir, path: Str) {
+fn remove_unless_locked(dir: Dir, name: Str) {
+  proved require is_hex(name, 32)
+
+  path = incoming_path(dir, name)
   if dir.folder.stat(path)?.kind is some(:file) {
     file = dir.folder.open(path) catch io.Error { reason: :missing, .. } { return }
     file.lock(wait: 0s, shared: true) catch io.Error { reason: :busy, .. } { return }
   }
 
-  dir.folder.remove(path, durable: false)
+  remove_incoming(dir, name)
+}
+
+fn remove_incoming(dir: Dir, name: Str) {
+  proved require is_hex(name, 32)  // Any other name is somebody else's.
+
+  dir.folder.remove(incoming_path(dir, name), durable: false)
 }
 
 fn warn_of_spare_file(e: io.Error) { Log.line("gens: warning: couldn't remove a spare file: {e}") }
