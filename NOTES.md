@@ -24,6 +24,7 @@ None.
 11. `@all` gives each of its generations once, whole and oldest first.
 12. Marking any one of those files bad taints a step that read them by `@all`.
 13. A command never changes one catalog by another's records, when a link is switched.
+14. No command removes a file whose name gens couldn't have given it.
 
 ## Other rules
 - A name of a group, a job or a step has ASCII letters, digits, `.`, `_`, `-` and `$`. Case matters.
@@ -80,8 +81,8 @@ None.
 - A command that finds the disk full removes whatever failed commands have left, so try it again.
 - While a command is printing more than 40 files by `@all`, whatever rolls off keeps its space on the
   disk, until the first change after that command ends.
-- A change warns of each entry in files/ or incoming/ that it can't remove, such as a folder that
-  isn't empty, and removes the other spare files.
+- A spare entry that has one of gens's own names goes even if it's a link or an empty folder. A
+  change warns of each that it can't remove, such as a folder that isn't empty, and removes the rest.
 - A `read` is recorded even if printing the file then fails.
 - Repeating `start`, `rerun`, `seal`, `finish`, `abandon`, `restore` or `release` after a lost answer
   is safe. Repeating `put` adds another generation, so look at `list` first.

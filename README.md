@@ -145,6 +145,15 @@ catalog at any time, by switching any link in the path or by renaming the folder
 under way finishes on the old catalog, or fails with exit code 4. A job's next command goes to the
 new one.
 
+| In | gens names its own files with | They hold |
+|-|-|-|
+| files/ | exactly 64 of `0`-`9` and `a`-`f` | the stored bytes, under their SHA-256 |
+| incoming/ | exactly 32 of `0`-`9` and `a`-`f` | bytes that are still arriving |
+
+A change removes each entry of that form that it doesn't need, whoever made it, and warns of any that
+it can't. It leaves every other entry alone, so you can `put` a feed from either folder. But `init`
+refuses a folder that has anything in either.
+
 **Exit codes:** 1 if the catalog refuses the command, 2 for a wrong command line, 3 if `plan` or
 `rerun` finds a blocked step, and 4 if the catalog or a file can't be read or written.
 
@@ -197,8 +206,8 @@ tested, apart from what is proved of the store below.
 **Proved of the store:** a change succeeds only after a catalog has been saved to the disk. That the
 saved catalog has the change, and loads again, is only tested. The folder files/ is cleared of spare
 files only after the catalog is safely on the disk, and never of a stored file or an open step's
-output. That proof doesn't cover the lock, what the disk does, or the folder incoming/. Keep no
-files of your own in either folder, since a change removes them.
+output. Clearing up, there or in incoming/, removes only names of the forms above. Those proofs don't
+cover the lock, what the disk does, or sparing a file that is still arriving.
 
 **Checked on every call:**
 - A seal makes only new generations, or the next version of all its step's own, from what earlier

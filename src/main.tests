@@ -737,7 +737,7 @@ test "a refused write leaves nothing on the disk" with scenarios {
   })
 }
 
-test "init leaves alone a folder whose files a sweep would remove" with scenarios {
+test "init leaves alone a folder that has other files" with scenarios {
   path = each("c/files/letter", "c/incoming/letter")
   scenarios.run(main, autostart: false, files: [(path, "mine\n")], () => {
     expect_error("init", 4, "that folder already has a catalog or other files")
@@ -750,20 +750,27 @@ fn stray_warning(path: Str) -> Text {
   "gens: warning: couldn't remove a spare file: \"{path}\": the folder isn't empty\n"
 }
 
+// Returns a path in files/ or incoming/ that has the form of the store's own.
+fn own_path(folder: Str, digit: Str) -> Text {
+  "{folder}/{digit.repeat(if folder == "c/files" { 64 } else { 32 })}"
+}
+
 test "a stray folder doesn't keep a file that has rolled off on the disk" with scenarios {
   with_catalog(() => {
-    write_file("c/files/0/a", "mine\n")
+    stray = own_path("c/files", "0")
+    write_file("{stray}/a", "mine\n")
     expect run_command("c put in new")
-      == CommandResult { exit_code: 0, stdout: "in#3v1\n", stderr: stray_warning("c/files/0") }
+      == CommandResult { exit_code: 0, stdout: "in#3v1\n", stderr: stray_warning(stray) }
     expect read_file(stored_path("one\n")) is none
-    expect read_file("c/files/0/a") == "mine\n"
+    expect read_file("{stray}/a") == "mine\n"
   })
 }
 
-test "a sweep warns of each entry that it can't remove, and removes all the rest" with scenarios {
+test "a sweep warns of each spare file that it can't remove, and removes the rest" with scenarios {
   folder = each("c/files", "c/incoming")
-  strays = each("0", "5", "z", "0 5 z").words().map(name => "{folder}/{name}")
-  spares = ["1", "6", "y"].flat_map(name => ["c/files/{name}", "c/incoming/{name}"])
+  strays = each("0", "5", "f", "0 5 f").words().map(digit => own_path(folder, digit))
+  spares =
+    ["1", "6", "e"].flat_map(digit => [own_path("c/files", digit), own_path("c/incoming", digit)])
   with_catalog(() => {
     for stray in strays { write_file("{stray}/a", "mine\n") }
     for spare in spares { write_file(spare, "left by a crash\n") }

@@ -1,11 +1,12 @@
 // Keeps a catalog and its files in a folder:
 //
 //     catalog     the whole Catalog and a checksum. Replacing it is what commits a command.
-//     files/      the files' bytes, each named by its SHA-256
-//     incoming/   bytes that are still arriving, each locked by its writer
+//     files/      the files' bytes, each named by its SHA-256 in 64 hex digits
+//     incoming/   bytes that are still arriving, each named by 32 hex digits and locked by its writer
 //
 // A file is put in files/ before the catalog that names it is saved, and is removed only after a
 // catalog that doesn't name it is. So a crash can leave spare files, but can't lose a needed one.
+// An entry with any other form of name is a user's, and is left alone.
 //
 // Commands take turns by a lock on the folder. It's never held while a file's bytes are being
 // passed in or out, so commands on one catalog can be joined by pipes.
@@ -61,7 +62,7 @@ fn find_part(folder: io.Folder, path: Path, name: Str, part: Path) -> Text {
   target.strip_prefix("{top}/") else name
 }
 
-// Makes an empty catalog. It refuses a folder with other files, which a sweep would remove.
+// Makes an empty catalog. It refuses a folder with other files, which may be a lost catalog's.
 pub fn create(dir: Dir) {
   dir.folder.make_folders(dir.files)
   dir.folder.make_folders(dir.incoming)
@@ -299,7 +300,7 @@ fn sweep_files(dir: Dir, catalog: Catalog) {
   if is_sweep_put_off(dir) { return }
   needed = Set.of(catalog.files_to_keep().map(((_, content)) => content_name(content)))
   for name in dir.folder.list_names(dir.files) {
-    if needed.has(name) { continue }
+    if needed.has(name) or not is_hex(name, 64) { continue }
     remove_content(dir, name) catch e { warn_of_spare_file(e) }
   }
 }
@@ -313,6 +314,7 @@ fn remove_content(dir: Dir, name: Str) {
 // Removes the incoming files whose writers have died.
 fn sweep_incoming(dir: Dir) {
   for name in dir.folder.list_names(dir.incoming) {
+    if not is_hex(name, 32) { continue }
     remove_unless_locked(dir, name) catch e { warn_of_spare_file(e) }
   }
 }
