@@ -1505,3 +1505,23 @@ test "no command touches an entry whose name the store couldn't have given" with
     for path in paths { expect read_file(path) == "mine\n" }
   })
 }
+
+test "@all warns of a day that it leaves out, since a job has still to seal it" with scenarios {
+  stderr = "gens: warning: day@all leaves out day#3, which tue has still to seal\n"
+  stdout = "{month_status}pin day@all day#4v1\n"
+  with_days(() => {
+    for command in ["start tue day@+1", "put day new"] { _ = gens(command) }
+    for command in ["start month day@all", "start month day@all", "restart month"] {
+      expect run_command("c {command}") == CommandResult { stdout, stderr }
+    }
+
+    expect run_command("c get day@all") == CommandResult { stdout: "a\nbc\nnew\n", stderr }
+    expect gens("read month sum day@all") == "a\nbc\nnew\n"
+    expect gens("status month").starts_with(stdout)
+    expect_error(
+      "start other day@all day@+1",
+      1,
+      "the job tue has still to seal a generation of day",
+    )
+  })
+}
