@@ -70,6 +70,9 @@ None.
 - In a rerun, a name that the step's first job pinned means the planned version, even `trades#3v1`.
 - In a rerun, `@all` means the generations that the step's first job pinned for it. It's refused if
   the step read only some of them, by other names.
+- The warnings of what `@all` leaves out go by the jobs as they are now. So a `restart` gives none
+  for a generation that has been sealed since the job started, though its `@all` still lacks it. If a
+  job has several `@all`s, the warnings come a group at a time, in the order of its names.
 - If one of the files of `@all` is lost or damaged, none of them is printed.
 - A rerun makes a new version of each of the step's outputs, even current ones. Steps that read a
   sound older version aren't rerun, so mark every output that is wrong.

@@ -139,6 +139,13 @@ A file that is past the group's limit is left out, even if it's restored or held
 to cover the month. A group with no generation has no `@all`. `write`, `lineage`, `mark-bad`,
 `restore` and `release` treat the name as a wrong command line.
 
+`@all` also leaves out a generation that another job has reserved and not yet sealed. `get`, `start`
+and `restart` still exit with 0, but warn of each, lowest number first and after any warning of taint:
+```text
+gens: warning: day@all leaves out day#2, which tue has still to seal
+```
+A job's pins never change, so to include that day, wait for its seal and start a new job.
+
 ## The catalog's folder
 A command opens the folder once, and keeps to it until it ends. So you can go over to a standby
 catalog at any time, by switching any link in the path or by renaming the folder. A command that is
@@ -224,7 +231,8 @@ cover the lock, what the disk does, or sparing a file that is still arriving.
   after a run of random commands, right or wrong, every job has to be completed.
 - The other refusals, such as of two jobs that would update one group.
 - The command line, and all that is printed. That includes printing the files of `@all` whole and in
-  order, the order of a plan's lines, and which files get a warning.
+  order, the order of a plan's lines, and which files get a warning, such as those that `@all`
+  leaves out.
 - The rest of what happens on disk, such as working out a checksum and repairing a copy. A
   simulation kills commands, cuts the power and fails the disk at each file operation, and runs
   pairs of commands at once. It also switches a link to the catalog, and renames its folder, before

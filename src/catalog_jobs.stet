@@ -183,20 +183,26 @@ fn Catalog.check_addition(self, reference: Reference, references: Set<Reference>
 
   group = reference.group
   is_update = references.any(other => other.group == group and other.selector is not :ahead(_))
-  if is_update and @job_adding_to(group) is some(job) { fail Refusal.update_pending(group, job) }
+  if is_update and @pending(group).first() is some((_, job)) {
+    fail Refusal.update_pending(group, job)
+  }
 }
 
-// Returns an unfinished job that has still to seal a new generation of the group.
-fn Catalog.job_adding_to(self, group: Name) -> Name? {
+// Returns each new generation of a group that an unfinished job has reserved and not yet sealed,
+// with that job, lowest number first.
+pub fn Catalog.pending(self, group: Name) -> List<(Generation, Name)> {
+  var pending = List<(Generation, Name)>()
   for name, job in @jobs {
     if job.state != :running { continue }
     for reference, files in job.pins {
-      is_addition = reference.group == group and reference.selector is :ahead(_)
-      if is_addition and not files.all(file => @history.was_sealed(file)) { return name }
+      if reference.group != group or reference.selector is not :ahead(_) { continue }
+      for file in files {
+        if not @history.was_sealed(file) { pending.push((file.generation, name)) }
+      }
     }
   }
 
-  none
+  pending.sorted_by(((generation, _)) => generation.number)
 }
 
 fn Catalog.files_to_pin(self, reference: Reference) -> List<FileName> {

@@ -147,8 +147,9 @@ fn put(dir: Dir, group: Name, source: Path?) {
 
 fn get(dir: Dir, reference: Reference) {
   input = store.inspect(dir, catalog => {
-    files = catalog.resolve_files(reference)
-    open(dir, catalog, reference, files)
+    var found = open(dir, catalog, reference, catalog.resolve_files(reference))
+    found.warnings += reports.left_out(catalog, [reference], asking: none)
+    found
   })
 
   input.print(dir)
@@ -173,7 +174,11 @@ fn Input.print(self, dir: Dir) {
 fn begin(dir: Dir, job: Name, start: fn(edit Catalog) fails Refusal) {
   (status, warnings) = store.change(dir, (edit catalog) => {
     start(edit catalog)
-    (reports.status(catalog, job), reports.warnings(catalog, catalog.job(job).pins))
+    pins = catalog.job(job).pins
+    (
+      reports.status(catalog, job),
+      reports.warnings(catalog, pins) + reports.left_out(catalog, pins.keys(), asking: job),
+    )
   })
 
   warn(warnings)

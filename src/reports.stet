@@ -124,6 +124,21 @@ pub fn warnings(catalog: Catalog, meanings: Map<Reference, List<FileName>>) -> L
   texts
 }
 
+// Returns a warning for each generation that an `@all` among these names leaves out because a job
+// has still to seal it. The job that is `asking` isn't warned of its own.
+pub fn left_out(catalog: Catalog, references: [Reference], asking: Name?) -> List<Text> {
+  var texts = List<Text>()
+  for reference in references {
+    if reference.selector is not :all { continue }
+    for (generation, job) in catalog.pending(reference.group) {
+      if job == asking { continue }
+      texts.push("{reference} leaves out {generation}, which {job} has still to seal")
+    }
+  }
+
+  texts
+}
+
 // Returns a warning for each version of a generation that may repeat its bad data, and that no plan
 // will treat as bad.
 pub fn unmarked_versions(catalog: Catalog, generation: Generation) -> List<Text> {
