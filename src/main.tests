@@ -1626,3 +1626,17 @@ test "@all warns of just the generations that other jobs have still to seal" (se
     for turn in 0..25 { scheduler.take_a_turn(turn) }
   })
 }
+
+test "a file that can't be read doesn't hide the others from verify" with scenarios {
+  with_days(() => {
+    _ = gens("put day new")
+    write_file(stored_path("a\nb"), "other\n")
+    for text in ["c\n", "new\n"] { scenarios.remove_file(stored_path(text)) }
+    write_file("{stored_path("c\n")}/inside", "")
+    expect run_command("c verify") == CommandResult {
+      exit_code: 4,
+      stdout: "damaged day#1v1\ndamaged day#2v1\ndamaged day#3v1\n",
+      stderr: "gens: can't read day#2v1: {stored_path("c\n")}: it's a folder\n",
+    }
+  })
+}
