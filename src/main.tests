@@ -1640,3 +1640,61 @@ test "a file that can't be read doesn't hide the others from verify" with scenar
     }
   })
 }
+
+// What can happen to a stored file, and the reason that it then can't be read.
+table Harm    | reason: Str {
+  unharmed    | ""
+  overwritten | ""
+  deleted     | ""
+  forbidden   | "access is denied"
+  folder      | "it's a folder"
+  link        | "it's a symbolic link, which isn't followed"
+  pipe        | "it isn't a regular file"
+}
+
+fn Harm.apply(self, text: Str) {
+  path: Path = "c/files/{codec.hex(sha256.sha256(text))}"
+  if self is :deleted | :folder | :pipe { io.remove(path) }
+  match self {
+    :unharmed | :deleted => {}
+    :overwritten => io.save(path, "other\n")
+    :forbidden => file_details.chmod(path, 0)
+    :folder => io.make_folders(path)
+    :link => link("../../new", path)
+    :pipe => file_details.make_pipe(path, 0o600)
+  }
+}
+
+// The files of `with_open_step`, and their bytes.
+const step_files: List<(Text, Text)> = [
+  ("in#1v1", "one\n"),
+  ("in#2v1", "two\n"),
+  ("out#1v1", "ONE\n"),
+]
+
+test "verify names just the files that are lost, damaged or unreadable" (harms: [Harm; 3])
+    with scenarios {
+  with_open_step(() => {
+    var expected = CommandResult {}
+    for at, (file, text) in step_files {
+      harm = harms[at]
+      harm.apply(text)
+      if harm == :unharmed { continue }
+      expected.exit_code = 4
+      expected.stdout.add("damaged {file}\n")
+      if harm.reason.is_empty() { continue }
+      expected.stderr.add("gens: can't read {file}: {stored_path(text)}: {harm.reason}\n")
+    }
+
+    expect run_command("c verify") == expected
+  })
+}
+
+test "verify names every file if their folder is gone, or isn't a folder" with scenarios {
+  with_catalog(() => {
+    io.remove_tree("c/files")
+    if each(true, false) { write_file("c/files", "") }
+    outcome = run_command("c verify")
+    expect (outcome.exit_code, outcome.stdout) == (4, "damaged in#1v1\ndamaged in#2v1\n")
+  })
+}

@@ -198,6 +198,8 @@ pub fn find_damage(dir: Dir) -> List<FileName> {
 }
 
 fn damaged_among(dir: Dir, files: [(FileName, Content)]) -> List<FileName> {
+  claim succeeds  // Nothing that is wrong with one file can hide the others.
+
   var damaged = List<FileName>()
   for (name, content) in files {
     open_content(dir, name, content).check() catch Problem.damaged_file(file) { damaged.push(file) }
