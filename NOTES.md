@@ -25,6 +25,7 @@ None.
 12. Marking any one of those files bad taints a step that read them by `@all`.
 13. A command never changes one catalog by another's records, when a link is switched.
 14. No command removes a file whose name gens couldn't have given it.
+15. `verify` names every stored file that is lost, damaged or unreadable.
 
 ## Other rules
 - A name of a group, a job or a step has ASCII letters, digits, `.`, `_`, `-` and `$`. Case matters.
@@ -51,6 +52,7 @@ None.
 - A version that is sealed after a mark counts as the correction, even if its rerun began before
   the mark. `mark-bad` warns of such a rerun.
 - A plan trusts the catalog about what is stored. Only `verify` finds a file that the disk has lost.
+- `verify` tries a file that fails once more, and names it only if that fails too.
 - A plan covers sealed steps. It lists an unfinished job that has pinned a tainted file as
   `unfinished`, and that job's steps join the plan when they're sealed.
 - A plan uses only the latest version of a generation. If that has rolled off, a step can be blocked

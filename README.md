@@ -161,6 +161,10 @@ A change removes each entry of that form that it doesn't need, whoever made it, 
 it can't. It leaves every other entry alone, so you can `put` a feed from either folder. But `init`
 refuses a folder that has anything in either.
 
+`verify` prints a line such as `damaged g#2v1` for each stored file that is lost, damaged or
+unreadable, and then exits with 4. If the file is there but can't be opened or read, standard error
+also says why, as in `gens: can't read g#2v1: bank/files/0263…813f: it's a folder`.
+
 **Exit codes:** 1 if the catalog refuses the command, 2 for a wrong command line, 3 if `plan` or
 `rerun` finds a blocked step, and 4 if the catalog or a file can't be read or written.
 
@@ -214,7 +218,8 @@ tested, apart from what is proved of the store below.
 saved catalog has the change, and loads again, is only tested. The folder files/ is cleared of spare
 files only after the catalog is safely on the disk, and never of a stored file or an open step's
 output. Clearing up, there or in incoming/, removes only names of the forms above. Those proofs don't
-cover the lock, what the disk does, or sparing a file that is still arriving.
+cover the lock, what the disk does, or sparing a file that is still arriving. No error in
+opening or reading a stored file stops `verify`. That it then names the right files is only tested.
 
 **Checked on every call:**
 - A seal makes only new generations, or the next version of all its step's own, from what earlier

@@ -241,7 +241,14 @@ fn release(dir: Dir, reference: Reference) {
 
 fn verify(dir: Dir) -> u8 {
   damaged = store.find_damage(dir)
-  for file in damaged { io.write_stdout("damaged {file}\n") }
+  for damage in damaged {
+    if damage.read_error is some(error) {
+      _ = report(exit_storage, "can't read {damage.file}: {error.unquoted()}")
+    }
+
+    io.write_stdout("damaged {damage.file}\n")
+  }
+
   if damaged.is_empty() { 0 } else { exit_storage }
 }
 

@@ -1649,7 +1649,7 @@ table Harm    | reason: Str {
   forbidden   | "access is denied"
   folder      | "it's a folder"
   link        | "it's a symbolic link, which isn't followed"
-  pipe        | "it isn't a regular file"
+  pipe        | "it's a pipe, a socket or a device that can't be used here"
 }
 
 fn Harm.apply(self, text: Str) {

@@ -189,20 +189,28 @@ fn is_sweep_put_off(dir: Dir) -> Bool {
   false
 }
 
-// Returns the files whose bytes are lost or damaged. The long first pass takes no lock, so that
-// jobs can go on. A file that fails it may just have rolled off, so it's checked again under one.
-pub fn find_damage(dir: Dir) -> List<FileName> {
-  suspects = Set.of(damaged_among(dir, load(dir).files_to_keep()))
+pub data Damage {
+  file: FileName,
+  read_error: io.Error?,  // none if its bytes are just lost or wrong
+}
+
+// Returns the files whose bytes are lost, damaged or unreadable. The long first pass takes no lock,
+// so that jobs can go on. A file that fails it may just have rolled off, so it's checked again
+// under one.
+pub fn find_damage(dir: Dir) -> List<Damage> {
+  suspects = Set.of(damaged_among(dir, load(dir).files_to_keep()).map(damage => damage.file))
   _lock = lock(dir)
   damaged_among(dir, load(dir).files_to_keep().filter(((name, _)) => suspects.has(name)))
 }
 
-fn damaged_among(dir: Dir, files: [(FileName, Content)]) -> List<FileName> {
+fn damaged_among(dir: Dir, files: [(FileName, Content)]) -> List<Damage> {
   claim succeeds  // Nothing that is wrong with one file can hide the others.
 
-  var damaged = List<FileName>()
-  for (name, content) in files {
-    open_content(dir, name, content).check() catch Problem.damaged_file(file) { damaged.push(file) }
+  var damaged = List<Damage>()
+  for (file, content) in files {
+    open_content(dir, file, content).check() catch e {
+      damaged.push(Damage { file, read_error: if e is io.Error(error) { error } else { none } })
+    }
   }
 
   damaged
