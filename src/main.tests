@@ -1698,3 +1698,21 @@ test "verify names every file if their folder is gone, or isn't a folder" with s
     expect (outcome.exit_code, outcome.stdout) == (4, "damaged in#1v1\ndamaged in#2v1\n")
   })
 }
+
+test "restoring repairs whatever verify calls damaged" with scenarios {
+  harm = each(Harm.all)
+  with_catalog(() => {
+    harm.apply("two\n")
+    expect gens("restore in@0 -", "two\n") == "in#2v1\n"
+    expect gens("verify") + gens("get in@0") == "two\n"
+  })
+}
+
+test "restoring doesn't remove what is in a folder that has taken a file's place" with scenarios {
+  with_catalog(() => {
+    Harm.folder.apply("two\n")
+    write_file("{stored_path("two\n")}/a", "mine\n")
+    expect run_command("c restore in@0 -", input: "two\n").exit_code == 4
+    expect read_file("{stored_path("two\n")}/a") == "mine\n"
+  })
+}
