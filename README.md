@@ -113,7 +113,7 @@ from outside, restore what `missing --sources` prints, and the plan recreates th
 
 `restore NAME FILE` accepts only the bytes that were sealed, and FILE may be `-`. It makes no new
 version, and a bad or tainted file stays so, with a warning. Restoring a file that is still stored
-repairs a copy that `verify` calls damaged.
+repairs a copy that `verify` calls damaged. If a folder has taken the copy's place, empty it first.
 
 A restored file stays whatever its group's limit, even if a rerun replaces it, and `list` says
 `restored`. It gains no relative name, so get or pin it by number. When you're done with it, run

@@ -124,7 +124,7 @@ pub fn change_with_file<T: Owned>(
     content = receive(source, file)
     change(dir, (edit catalog) => {
       outcome = apply(edit catalog, content)
-      dir.folder.rename(path, content_path(dir, content))
+      move_into_place(dir, path, content)
       outcome
     })
   } catch e {
@@ -294,6 +294,13 @@ fn receive(source: Path?, file: io.File) -> Content {
 
   file.sync()  // Syncing is slow, so it's done here, before the folder is locked.
   content_of(hash)
+}
+
+// This replaces a damaged copy, even if that is now an empty folder.
+fn move_into_place(dir: Dir, from: Str, content: Content) {
+  to = content_path(dir, content)
+  _ = dir.folder.remove_folder_if_empty(to, durable: false)
+  dir.folder.rename(from, to)
 }
 
 // Removes the files that have rolled off, and those that a crash left behind.
