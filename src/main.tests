@@ -1716,3 +1716,28 @@ test "restoring doesn't remove what is in a folder that has taken a file's place
     expect read_file("{stored_path("two\n")}/a") == "mine\n"
   })
 }
+
+test "an unfinished job's line names a file once, where it first comes" with scenarios {
+  with_days(() => {
+    _ = gens("start m day@0 day@all 'day#2'")
+    expect gens("mark-bad 'day#2'").ends_with("\nunfinished m pins day#2v1\n")
+    expect gens("mark-bad 'day#1'").ends_with("\nunfinished m pins day#2v1 day#1v1\n")
+  })
+}
+
+test "a step that read two versions of a generation is planned to read it once" with scenarios {
+  line = "rerun j/s reads day#1v2 day#2v1 writes out#1v2\n"
+  with_days(() => {
+    for command in ["define out 1", "start keep 'day#1'", "mark-bad 'day#1'"] { _ = gens(command) }
+    supply("day#1")
+    _ = gens("finish fix")
+    _ = run_command("c start j 'day#1v1' 'day#2' 'day#1v2' out@+1")
+    for name in ["day#1v1", "day#2", "day#1v2"] { _ = run_command("c read j s '{name}'") }
+    for command in ["write j s out@+1 new", "seal j s", "finish j", "finish keep"] {
+      _ = gens(command)
+    }
+
+    expect gens("plan") == line
+    expect gens("rerun again").ends_with("\ntodo {line}")
+  })
+}
