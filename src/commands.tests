@@ -85,6 +85,25 @@ fn Operator.complete(edit self, name: Name) {
 fn Operator.expect_usable_catalog(self) {
   expect bytes.try_decode<Catalog>(bytes.encode(@catalog)) == @catalog
   expect reports.listing(@catalog).lines().size == @catalog.groups.size + @catalog.stored.size
+
+  // No line names a file twice, and each names all that it should.
+  plan = @catalog.plan()
+  printed = reports.plan(@catalog, plan)
+  statuses = @unfinished_jobs().map(job => reports.status(@catalog, job)).join("")
+  for line in (printed + statuses).lines() {
+    files = files_in(line)
+    expect line.starts_with("pin ") or files == Set.of(files).keys()
+  }
+
+  lines = printed.lines()
+  for at, action in plan.actions {
+    expect Set.of(files_in(lines[at]))
+      == Set.of((action.inputs + action.outputs).map(file => "{file}"))
+  }
+}
+
+fn files_in(line: Str) -> List<Text> {
+  line.words().filter(word => word.contains("#") and word.contains("v")).map(word => "{word}")
 }
 
 test "whatever commands came before, each job can be completed and the taint cleared" (seed: u32) {
