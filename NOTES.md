@@ -55,6 +55,8 @@ None.
 - `verify` tries a file that fails once more, and names it only if that fails too.
 - A plan covers sealed steps. It lists an unfinished job that has pinned a tainted file as
   `unfinished`, and that job's steps join the plan when they're sealed.
+- A line of a plan, or a rerun's `todo` line, names a file once, however many names or versions led
+  to it.
 - A plan uses only the latest version of a generation. If that has rolled off, a step can be blocked
   although the sound version that it first read is restored, or held by some job.
 - A step that read nothing can't recreate its output. Once that has rolled off it counts as missing,

@@ -170,6 +170,7 @@ fn action_line(label: Str, action: Action) -> Text {
   "{action.kind.name} {label}{files}\n"
 }
 
+// Names each file once, where it first comes.
 fn file_list(verb: Str, files: [FileName]) -> Text {
-  if files.is_empty() { "" } else { " {verb} {files.map(file => "{file}").join(" ")}" }
+  if files.is_empty() { "" } else { " {verb} {Set.of(files).map(file => "{file}").join(" ")}" }
 }
