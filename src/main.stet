@@ -70,7 +70,7 @@ claim never uses store.remove_content except [store.sweep_files]
 claim never uses store.sweep_files except [store.change, store.reclaim]
 
 // No command prints a stored file without first giving any warnings.
-claim before store.Opened.print(_, _) { warn called }
+claim before store.Opened.print(_) { warn called }
 
 const exit_refused: u8 = 1
 const exit_usage: u8 = 2
@@ -152,7 +152,7 @@ fn get(dir: Dir, reference: Reference) {
     found
   })
 
-  input.print(dir)
+  input.print()
 }
 
 // The files that a command is to print, once the folder is no longer locked.
@@ -165,9 +165,9 @@ fn open(dir: Dir, catalog: Catalog, reference: Reference, files: List<FileName>)
   }
 }
 
-fn Input.print(self, dir: Dir) {
+fn Input.print(self) {
   warn(@warnings)
-  @opened.print(dir)
+  @opened.print()
 }
 
 // Starts or restarts a job, and prints its status.
@@ -191,7 +191,7 @@ fn read_input(dir: Dir, job: Name, step: Text, reference: Reference) {
     open(dir, catalog, reference, files)
   })
 
-  input.print(dir)
+  input.print()
 }
 
 fn write_output(dir: Dir, job: Name, step: Text, reference: Reference, source: Path?) {

@@ -1699,6 +1699,13 @@ test "verify names every file if their folder is gone, or isn't a folder" with s
   })
 }
 
+test "a file is called lost if its folder is gone" with scenarios {
+  with_catalog(() => {
+    io.remove_tree("c/files")
+    expect_error("get in@all", 4, "the stored copy of in#1v1 is lost or damaged")
+  })
+}
+
 test "restoring repairs whatever verify calls damaged" with scenarios {
   harm = each(Harm.all)
   with_catalog(() => {

@@ -158,7 +158,12 @@ const max_open_files = 40
 
 // Stored files that stay readable even if they roll off meanwhile. The first are held open. If
 // there are more, a shared lock on files/ puts off the sweep, so that each can be opened in turn.
-pub type Opened { first: List<OpenedFile>, rest: List<(FileName, Content)>, _lock: io.Lock? }
+pub type Opened {
+  folder: io.Folder,
+  first: List<OpenedFile>,
+  rest: List<(FileName, Content)>,
+  _lock: io.Lock?,
+}
 
 type OpenedFile { name: FileName, content: Content, file: io.File }
 
@@ -172,13 +177,17 @@ pub fn inspect<T: Owned, E>(dir: Dir, look: fn(Catalog) -> T fails E | io.Error 
 // Call this only while the folder is locked, as it is inside `change` and `inspect`.
 pub fn open(dir: Dir, catalog: Catalog, names: [FileName]) -> Opened {
   files = names.map(name => (copy name, catalog.content(name)))
+  folder = dir.folder.subfolder(dir.files) catch io.Error { reason: :missing, .. } {
+    fail Problem.damaged_file(names[0])
+  }
+
   first =
-    files.first_items(max_open_files).map(((name, content)) => open_content(dir, name, content))
+    files.first_items(max_open_files).map(((name, content)) => open_content(folder, name, content))
   rest = copy files[first.size..]
-  Opened { first, rest, _lock: if rest.is_empty() { none } else { put_off_sweep(dir) } }
+  Opened { first, rest, _lock: if rest.is_empty() { none } else { put_off_sweep(folder) }, folder }
 }
 
-fn put_off_sweep(dir: Dir) -> io.Lock { dir.folder.subfolder(dir.files).lock(shared: true) }
+fn put_off_sweep(files: io.Folder) -> io.Lock { files.lock(shared: true) }
 
 // Call this only while the folder is locked, so that no reader can begin before the sweep ends.
 fn is_sweep_put_off(dir: Dir) -> Bool {
@@ -206,9 +215,14 @@ pub fn find_damage(dir: Dir) -> List<Damage> {
 fn damaged_among(dir: Dir, files: [(FileName, Content)]) -> List<Damage> {
   claim succeeds  // Nothing that is wrong with one file can hide the others.
 
+  folder = dir.folder.subfolder(dir.files) catch error {
+    read_error = if error.reason is :missing { none } else { some(error) }
+    return files.map(((file, _)) => Damage { file, read_error })
+  }
+
   var damaged = List<Damage>()
   for (file, content) in files {
-    open_content(dir, file, content).check() catch e {
+    open_content(folder, file, content).check() catch e {
       damaged.push(Damage { file, read_error: if e is io.Error(error) { error } else { none } })
     }
   }
@@ -216,8 +230,8 @@ fn damaged_among(dir: Dir, files: [(FileName, Content)]) -> List<Damage> {
   damaged
 }
 
-fn open_content(dir: Dir, name: FileName, content: Content) -> OpenedFile {
-  file = dir.folder.open(content_path(dir, content)) catch io.Error { reason: :missing, .. } {
+fn open_content(folder: io.Folder, name: FileName, content: Content) -> OpenedFile {
+  file = folder.open(content_name(content)) catch io.Error { reason: :missing, .. } {
     fail Problem.damaged_file(name)
   }
 
@@ -225,14 +239,14 @@ fn open_content(dir: Dir, name: FileName, content: Content) -> OpenedFile {
 }
 
 // Checks all of the files before printing any, since a pipeline may not notice an exit code.
-pub fn Opened.print(self, dir: Dir) {
-  @each_file(dir, opened => opened.check())
-  @each_file(dir, opened => opened.file.read_with(chunk => io.write_stdout(chunk)))
+pub fn Opened.print(self) {
+  @each_file(opened => opened.check())
+  @each_file(opened => opened.file.read_with(chunk => io.write_stdout(chunk)))
 }
 
-fn Opened.each_file(self, dir: Dir, visit: fn(OpenedFile) fails io.Error | Problem) {
+fn Opened.each_file(self, visit: fn(OpenedFile) fails io.Error | Problem) {
   for opened in @first { visit(opened) }
-  for (name, content) in @rest { visit(open_content(dir, name, content)) }
+  for (name, content) in @rest { visit(open_content(@folder, name, content)) }
 }
 
 fn OpenedFile.check(self) {
@@ -262,8 +276,6 @@ fn decode(saved: [u8]) -> Catalog? {
 }
 
 fn content_name(content: Content) -> Text { codec.hex(content.sha256) }
-
-fn content_path(dir: Dir, content: Content) -> Text { "{dir.files}/{content_name(content)}" }
 
 fn incoming_path(dir: Dir, name: Str) -> Text { "{dir.incoming}/{name}" }
 
@@ -298,7 +310,7 @@ fn receive(source: Path?, file: io.File) -> Content {
 
 // This replaces a damaged copy, even if that is now an empty folder.
 fn move_into_place(dir: Dir, from: Str, content: Content) {
-  to = content_path(dir, content)
+  to = "{dir.files}/{content_name(content)}"
   _ = dir.folder.remove_folder_if_empty(to, durable: false)
   dir.folder.rename(from, to)
 }
