@@ -75,21 +75,23 @@ None.
 - In a rerun, `@all` means the generations that the step's first job pinned for it. It's refused if
   the step read only some of them, by other names.
 - The warnings of what `@all` leaves out go by the jobs as they are now. So a `restart` gives none
-  for a generation that has been sealed since the job started, though its `@all` still lacks it. If a
-  job has several `@all`s, the warnings come a group at a time, in the order of its names.
+  for a generation that has been sealed since the job started, though its `@all` still lacks it. If
+  a job has several `@all`s, the warnings come a group at a time, in the order of its names.
 - If one of the files of `@all` is lost or damaged, none of them is printed.
 - A rerun makes a new version of each of the step's outputs, even current ones. Steps that read a
   sound older version aren't rerun, so mark every output that is wrong.
 - A recreated file is taken to be the same as the first. The bytes aren't compared.
 - `catalog`, `files` and `incoming` may each be a link to another place in the catalog's folder, but
   not to one outside it. A stored file may not be a link.
+- A FILE to store is looked up by its own path, even if that goes through a link to the catalog.
 - No room is set aside for the catalog. If the disk has none for a second copy of it, even `finish`
   and `limit` fail, until someone frees space elsewhere.
 - A command that finds the disk full removes whatever failed commands have left, so try it again.
 - While a command is printing more than 40 files by `@all`, whatever rolls off keeps its space on the
   disk, until the first change after that command ends.
 - A spare entry that has one of gens's own names goes even if it's a link or an empty folder. A
-  change warns of each that it can't remove, such as a folder that isn't empty, and removes the rest.
+  change warns of each that it can't remove, such as a folder that isn't empty, and removes the
+  rest.
 - A `read` is recorded even if printing the file then fails.
 - Repeating `start`, `rerun`, `seal`, `finish`, `abandon`, `restore` or `release` after a lost answer
   is safe. Repeating `put` adds another generation, so look at `list` first.

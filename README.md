@@ -140,7 +140,7 @@ to cover the month. A group with no generation has no `@all`. `write`, `lineage`
 `restore` and `release` treat the name as a wrong command line.
 
 `@all` also leaves out a generation that another job has reserved and not yet sealed. `get`, `start`
-and `restart` still exit with 0, but warn of each, lowest number first and after any warning of taint:
+and `restart` still exit with 0, but warn of each, lowest number first, after any warning of taint:
 ```text
 gens: warning: day@all leaves out day#2, which tue has still to seal
 ```
@@ -157,9 +157,9 @@ new one.
 | files/ | exactly 64 of `0`-`9` and `a`-`f` | the stored bytes, under their SHA-256 |
 | incoming/ | exactly 32 of `0`-`9` and `a`-`f` | bytes that are still arriving |
 
-A change removes each entry of that form that it doesn't need, whoever made it, and warns of any that
-it can't. It leaves every other entry alone, so you can `put` a feed from either folder. But `init`
-refuses a folder that has anything in either.
+A change removes each entry of that form that it doesn't need, whoever made it, and warns of any
+that it can't. It leaves every other entry alone, so you can `put` a feed from either folder. But
+`init` refuses a folder that has anything in either.
 
 `verify` prints a line such as `damaged g#2v1` for each stored file that is lost, damaged or
 unreadable, and then exits with 4. If the file is there but can't be opened or read, standard error
@@ -217,9 +217,10 @@ tested, apart from what is proved of the store below.
 **Proved of the store:** a change succeeds only after a catalog has been saved to the disk. That the
 saved catalog has the change, and loads again, is only tested. The folder files/ is cleared of spare
 files only after the catalog is safely on the disk, and never of a stored file or an open step's
-output. Clearing up, there or in incoming/, removes only names of the forms above. Those proofs don't
-cover the lock, what the disk does, or sparing a file that is still arriving. No error in
-opening or reading a stored file stops `verify`. That it then names the right files is only tested.
+output. Clearing up, there or in incoming/, removes only names of the forms above. Those proofs
+don't cover the lock, what the disk does, keeping to one folder, or sparing a file that is still
+arriving. No error in opening or reading a stored file stops `verify`. That it then names the right
+files is only tested.
 
 **Checked on every call:**
 - A seal makes only new generations, or the next version of all its step's own, from what earlier

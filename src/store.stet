@@ -342,6 +342,8 @@ fn remove_content(dir: Dir, name: Str) {
 
 // Removes the incoming files whose writers have died.
 fn sweep_incoming(dir: Dir) {
+  claim never uses files except [files.read, io.File.lock, remove_incoming]
+
   for name in dir.folder.list_names(dir.incoming) {
     if not is_hex(name, 32) { continue }
     remove_unless_locked(dir, name) catch e { warn_of_spare_file(e) }
