@@ -27,9 +27,19 @@ fn expect_error(arguments: Str, exit_code: Int, message: Str) {
 
 fn stored_path(text: Str) -> Text { "c/files/{codec.hex(sha256.sha256(text))}" }
 
+// Starts with no catalog, and with some files to store.
+fn with_machine(scene: fn()) {
+  scenarios.run(
+    main,
+    autostart: false,
+    files: [("new", "new\n"), ("long", "longer\n"), ("tape", "a\n")],
+    scene,
+  )
+}
+
 // Starts with the group `in`, which is at its limit of two generations.
 fn with_catalog(scene: fn()) {
-  scenarios.run(main, autostart: false, files: [("new", "new\n"), ("long", "longer\n")], () => {
+  with_machine(() => {
     _ = gens("init")
     _ = gens("define in 2")
     _ = gens("put in -", "one\n")
@@ -362,8 +372,7 @@ fn with_rerun(scene: fn()) {
     _ = gens("mark-bad rates@-1")
     expect gens("rerun fix")
       .ends_with(plan_for_bad_rates.lines().map(line => "todo {line}\n").join(""))
-    _ = gens("write fix 'rates#1' 'rates#1' -", "corrected\n")
-    expect gens("seal fix 'rates#1'") == "rates#1v2\n"
+    supply("rates#1", "corrected\n")
     scene()
   })
 }
@@ -415,8 +424,7 @@ fn with_recreated_file(scene: fn()) {
     _ = gens("put work new")
     _ = gens("mark-bad rates@0")
     _ = gens("rerun fix")
-    _ = gens("write fix 'rates#1' 'rates#1' long")
-    _ = gens("seal fix 'rates#1'")
+    supply("rates#1", "longer\n")
     _ = redo("sort/s", "in@0", "work")
     _ = redo("post/s", "work@0 rates@0", "ledger")
     _ = gens("finish fix")
@@ -504,7 +512,7 @@ test "a blocked plan is only carried out on request" with scenarios {
 
 // mon/s made out#1 from in#1 and rate#1, whose groups keep one generation each. rate#1 is bad.
 fn with_waiting_plan(scene: fn()) {
-  scenarios.run(main, autostart: false, files: [("new", "new\n")], () => {
+  with_machine(() => {
     _ = gens("init")
     for group in ["in", "rate", "out"] { _ = gens("define {group} 1") }
     _ = gens("put in -", "5\n")
@@ -529,8 +537,7 @@ test "a correction outlasts the rerun that was abandoned after supplying it" wit
   with_waiting_plan(() => {
     _ = gens("put rate new")
     _ = gens("rerun fix")
-    _ = gens("write fix 'rate#1' 'rate#1' -", "9\n")
-    _ = gens("seal fix 'rate#1'")
+    supply("rate#1", "9\n")
     _ = gens("abandon fix")
     expect gens("plan") == rerun_line
     expect gens("get 'rate#1'") == "9\n"
@@ -556,8 +563,7 @@ test "a file that the plan held rolls off when its rerun ends" with scenarios {
   with_waiting_plan(() => {
     _ = gens("put in new")
     _ = gens("rerun fix")
-    _ = gens("write fix 'rate#1' 'rate#1' -", "9\n")
-    _ = gens("seal fix 'rate#1'")
+    supply("rate#1", "9\n")
     _ = redo("mon/s", "in@0 rate@0", "out")
     expect gens("get 'in#1'") == "5\n"
     _ = gens(each("finish fix", "abandon fix"))
@@ -600,8 +606,7 @@ test "a blocked step holds nothing, not even a correction" with scenarios {
     _ = gens("put work new")
     _ = gens("put rates new")
     _ = gens("rerun fix --partial")
-    _ = gens("write fix 'rates#1' 'rates#1' long")
-    _ = gens("seal fix 'rates#1'")
+    supply("rates#1", "longer\n")
     _ = gens("finish fix")
     expect_error("get 'work#2'", 1, "work#2v1 has rolled off")
     expect_error("get 'rates#1'", 1, "rates#1v2 has rolled off")
@@ -686,7 +691,7 @@ test "a mark holds its plan's files before they can roll off, or is blocked" wit
 }
 
 test "a crash leaves a catalog made or not made" with scenarios {
-  scenarios.run(main, autostart: false, () => check_all_or_nothing("c init", reads: ["c list"]))
+  with_machine(() => check_all_or_nothing("c init", reads: ["c list"]))
 }
 
 test "a crash leaves a step of a recovery done or not done" with scenarios {
@@ -741,7 +746,8 @@ test "a refused write leaves nothing on the disk" with scenarios {
 
 test "init leaves alone a folder that has other files" with scenarios {
   path = each("c/files/letter", "c/incoming/letter")
-  scenarios.run(main, autostart: false, files: [(path, "mine\n")], () => {
+  with_machine(() => {
+    write_file(path, "mine\n")
     expect_error("init", 4, "that folder already has a catalog or other files")
     expect run_command(each("c define in 1", "c put in -")).stderr.contains("no catalog")
     expect read_file(path) == "mine\n"
@@ -752,10 +758,13 @@ fn stray_warning(path: Str) -> Text {
   "gens: warning: couldn't remove a spare file: \"{path}\": the folder isn't empty\n"
 }
 
-// Returns a path in files/ or incoming/ that has the form of the store's own.
-fn own_path(folder: Str, digit: Str) -> Text {
-  "{folder}/{digit.repeat(if folder == "c/files" { 64 } else { 32 })}"
+// Returns how many digits the store's own names have, in files/ or in incoming/.
+fn name_length(folder: Str) -> Size {
+  if folder == "c/files" { 64 } else { 32 }
 }
+
+// Returns a path in files/ or incoming/ that has the form of the store's own.
+fn own_path(folder: Str, digit: Str) -> Text { "{folder}/{digit.repeat(name_length(folder))}" }
 
 test "a stray folder doesn't keep a file that has rolled off on the disk" with scenarios {
   with_catalog(() => {
@@ -868,7 +877,7 @@ test "however a write fails, a file that had room before still has" with scenari
 
 // in#1 has rolled off, and the file `tape` has its bytes.
 fn with_archive(scene: fn()) {
-  scenarios.run(main, autostart: false, files: [("tape", "a\n"), ("new", "new\n")], () => {
+  with_machine(() => {
     _ = gens("init")
     _ = gens("define in 1")
     expect gens("put in -", "a\n") == "in#1v1\n"
@@ -933,9 +942,7 @@ test "restoring a stored file repairs it, and keeps it past its limit" with scen
     if each(true, false) {
       write_file(stored_path("bb\n"), "bp\n")
     } else {
-      scenarios.main_host().edit_disk(disk => {
-        disk.files.retain((path, _) => not path.ends_with(stored_path("bb\n")))
-      })
+      Harm.deleted.apply("bb\n")
     }
 
     expect run_command("c verify").stdout == "damaged in#2v1\n"
@@ -1068,7 +1075,7 @@ test "a restore or a release and another command act as if one ran after the oth
 
 // Each night's job adds a feed to the balance. Only the newest of each is kept.
 fn with_balance(nights: Int, scene: fn()) {
-  scenarios.run(main, autostart: false, () => {
+  with_machine(() => {
     _ = gens("init")
     for group in ["feed", "bal"] { _ = gens("define {group} 1") }
     _ = gens("put bal -", "0\n")
@@ -1142,7 +1149,7 @@ test "the files from outside unblock a plan too, by recreating the rest" with sc
 
 // The group `day` has two generations, and the first doesn't end its last line.
 fn with_days(scene: fn()) {
-  scenarios.run(main, autostart: false, files: [("new", "new\n")], () => {
+  with_machine(() => {
     expect gens("init") + gens("define day 31") == ""
     expect gens("put day -", "a\nb") == "day#1v1\n"
     expect gens("put day -", "c\n") == "day#2v1\n"
@@ -1285,11 +1292,10 @@ test "a use of @all and another command act as if one ran after the other" with 
   })
 }
 
-// Starts the rerun job `fix`, and supplies the file `new` in place of a bad generation.
-fn supply(generation: Str) {
-  _ = gens("rerun fix")
-  _ = gens("write fix '{generation}' '{generation}' new")
-  _ = gens("seal fix '{generation}'")
+// Does a `supply` step of the rerun job `fix`, which makes a generation's second version.
+fn supply(generation: Str, correction: Str) {
+  expect gens("write fix '{generation}' '{generation}' -", correction) == ""
+  expect gens("seal fix '{generation}'") == "{generation}v2\n"
 }
 
 test "any file of @all taints its reader, whose rerun gets the same generations" with scenarios {
@@ -1307,7 +1313,8 @@ test "any file of @all taints its reader, whose rerun gets the same generations"
 
       """
     _ = gens("limit day 1")
-    supply(bad)
+    _ = gens("rerun fix")
+    supply(bad, "new\n")
     expect redo("month/s", "day@all", "total") == "total#1v2\n"
     expect gens("get total@0") == total
   })
@@ -1366,7 +1373,7 @@ fn files_in(folder: Path) -> Map<Text, List<u8>> {
 // many. The two catalogs have the same names, and different bytes.
 fn run_switched(arguments: Str, switch: Switch, operation: Int) -> (Outcome, Bool) {
   var outcome: Outcome? = none, was_switched = false
-  scenarios.run(main, autostart: false, files: [("new", "new\n")], () => {
+  with_machine(() => {
     setup = ["init", "define in 1", "put in -", "start j in@0 in@+1", "write j s in@+1 -"]
     for command in setup.flat_map(words => ["c {words}", "standby {words}"]) {
       expect run_command(command, input: command).exit_code == 0
@@ -1443,7 +1450,7 @@ test "a wrong name is reported before a missing catalog is" with scenarios {
     "restore in -",
     "release in",
   )
-  scenarios.run(main, autostart: false, () => { expect run_command("c {command}").exit_code == 2 })
+  with_machine(() => { expect run_command("c {command}").exit_code == 2 })
 }
 
 test "a catalog's path may end in a slash or a dot" with scenarios {
@@ -1466,7 +1473,7 @@ test "a feed in the catalog's folder is stored, and left where it was" with scen
 
 // Names that are close to the store's own. The first is its own in the other folder.
 fn other_names(folder: Str) -> List<Text> {
-  digits = if folder == "c/files" { 64 } else { 32 }
+  digits = name_length(folder)
   hex = "a".repeat(digits - 1)
   [
     "a".repeat(96 - digits),
@@ -1620,7 +1627,7 @@ fn Scheduler.take_a_turn(edit self, turn: Int) {
 test "@all warns of just the generations that other jobs have still to seal" (seed: u32)
     with scenarios {
   set_time_limit(120s)
-  scenarios.run(main, autostart: false, files: [("new", "new\n")], () => {
+  with_machine(() => {
     for command in ["init", "define a 3", "define b 1", "put a new"] { _ = gens(command) }
     var scheduler = Scheduler { rng: random.new(seed) }
     for turn in 0..25 { scheduler.take_a_turn(turn) }
@@ -1630,8 +1637,8 @@ test "@all warns of just the generations that other jobs have still to seal" (se
 test "a file that can't be read doesn't hide the others from verify" with scenarios {
   with_days(() => {
     _ = gens("put day new")
-    write_file(stored_path("a\nb"), "other\n")
-    for text in ["c\n", "new\n"] { scenarios.remove_file(stored_path(text)) }
+    Harm.overwritten.apply("a\nb")
+    for text in ["c\n", "new\n"] { Harm.deleted.apply(text) }
     write_file("{stored_path("c\n")}/inside", "")
     expect run_command("c verify") == CommandResult {
       exit_code: 4,
@@ -1653,7 +1660,8 @@ table Harm    | reason: Str {
 }
 
 fn Harm.apply(self, text: Str) {
-  path: Path = "c/files/{codec.hex(sha256.sha256(text))}"
+  here: Path = "."
+  path = here.inside(stored_path(text)) else panic("it's a relative path")
   if self is :deleted | :folder | :pipe { io.remove(path) }
   match self {
     :unharmed | :deleted => {}
@@ -1736,7 +1744,8 @@ test "a step that read two versions of a generation is planned to read it once" 
   line = "rerun j/s reads day#1v2 day#2v1 writes out#1v2\n"
   with_days(() => {
     for command in ["define out 1", "start keep 'day#1'", "mark-bad 'day#1'"] { _ = gens(command) }
-    supply("day#1")
+    _ = gens("rerun fix")
+    supply("day#1", "new\n")
     _ = gens("finish fix")
     _ = run_command("c start j 'day#1v1' 'day#2' 'day#1v2' out@+1")
     for name in ["day#1v1", "day#2", "day#1v2"] { _ = run_command("c read j s '{name}'") }
