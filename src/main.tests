@@ -1,51 +1,31 @@
 // These tests run the real main on a simulated machine, with its catalog in the folder c.
+import io
+import random
+import sim
+import tasks
 import server/scenarios {
   CommandResult, check_all_or_nothing, check_concurrent, read_file, read_file_bytes, run_command,
   start_command, write_file,
 }
-import codec
-import file_details
-import io
-import random
-import sha256
-import sim
-import tasks
 import ./names
+import ./scenes/fixtures {
+  month_status, plan_for_bad_rates, rerun_line, supply_line, with_catalog, with_days,
+  with_open_step, with_recreated_file, with_rerun, with_two_nights, with_waiting_plan,
+}
+import ./scenes/helpers {
+  Harm, expect_error, gens, incoming_count, link, redo, run_job, stored_path, supply,
+}
 
 const early_catalog: [u8] = embed "samples/mid-rerun.catalog"
 
-// Runs a command that has to succeed quietly, and returns what it prints.
-fn gens(arguments: Str, input: Str = "") -> Text {
-  outcome = run_command("c {arguments}", input: input)
-  expect (outcome.exit_code, outcome.stderr) == (0, "")
-  outcome.stdout
-}
-
-fn expect_error(arguments: Str, exit_code: Int, message: Str) {
-  expect run_command("c {arguments}") == CommandResult { exit_code, stderr: "gens: {message}\n" }
-}
-
-fn stored_path(text: Str) -> Text { "c/files/{codec.hex(sha256.sha256(text))}" }
-
 // Starts with no catalog, and with some files to store.
-fn with_machine(scene: fn()) {
+pub fn with_machine(scene: fn()) {
   scenarios.run(
     main,
     autostart: false,
     files: [("new", "new\n"), ("long", "longer\n"), ("tape", "a\n")],
     scene,
   )
-}
-
-// Starts with the group `in`, which is at its limit of two generations.
-fn with_catalog(scene: fn()) {
-  with_machine(() => {
-    _ = gens("init")
-    _ = gens("define in 2")
-    _ = gens("put in -", "one\n")
-    _ = gens("put in -", "two\n")
-    scene()
-  })
 }
 
 test "a file that rolls off leaves the disk" with scenarios {
@@ -132,17 +112,6 @@ test "a job pins its files before they can roll off, or sees the newer ones" wit
   with_catalog(() => check_concurrent(commands.0, commands.1, reads: [
     "c list", "c status j", "c get 'in#1'",
   ]))
-}
-
-// The job `night` has a step `post` that has read in#1 and written out#1, and isn't sealed.
-fn with_open_step(scene: fn()) {
-  with_catalog(() => {
-    _ = gens("define out 1")
-    _ = gens("start night in@0 in@-1 out@+1")
-    expect gens("read night post in@-1") == "one\n"
-    _ = gens("write night post out@+1 -", "ONE\n")
-    scene()
-  })
 }
 
 test "a sealed output says exactly what it was made from" with scenarios {
@@ -296,39 +265,6 @@ test "a file that a job pinned and never read taints nothing" with scenarios {
   })
 }
 
-// Runs a job whose one step, `s`, reads each of `inputs` and writes the next generation of
-// `output`.
-fn run_job(job: Str, inputs: Str, output: Str) {
-  _ = gens("start {job} {inputs} {output}@+1")
-  for input in inputs.words() { _ = gens("read {job} s {input}") }
-  _ = gens("write {job} s {output}@+1 -", "{job}\n")
-  _ = gens("seal {job} s")
-  _ = gens("finish {job}")
-}
-
-// in#1 and in#2 were sorted into work#1 and work#2, of which only work#2 is left. Each was posted
-// with the rates to the ledger, which also carries its previous generation forward.
-fn with_two_nights(scene: fn()) {
-  with_catalog(() => {
-    for group in ["work 1", "rates 2", "ledger 2"] { _ = gens("define {group}") }
-    _ = gens("put rates new")
-    run_job("sort1", "in@-1", "work")
-    run_job("post1", "work@0 rates@0", "ledger")
-    _ = gens("put rates long")
-    run_job("sort2", "in@0", "work")
-    run_job("post2", "work@0 rates@0 ledger@0", "ledger")
-    scene()
-  })
-}
-
-const plan_for_bad_rates = """
-  supply rates#1 writes rates#1v2
-  recreate sort1/s reads in#1v1 writes work#1v2
-  rerun post1/s reads work#1v2 rates#1v2 writes ledger#1v2
-  rerun post2/s reads work#2v1 rates#2v1 ledger#1v2 writes ledger#2v2
-
-  """
-
 test "a plan recreates an expired file whose source survives" with scenarios {
   with_two_nights(() => {
     expect gens("plan") == ""
@@ -366,23 +302,6 @@ test "a plan points out an unfinished job that is using a tainted file" with sce
   })
 }
 
-// The rerun job `fix` has begun, and has the corrected rates.
-fn with_rerun(scene: fn()) {
-  with_two_nights(() => {
-    _ = gens("mark-bad rates@-1")
-    expect gens("rerun fix")
-      .ends_with(plan_for_bad_rates.lines().map(line => "todo {line}\n").join(""))
-    supply("rates#1", "corrected\n")
-    scene()
-  })
-}
-
-fn redo(step: Str, inputs: Str, output: Str) -> Text {
-  seen = inputs.words().map(input => gens("read fix {step} {input}")).join("")
-  _ = gens("write fix {step} {output}@+1 -", seen)
-  gens("seal fix {step}")
-}
-
 test "a rerun uses the first run's names, and leaves nothing tainted" with scenarios {
   with_rerun(() => {
     _ = gens("put in new")  // This would roll off in#1, which the plan needs.
@@ -409,26 +328,6 @@ test "a rerun uses the first run's names, and leaves nothing tainted" with scena
 
       """
     expect_error("rerun again", 1, "there is nothing to rerun")
-  })
-}
-
-// Both `post` and `audit` read work#1v1. It rolled off, and was recreated as work#1v2 so that
-// `post` could be rerun with corrected rates.
-fn with_recreated_file(scene: fn()) {
-  with_catalog(() => {
-    for group in ["work 1", "rates 1", "ledger 1", "audits 1"] { _ = gens("define {group}") }
-    _ = gens("put rates new")
-    run_job("sort", "in@0", "work")
-    run_job("post", "work@0 rates@0", "ledger")
-    run_job("audit", "work@0", "audits")
-    _ = gens("put work new")
-    _ = gens("mark-bad rates@0")
-    _ = gens("rerun fix")
-    supply("rates#1", "longer\n")
-    _ = redo("sort/s", "in@0", "work")
-    _ = redo("post/s", "work@0 rates@0", "ledger")
-    _ = gens("finish fix")
-    scene()
   })
 }
 
@@ -509,22 +408,6 @@ test "a blocked plan is only carried out on request" with scenarios {
     expect gens("plan").starts_with("supply in#1 writes in#1v2\n")
   })
 }
-
-// mon/s made out#1 from in#1 and rate#1, whose groups keep one generation each. rate#1 is bad.
-fn with_waiting_plan(scene: fn()) {
-  with_machine(() => {
-    _ = gens("init")
-    for group in ["in", "rate", "out"] { _ = gens("define {group} 1") }
-    _ = gens("put in -", "5\n")
-    _ = gens("put rate -", "900\n")
-    run_job("mon", "in@0 rate@0", "out")
-    _ = gens("mark-bad 'rate#1'")
-    scene()
-  })
-}
-
-const supply_line = "supply rate#1 writes rate#1v2\n"
-const rerun_line = "rerun mon/s reads in#1v1 rate#1v2 writes out#1v2\n"
 
 test "a plan can still run after newer files have come" with scenarios {
   with_waiting_plan(() => {
@@ -703,15 +586,6 @@ test "a crash leaves a step of a recovery done or not done" with scenarios {
     command = each("c seal fix 'in#2'", "c mark-bad in@-1")
     check_all_or_nothing(command, reads: ["c plan", "c get in@0", "c verify"])
   })
-}
-
-fn incoming_count() -> Int {
-  var count = 0
-  scenarios.main_host().edit_disk(disk => {
-    count = disk.files.count((path, _) => path.contains("incoming/"))
-  })
-
-  count
 }
 
 test "a slow writer holds nobody up, and is swept only if it dies" with scenarios {
@@ -1147,16 +1021,6 @@ test "the files from outside unblock a plan too, by recreating the rest" with sc
   })
 }
 
-// The group `day` has two generations, and the first doesn't end its last line.
-fn with_days(scene: fn()) {
-  with_machine(() => {
-    expect gens("init") + gens("define day 31") == ""
-    expect gens("put day -", "a\nb") == "day#1v1\n"
-    expect gens("put day -", "c\n") == "day#2v1\n"
-    scene()
-  })
-}
-
 test "@all prints each generation, oldest first, with nothing between them" with scenarios {
   with_days(() => {
     expect gens("get day@all") == "a\nbc\n"
@@ -1235,8 +1099,6 @@ test "@all warns of each bad or tainted file, and of no other" with scenarios {
   })
 }
 
-const month_status = "month running\npin day@all day#1v1\npin day@all day#2v1\n"
-
 test "a job pins each file of @all, and its step is recorded as reading each" with scenarios {
   with_days(() => {
     expect gens("start month day@all") == month_status
@@ -1292,12 +1154,6 @@ test "a use of @all and another command act as if one ran after the other" with 
   })
 }
 
-// Does a `supply` step of the rerun job `fix`, which makes a generation's second version.
-fn supply(generation: Str, correction: Str) {
-  expect gens("write fix '{generation}' '{generation}' -", correction) == ""
-  expect gens("seal fix '{generation}'") == "{generation}v2\n"
-}
-
 test "any file of @all taints its reader, whose rerun gets the same generations" with scenarios {
   (bad, reads, total) =
     each(("day#1", "day#1v2 day#2v1", "new\nc\n"), ("day#2", "day#1v1 day#2v2", "a\nbnew\n"))
@@ -1318,12 +1174,6 @@ test "any file of @all taints its reader, whose rerun gets the same generations"
     expect redo("month/s", "day@all", "total") == "total#1v2\n"
     expect gens("get total@0") == total
   })
-}
-
-// Points the link `at` to `target`, as `ln -sfn` does.
-fn link(target: Path, at: Path) {
-  file_details.make_symlink(target, "new-link")
-  io.rename("new-link", at)
 }
 
 test "switching a link during a put leaves the standby catalog alone" with scenarios {
@@ -1646,31 +1496,6 @@ test "a file that can't be read doesn't hide the others from verify" with scenar
       stderr: "gens: can't read day#2v1: {stored_path("c\n")}: it's a folder\n",
     }
   })
-}
-
-// What can happen to a stored file, and the reason that it then can't be read.
-table Harm    | reason: Str {
-  unharmed    | ""
-  overwritten | ""
-  deleted     | ""
-  forbidden   | "access is denied"
-  folder      | "it's a folder"
-  link        | "it's a symbolic link, which isn't followed"
-  pipe        | "it's a pipe, a socket or a device that can't be used here"
-}
-
-fn Harm.apply(self, text: Str) {
-  here: Path = "."
-  path = here.inside(stored_path(text)) else panic("it's a relative path")
-  if self is :deleted | :folder | :pipe { io.remove(path) }
-  match self {
-    :unharmed | :deleted => {}
-    :overwritten => io.save(path, "other\n")
-    :forbidden => file_details.chmod(path, 0)
-    :folder => io.make_folders(path)
-    :link => link("../../new", path)
-    :pipe => file_details.make_pipe(path, 0o600)
-  }
 }
 
 // The files of `with_open_step`, and their bytes.
