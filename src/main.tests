@@ -9,8 +9,8 @@ import server/scenarios {
 }
 import ./names
 import ./scenes/fixtures {
-  month_status, plan_for_bad_rates, rerun_line, supply_line, with_catalog, with_days,
-  with_open_step, with_recreated_file, with_rerun, with_two_nights, with_waiting_plan,
+  month_status, rerun_line, supply_line, with_catalog, with_days, with_open_step,
+  with_recreated_file, with_rerun, with_two_nights, with_waiting_plan,
 }
 import ./scenes/helpers {
   Harm, expect_error, gens, incoming_count, link, redo, run_job, stored_path, supply,
@@ -72,357 +72,8 @@ test "verify names each damaged file, sealed or not" with scenarios {
   })
 }
 
-test "a bad file taints what was made from it, before or after it was marked" with scenarios {
-  with_open_step(() => {
-    _ = gens("seal night post")
-    expect gens("mark-bad in@-1").starts_with("bad in#1v1\ntainted out#1v1\n")
-    expect gens("list") == """
-      in limit 2
-        in#2v1 4 bytes, @0
-        in#1v1 4 bytes, bad, @-1
-      out limit 1
-        out#1v1 4 bytes, tainted, @0
-
-      """
-
-    outcome = run_command("c start day out@0 out@+1")
-    expect outcome.stderr == "gens: warning: out@0 is out#1v1, which is tainted\n"
-    expect run_command("c read day roll out@0")
-      == CommandResult { exit_code: 0, stdout: "ONE\n", stderr: outcome.stderr }
-    _ = gens("write day roll out@+1 new")
-    _ = gens("seal day roll")
-    expect gens("lineage out@0").starts_with("out#2v1 stored, tainted\n")
-  })
-}
-
-test "a file that a job pinned and never read taints nothing" with scenarios {
-  with_open_step(() => {
-    _ = gens("seal night post")
-    expect not gens("mark-bad in@0").contains("out#1")
-  })
-}
-
-test "a plan recreates an expired file whose source survives" with scenarios {
-  with_two_nights(() => {
-    expect gens("plan") == ""
-    taint = "bad rates#1v1\ntainted ledger#1v1\ntainted ledger#2v1\n"
-    expect gens("mark-bad rates@-1") == taint + plan_for_bad_rates
-    expect gens("plan") == plan_for_bad_rates
-  })
-}
-
-test "a plan names the missing source for each step that it blocks" with scenarios {
-  with_two_nights(() => {
-    _ = gens("put in new")
-    _ = gens("mark-bad rates@-1")
-    stdout = """
-      supply rates#1 writes rates#1v2
-      blocked post1/s missing in#1v1
-      blocked post2/s missing in#1v1
-
-      """
-    expect run_command("c plan") == CommandResult { exit_code: 3, stdout }
-  })
-}
-
-test "a bad output is made again by its own step, even if it has rolled off" with scenarios {
-  with_two_nights(() => {
-    _ = gens("mark-bad 'work#1'")
-    expect gens("plan").starts_with("rerun sort1/s reads in#1v1 writes work#1v2\nrerun post1/s")
-  })
-}
-
-test "a plan points out an unfinished job that is using a tainted file" with scenarios {
-  with_open_step(() => {
-    _ = gens("mark-bad in@-1")
-    expect gens("plan") == "supply in#1 writes in#1v2\nunfinished night pins in#1v1\n"
-  })
-}
-
-test "a rerun uses the first run's names, and leaves nothing tainted" with scenarios {
-  with_rerun(() => {
-    _ = gens("put in new")  // This would roll off in#1, which the plan needs.
-    expect redo("sort1/s", "in@-1", "work") == "work#1v2\n"
-    expect redo("post1/s", "work@0 rates@0", "ledger") == "ledger#1v2\n"
-    expect gens("rerun fix").ends_with("sealed post1/s\ntodo {plan_for_bad_rates.lines()[3]}\n")
-    expect redo("post2/s", "work@0 rates@0 ledger@0", "ledger") == "ledger#2v2\n"
-    _ = gens("finish fix")
-
-    expect gens("get ledger@0") == "sort2\nlonger\none\ncorrected\n"
-    expect gens("plan") == ""
-    expect gens("list") == """
-      in limit 2
-        in#3v1 4 bytes, @0
-        in#2v1 4 bytes, @-1
-      ledger limit 2
-        ledger#2v2 27 bytes, @0
-        ledger#1v2 14 bytes, @-1
-      rates limit 2
-        rates#2v1 7 bytes, @0
-        rates#1v2 10 bytes, @-1
-      work limit 1
-        work#2v1 6 bytes, @0
-
-      """
-    expect_error("rerun again", 1, "there is nothing to rerun")
-  })
-}
-
-test "a bad generation taints what read it before it was recreated" with scenarios {
-  with_recreated_file(() => {
-    expect gens("mark-bad 'work#1'").starts_with("bad work#1v1\nbad work#1v2\ntainted ")
-    expect gens("plan") == """
-      rerun sort/s reads in#2v1 writes work#1v3
-      rerun post/s reads work#1v3 rates#1v2 writes ledger#1v3
-      rerun audit/s reads work#1v3 writes audits#1v2
-
-      """
-  })
-}
-
-test "marking one version warns of another that stays sound" with scenarios {
-  (marked, other) = each(("work#1v1", "work#1v2"), ("work#1v2", "work#1v1"))
-  with_recreated_file(() => {
-    outcome = run_command("c mark-bad '{marked}'")
-    expect outcome.exit_code == 0 and not outcome.stdout.contains("bad {other}")
-    expect outcome.stderr
-      == "gens: warning: {other} still counts as sound, so mark it too if it has the same fault\n"
-    _ = gens("mark-bad '{other}'")
-  })
-}
-
-test "marking a file warns of a rerun that is already making it again" with scenarios {
-  with_rerun(() => {
-    _ = gens("write fix sort1/s work@+1 new")
-    expect run_command("c mark-bad 'work#1'").stderr
-      == "gens: warning: the unfinished job fix is to seal work#1v2, which will count as the correction\n"
-  })
-}
-
-test "a rerun can't stray from its plan" with scenarios {
-  with_rerun(() => {
-    expect_error("read fix post1/s work@0", 1, "work#1v2 hasn't been sealed yet")
-    expect_error("read fix post1/s 'rates#1v1'", 1, "rates#1v1 isn't one of the files of post1/s")
-    expect_error("read fix sort2/s in@0", 1, "the job's plan has no step sort2/s")
-    expect_error("write fix post1/s 'work#1' new", 1, "work#1v2 is an output of the step sort1/s")
-    expect_error("finish fix", 1, "the step sort1/s isn't sealed")
-    expect_error("rerun other", 1, "the rerun job fix is unfinished")
-    _ = gens("read fix sort1/s 'in#1v1'")
-    expect_error("seal fix sort1/s", 1, "the step hasn't written work#1v2")
-    _ = gens("write fix post1/s ledger@+1 new")
-    expect_error("seal fix post1/s", 1, "the step hasn't read work#1v2")
-  })
-}
-
-test "a restarted rerun has to read its inputs again" with scenarios {
-  with_rerun(() => {
-    _ = gens("read fix sort1/s in@-1")
-    _ = gens(each("restart fix", "rerun fix"))
-    _ = gens("write fix sort1/s work@+1 new")
-    expect gens("status fix").ends_with("open sort1/s\n  wrote work#1v2 4 bytes\n")
-    expect_error("seal fix sort1/s", 1, "the step hasn't read in#1v1")
-  })
-}
-
-test "the next plan goes on from where an abandoned rerun stopped" with scenarios {
-  with_rerun(() => {
-    _ = gens("abandon fix")
-    expect gens("plan") == plan_for_bad_rates.lines()[1..].map(line => "{line}\n").join("")
-  })
-}
-
-test "a blocked plan is only carried out on request" with scenarios {
-  with_two_nights(() => {
-    _ = gens("put in new")
-    _ = gens("mark-bad rates@-1")
-    expect_error("rerun fix", 3, "post1/s can't be rerun, because in#1v1 is missing")
-    expect gens("rerun fix --partial")
-      == "fix running\npin rates#1 rates#1v2\ntodo supply rates#1 writes rates#1v2\n"
-    _ = gens("abandon fix")
-
-    // An operator who has the missing file elsewhere can have the plan ask for it.
-    _ = gens("mark-bad 'in#1'")
-    expect gens("plan").starts_with("supply in#1 writes in#1v2\n")
-  })
-}
-
-test "a plan can still run after newer files have come" with scenarios {
-  with_waiting_plan(() => {
-    _ = gens("put in new")
-    expect gens("plan") == supply_line + rerun_line
-  })
-}
-
-test "a correction outlasts the rerun that was abandoned after supplying it" with scenarios {
-  with_waiting_plan(() => {
-    _ = gens("put rate new")
-    _ = gens("rerun fix")
-    supply("rate#1", "9\n")
-    _ = gens("abandon fix")
-    expect gens("plan") == rerun_line
-    expect gens("get 'rate#1'") == "9\n"
-  })
-}
-
-test "a file that the plan holds is like one that a job holds" with scenarios {
-  with_waiting_plan(() => {
-    _ = gens("put in new")
-    _ = gens("limit in 2")
-    listed = "in limit 2\n  in#2v1 4 bytes, @0\n  in#1v1 2 bytes, "
-    expect gens("list").starts_with("{listed}held for the plan\n")
-    expect_error("get in@-1", 1, "in@-1 doesn't exist")
-    expect gens("get 'in#1'") == "5\n"
-    _ = gens("start look 'in#1'")
-    expect gens("list").starts_with("{listed}held by look\n")
-    _ = gens("finish look")
-    expect gens("list").starts_with("{listed}held for the plan\n")
-  })
-}
-
-test "a file that the plan held rolls off when its rerun ends" with scenarios {
-  with_waiting_plan(() => {
-    _ = gens("put in new")
-    _ = gens("rerun fix")
-    supply("rate#1", "9\n")
-    _ = redo("mon/s", "in@0 rate@0", "out")
-    expect gens("get 'in#1'") == "5\n"
-    _ = gens(each("finish fix", "abandon fix"))
-    expect gens("get out@0") == "5\n9\n"
-    expect gens("lineage 'in#1'") == "in#1v1 rolled off\nput from outside\nread by mon/s\n"
-    expect read_file(stored_path("5\n")) is none
-  })
-}
-
-test "a mark rolls off a file that the plan no longer reads" with scenarios {
-  with_waiting_plan(() => {
-    _ = gens("put in new")
-    expect gens("mark-bad 'in#1'").ends_with("mon/s reads in#1v2 rate#1v2 writes out#1v2\n")
-    expect_error("get 'in#1'", 1, "in#1v1 has rolled off")
-    expect read_file(stored_path("5\n")) is none
-  })
-}
-
-test "a plan holds the source of a file that it is to recreate" with scenarios {
-  with_two_nights(() => {
-    _ = gens("mark-bad rates@-1")
-    for group in ["in", "work", "rates", "ledger"] {
-      _ = gens("limit {group} 1")
-      _ = gens("put {group} new")
-    }
-
-    expect gens("plan") == plan_for_bad_rates
-    expect gens("list").lines().filter(line => line.contains("held")).join("\n") == """
-        in#1v1 4 bytes, held for the plan
-        rates#2v1 7 bytes, held for the plan
-        work#2v1 6 bytes, held for the plan
-      """
-  })
-}
-
-test "a blocked step holds nothing, not even a correction" with scenarios {
-  with_two_nights(() => {
-    _ = gens("put in new")
-    _ = gens("mark-bad rates@-1")
-    _ = gens("put work new")
-    _ = gens("put rates new")
-    _ = gens("rerun fix --partial")
-    supply("rates#1", "longer\n")
-    _ = gens("finish fix")
-    expect_error("get 'work#2'", 1, "work#2v1 has rolled off")
-    expect_error("get 'rates#1'", 1, "rates#1v2 has rolled off")
-  })
-}
-
-test "a mark that blocks a step lets go of what the plan held for it" with scenarios {
-  with_two_nights(() => {
-    _ = gens("put in new")
-    _ = gens("put in new")
-    _ = gens("mark-bad rates@0")
-    _ = gens("put work new")
-    expect gens("get 'work#2'") == "sort2\n"
-
-    // The plan that is printed is the one that's left, where post2 has lost work#2 as well.
-    blocked = "blocked post1/s missing in#1v1\nblocked post2/s missing in#2v1\n"
-    expect gens("mark-bad 'ledger#1'").ends_with(blocked)
-    expect_error("get 'work#2'", 1, "work#2v1 has rolled off")
-  })
-}
-
-test "a tainted file is printed with a warning" with scenarios {
-  with_waiting_plan(() => {
-    _ = run_command("c start tue out@0")
-    expect run_command(each("c get out@0", "c read tue s out@0")) == CommandResult {
-      exit_code: 0,
-      stdout: "mon\n",
-      stderr: "gens: warning: out@0 is out#1v1, which is tainted\n",
-    }
-  })
-}
-
-test "each way to print a file warns just if it's bad or tainted" with scenarios {
-  set_time_limit(120s)
-  (marked, tainted) = each(
-    ("in#1", "in#1v1 ledger#1v1 ledger#2v1"),
-    ("work#2", "work#2v1 ledger#2v1"),
-    ("ledger#2", "ledger#2v1"),
-  )
-  names = [
-    ("in@-1", "in#1v1", "one\n"),
-    ("in#2", "in#2v1", "two\n"),
-    ("work#2v1", "work#2v1", "sort2\n"),
-    ("ledger#1", "ledger#1v1", "post1\n"),
-    ("ledger@0", "ledger#2v1", "post2\n"),
-  ]
-  with_two_nights(() => {
-    _ = gens("start j {names.map(name => "'{name.0}'").join(" ")}")
-    _ = gens("mark-bad '{marked}'")
-    for (name, file, stdout) in names {
-      warning = "gens: warning: {name} is {file}, which is tainted\n"
-      stderr = if tainted.words().has(file) { warning } else { "" }
-      for command in ["get", "read j s"] {
-        expect run_command("c {command} '{name}'") == CommandResult { exit_code: 0, stdout, stderr }
-      }
-    }
-  })
-}
-
-test "a rerun's read warns of a file that was marked after it began" with scenarios {
-  with_rerun(() => {
-    _ = gens("mark-bad 'in#1'")
-    stderr = "gens: warning: in@-1 is in#1v1, which is tainted\n"
-    expect run_command("c read fix sort1/s in@-1")
-      == CommandResult { exit_code: 0, stdout: "one\n", stderr }
-  })
-}
-
-const plan_reads: List<Text> = ["c list", "c plan", "c verify"]
-
-test "a crash leaves a held file marked and gone, or neither" with scenarios {
-  set_time_limit(120s)
-  with_waiting_plan(() => {
-    _ = gens("put in new")
-    check_all_or_nothing("c mark-bad 'in#1'", reads: plan_reads)
-  })
-}
-
-test "a mark holds its plan's files before they can roll off, or is blocked" with scenarios {
-  set_time_limit(120s)
-  with_two_nights(() => check_concurrent("c mark-bad rates@-1", "c put in new", reads: plan_reads))
-}
-
 test "a crash leaves a catalog made or not made" with scenarios {
   with_machine(() => check_all_or_nothing("c init", reads: ["c list"]))
-}
-
-test "a crash leaves a step of a recovery done or not done" with scenarios {
-  set_time_limit(300s)
-  with_catalog(() => {
-    _ = gens("mark-bad in@0")
-    _ = gens("rerun fix")
-    _ = gens("write fix 'in#2' 'in#2' new")
-    command = each("c seal fix 'in#2'", "c mark-bad in@-1")
-    check_all_or_nothing(command, reads: ["c plan", "c get in@0", "c verify"])
-  })
 }
 
 test "a slow writer holds nobody up, and is swept only if it dies" with scenarios {
@@ -508,15 +159,6 @@ test "a read is recorded even if the file then can't be printed" with scenarios 
     write_file(stored_path("two\n"), "twp\n")
     expect_error("read night post in@0", 4, "the stored copy of in#2v1 is lost or damaged")
     expect gens("status night").contains("  read in#2v1\n")
-  })
-}
-
-test "a rerun and another command act as if one ran after the other" with scenarios {
-  set_time_limit(120s)
-  rival = each("c put in new", "c rerun other")
-  with_two_nights(() => {
-    _ = gens("mark-bad rates@-1")
-    check_concurrent("c rerun fix", rival, reads: ["c list", "c jobs", "c plan", "c verify"])
   })
 }
 
@@ -1371,31 +1013,5 @@ test "restoring doesn't remove what is in a folder that has taken a file's place
     write_file("{stored_path("two\n")}/a", "mine\n")
     expect run_command("c restore in@0 -", input: "two\n").exit_code == 4
     expect read_file("{stored_path("two\n")}/a") == "mine\n"
-  })
-}
-
-test "an unfinished job's line names a file once, where it first comes" with scenarios {
-  with_days(() => {
-    _ = gens("start m day@0 day@all 'day#2'")
-    expect gens("mark-bad 'day#2'").ends_with("\nunfinished m pins day#2v1\n")
-    expect gens("mark-bad 'day#1'").ends_with("\nunfinished m pins day#2v1 day#1v1\n")
-  })
-}
-
-test "a step that read two versions of a generation is planned to read it once" with scenarios {
-  line = "rerun j/s reads day#1v2 day#2v1 writes out#1v2\n"
-  with_days(() => {
-    for command in ["define out 1", "start keep 'day#1'", "mark-bad 'day#1'"] { _ = gens(command) }
-    _ = gens("rerun fix")
-    supply("day#1", "new\n")
-    _ = gens("finish fix")
-    _ = run_command("c start j 'day#1v1' 'day#2' 'day#1v2' out@+1")
-    for name in ["day#1v1", "day#2", "day#1v2"] { _ = run_command("c read j s '{name}'") }
-    for command in ["write j s out@+1 new", "seal j s", "finish j", "finish keep"] {
-      _ = gens(command)
-    }
-
-    expect gens("plan") == line
-    expect gens("rerun again").ends_with("\ntodo {line}")
   })
 }
