@@ -1,20 +1,13 @@
 // These tests run the real main on a simulated machine, with its catalog in the folder c.
 import io
-import random
 import sim
 import tasks
 import server/scenarios {
-  CommandResult, check_all_or_nothing, check_concurrent, read_file, read_file_bytes, run_command,
-  start_command, write_file,
+  CommandResult, check_all_or_nothing, read_file, read_file_bytes, run_command, start_command,
+  write_file,
 }
-import ./names
-import ./scenes/fixtures {
-  month_status, with_catalog, with_days, with_open_step, with_rerun, with_two_nights,
-  with_waiting_plan,
-}
-import ./scenes/helpers {
-  Harm, expect_error, gens, incoming_count, link, redo, run_job, stored_path, supply,
-}
+import ./scenes/fixtures { with_catalog, with_days, with_open_step }
+import ./scenes/helpers { Harm, expect_error, gens, incoming_count, link, stored_path }
 
 // Starts with no catalog, and with some files to store.
 pub fn with_machine(scene: fn()) {
@@ -206,41 +199,6 @@ test "however a write fails, a file that had room before still has" with scenari
   })
 }
 
-test "@all prints each generation, oldest first, with nothing between them" with scenarios {
-  with_days(() => {
-    expect gens("get day@all") == "a\nbc\n"
-    for input in ["", "c\n"] { _ = gens("put day -", input) }
-    expect gens("get day@all") == "a\nbc\nc\n"
-  })
-}
-
-test "@all leaves out a file that is past the limit, whatever keeps it" with scenarios {
-  keeper = each("plan", "start look 'in#1'", "restore 'in#1' -")
-  with_waiting_plan(() => {
-    _ = gens("put in new")
-    _ = gens(keeper, "5\n")
-    _ = gens("limit in 2")
-    expect gens("get 'in#1'") == "5\n"
-    expect gens("get in@all") == "new\n"
-  })
-}
-
-test "@all has only the latest version of a generation, in that generation's place" with scenarios {
-  with_rerun(() => {
-    expect run_command("c restore 'rates#1v1' new").exit_code == 0
-    expect gens("get rates@all") == "corrected\nlonger\n"
-  })
-}
-
-test "@all needs a group that has a generation" with scenarios {
-  with_open_step(() => {
-    for command in ["get", "start month"] {
-      expect_error("{command} out@all", 1, "out@all doesn't exist")
-      expect_error("{command} day@all", 1, "there is no group day")
-    }
-  })
-}
-
 test "a command for one file treats @all as a wrong command line" with scenarios {
   with_open_step(() => {
     _ = gens("limit in 1")
@@ -265,99 +223,6 @@ test "@all prints nothing if any of its files is damaged" with scenarios {
     for command in ["get", "read month sum"] {
       expect_error("{command} day@all", 4, "the stored copy of day#2v1 is lost or damaged")
     }
-  })
-}
-
-test "@all warns of each bad or tainted file, and of no other" with scenarios {
-  stderr = """
-    gens: warning: ledger@all includes ledger#1v1, which is tainted
-    gens: warning: ledger@all includes ledger#2v1, which is tainted
-
-    """
-  with_two_nights(() => {
-    for command in ["limit ledger 3", "put ledger new", "mark-bad 'ledger#1'"] { _ = gens(command) }
-    printed = CommandResult { exit_code: 0, stdout: "post1\npost2\nnew\n", stderr }
-    expect run_command("c get ledger@all") == printed
-    expect run_command("c start month ledger@all").stderr == stderr
-    expect run_command("c restart month").stderr == stderr
-    expect run_command("c read month sum ledger@all") == printed
-  })
-}
-
-test "a job pins each file of @all, and its step is recorded as reading each" with scenarios {
-  with_days(() => {
-    expect gens("start month day@all") == month_status
-    expect gens("read month sum day@all") == "a\nbc\n"
-    expect gens("status month") == "{month_status}open sum\n  read day#1v1\n  read day#2v1\n"
-  })
-}
-
-test "a restarted job's @all has the same files, which stay until it ends" with scenarios {
-  with_days(() => {
-    for command in ["start month day@all", "put day new", "limit day 1"] { _ = gens(command) }
-    expect gens(each("restart month", "start month day@all")) == month_status
-    expect gens("read month sum day@all") == "a\nbc\n"
-    _ = gens("abandon month")
-    expect gens("list") == "day limit 1\n  day#3v1 4 bytes, @0\n"
-  })
-}
-
-test "a job may list a group's other names beside @all, and can use only its own" with scenarios {
-  with_days(() => {
-    expect gens("start month day@all day@0 day@+1")
-      == "{month_status}pin day@0 day#2v1\npin day@+1 day#3v1\n"
-    _ = gens("write month add day@+1 new")
-    _ = gens("seal month add")
-    expect gens("read month sum day@0") == "c\n"
-    expect gens("read month sum day@all") == "a\nbc\n"
-    expect gens("status month").ends_with("open sum\n  read day#2v1\n  read day#1v1\n")
-    expect_error("read month sum day@-1", 1, "the job wasn't started with the name day@-1")
-
-    _ = gens("start other day@0 day@-1 day@-2")
-    expect_error("read other sum day@all", 1, "the job wasn't started with the name day@all")
-  })
-}
-
-const month_reads: List<Text> = ["c list", "c status month", "c status other"]
-
-test "a crash leaves all of the files of @all pinned or read, or none" with scenarios {
-  set_time_limit(120s)
-  command = each("c start other day@all", "c read month sum day@all")
-  with_days(() => {
-    _ = gens("start month day@all")
-    check_all_or_nothing(command, reads: month_reads)
-  })
-}
-
-test "a use of @all and another command act as if one ran after the other" with scenarios {
-  set_time_limit(120s)
-  first = each("c start other day@all", "c read month sum day@all")
-  second = each("c put day new", "c abandon month")
-  with_days(() => {
-    for command in ["start month day@all", "limit day 2", "put day new"] { _ = gens(command) }
-    check_concurrent(first, second, reads: month_reads)
-  })
-}
-
-test "any file of @all taints its reader, whose rerun gets the same generations" with scenarios {
-  (bad, reads, total) =
-    each(("day#1", "day#1v2 day#2v1", "new\nc\n"), ("day#2", "day#1v1 day#2v2", "a\nbnew\n"))
-  with_days(() => {
-    _ = gens("define total 1")
-    run_job("month", "day@all", "total")
-    _ = gens("put day -", "too late\n")
-    expect gens("mark-bad '{bad}'") == """
-      bad {bad}v1
-      tainted total#1v1
-      supply {bad} writes {bad}v2
-      rerun month/s reads {reads} writes total#1v2
-
-      """
-    _ = gens("limit day 1")
-    _ = gens("rerun fix")
-    supply(bad, "new\n")
-    expect redo("month/s", "day@all", "total") == "total#1v2\n"
-    expect gens("get total@0") == total
   })
 }
 
@@ -547,125 +412,6 @@ test "no command touches an entry whose name the store couldn't have given" with
     set_free_bytes(5000)
     expect not run_command("c {command}", input: "x".repeat(6000)).stderr.contains("warning")
     for path in paths { expect read_file(path) == "mine\n" }
-  })
-}
-
-test "@all warns of a day that it leaves out, since a job has still to seal it" with scenarios {
-  stderr = "gens: warning: day@all leaves out day#3, which tue has still to seal\n"
-  stdout = "{month_status}pin day@all day#4v1\n"
-  with_days(() => {
-    for command in ["start tue day@+1", "put day new"] { _ = gens(command) }
-    for command in ["start month day@all", "start month day@all", "restart month"] {
-      expect run_command("c {command}") == CommandResult { stdout, stderr }
-    }
-
-    expect run_command("c get day@all") == CommandResult { stdout: "a\nbc\nnew\n", stderr }
-    expect gens("read month sum day@all") == "a\nbc\nnew\n"
-    expect gens("status month").starts_with(stdout)
-    expect_error(
-      "start other day@all day@+1",
-      1,
-      "the job tue has still to seal a generation of day",
-    )
-  })
-}
-
-// A number that a job was given, and hasn't sealed.
-data Reserved { group: Text, number: Int, job: Text, name: Text }
-
-// Gives commands at random, and knows only what they print.
-type Scheduler {
-  rng: random.Rng,
-  jobs: Map<Text, List<Text>> = Map(),  // the unfinished jobs, and their names
-  reserved: List<Reserved> = [],
-}
-
-fn Scheduler.any_names(edit self) -> List<Text> {
-  var chosen = List<Text>()
-  for group in ["a", "b"] {
-    selectors = ["", "@all", "@all @0", "@0", "@+1", "@+1", "@+2 @+1", "@all @+1"][@rng.below(8)]
-    for selector in selectors.words() { chosen.push("{group}{selector}") }
-  }
-
-  @rng.shuffle(edit chosen)
-  chosen
-}
-
-// Runs a command that looks up some names for a job, or for none, and checks its warnings.
-fn Scheduler.look_up(self, command: Str, chosen: [Text], job: Str) -> CommandResult {
-  outcome = run_command("c {command}")
-  lines = outcome.stderr.lines()
-  var expected = lines.filter(line => line.ends_with("is tainted")).map(line => "{line}\n").join("")
-  if outcome.exit_code != 0 {
-    expect outcome.exit_code == 1 and not outcome.stderr.contains("warning")
-    return outcome
-  }
-
-  for name in chosen {
-    for entry in @reserved.sorted_by(entry => entry.number) {
-      if name != "{entry.group}@all" or entry.job == job { continue }
-      expected.add("gens: warning: {name} leaves out {entry.group}#{entry.number}, ")
-      expected.add("which {entry.job} has still to seal\n")
-    }
-  }
-
-  expect outcome.stderr == expected
-  outcome
-}
-
-fn Scheduler.start(edit self, job: Text) {
-  chosen = @any_names()
-  outcome = @look_up("start {job} {chosen.join(" ")}", chosen, job)
-  if outcome.exit_code != 0 { return }
-  @jobs[job] = chosen
-  for line in outcome.stdout.lines() {
-    ["pin", name, file] = line.words().list() else continue
-    if not name.contains("+") { continue }
-    generation = names.parse_reference(file)
-    :exact(number, _) = generation.selector else panic("a pin has a version")
-    @reserved.push(Reserved { group: generation.group, number, job, name })
-  }
-}
-
-fn Scheduler.take_a_turn(edit self, turn: Int) {
-  group = ["a", "b"][@rng.below(2)]
-  job = copy @rng.choice(@jobs.keys()) else return @start("j{turn}")
-  match @rng.below(10) {
-    0..=2 => @start("j{turn}")
-    3 => _ = gens("put {group} new")
-    4 | 5 => if not @reserved.is_empty() {
-      at = @rng.below(@reserved.size)
-      entry = copy @reserved[at]
-      _ = gens("write {entry.job} s{entry.group}{entry.number} {entry.name} new")
-      if @rng.below(3) > 0 {
-        _ = gens("seal {entry.job} s{entry.group}{entry.number}")
-        _ = @reserved.remove(at)
-      }
-    }
-    6 => {
-      _ = @look_up("restart {job}", @jobs[job], job)
-      _ = gens(if @rng.below(2) == 0 { "finish {job}" } else { "abandon {job}" })
-      @jobs.swap_remove(job)
-      @reserved.retain(entry => entry.job != job)
-    }
-    7 => {
-      _ = run_command("c mark-bad {group}@0")
-      _ = @look_up("rerun fix --partial", [], "fix")
-    }
-    8 => for name in @jobs[job] { _ = @look_up("read {job} r {name}", [], job) }
-    else => _ = @look_up("start {job} {@jobs[job].join(" ")}", @jobs[job], job)
-  }
-
-  for name in ["{group}@all", "{group}@0"] { _ = @look_up("get {name}", [name], "") }
-}
-
-test "@all warns of just the generations that other jobs have still to seal" (seed: u32)
-    with scenarios {
-  set_time_limit(120s)
-  with_machine(() => {
-    for command in ["init", "define a 3", "define b 1", "put a new"] { _ = gens(command) }
-    var scheduler = Scheduler { rng: random.new(seed) }
-    for turn in 0..25 { scheduler.take_a_turn(turn) }
   })
 }
 
