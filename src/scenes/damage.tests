@@ -59,6 +59,15 @@ test "a read is recorded even if the file then can't be printed" with scenarios 
   })
 }
 
+test "a read of a lost file isn't recorded" with scenarios {
+  with_open_step(() => {
+    status = gens("status night")
+    Harm.deleted.apply("two\n")
+    expect_error("read night post in@0", 4, "the stored copy of in#2v1 is lost or damaged")
+    expect gens("status night") == status
+  })
+}
+
 test "verify names each damaged file, sealed or not" with scenarios {
   with_open_step(() => {
     expect gens("verify") == ""

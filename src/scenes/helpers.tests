@@ -32,6 +32,7 @@ pub fn supply(generation: Str, correction: Str) {
   expect gens("seal fix '{generation}'") == "{generation}v2\n"
 }
 
+// Does a step of the rerun job `fix`, which joins its inputs. Returns what its seal prints.
 pub fn redo(step: Str, inputs: Str, output: Str) -> Text {
   seen = inputs.words().map(input => gens("read fix {step} {input}")).join("")
   _ = gens("write fix {step} {output}@+1 -", seen)

@@ -1,7 +1,20 @@
 // Carrying out a plan.
 import server/scenarios { check_all_or_nothing, check_concurrent }
+import /src/main { with_machine }
 import ./fixtures { plan_for_bad_rates, with_catalog, with_rerun, with_two_nights }
-import ./helpers { expect_error, gens, redo }
+import ./helpers { expect_error, gens, redo, supply }
+
+test "a correction is supplied as the next version, and the bad one rolls off" with scenarios {
+  with_machine(() => {
+    expect gens("init") + gens("define rate 1") == ""
+    expect gens("put rate -", "900\n") == "rate#1v1\n"
+    expect gens("mark-bad rate@0") == "bad rate#1v1\nsupply rate#1 writes rate#1v2\n"
+    expect gens("rerun fix")
+      == "fix running\npin rate#1 rate#1v2\ntodo supply rate#1 writes rate#1v2\n"
+    supply("rate#1", "9\n")
+    expect gens("lineage 'rate#1v1'") == "rate#1v1 rolled off, bad\nput from outside\n"
+  })
+}
 
 test "a rerun uses the first run's names, and leaves nothing tainted" with scenarios {
   with_rerun(() => {
