@@ -32,44 +32,44 @@ pub fn Problem.message(self) -> Text {
 
 // A catalog's folder, and where its three parts are in it. A command opens it once and keeps no
 // path to it, since that may come to lead to another catalog.
-pub type Dir { folder: io.Folder, catalog: Text, files: Text, incoming: Text }
+pub type Dir { top: io.Folder, catalog_path: Text, files_path: Text, incoming_path: Text }
 
 pub fn open_dir(path: Path, creates: Bool) -> Dir {
-  folder = if creates {
+  top = if creates {
     io.Folder.open_or_create(path)
   } else {
     io.Folder.open_to_edit(path) catch io.Error { reason: :missing, .. } { fail Problem.no_catalog }
   }
 
   Dir {
-    catalog: find_part(folder, path, "catalog", "{path}/catalog"),
-    files: find_part(folder, path, "files", "{path}/files"),
-    incoming: find_part(folder, path, "incoming", "{path}/incoming"),
-    folder,
+    catalog_path: find_part(top, path, "catalog", "{path}/catalog"),
+    files_path: find_part(top, path, "files", "{path}/files"),
+    incoming_path: find_part(top, path, "incoming", "{path}/incoming"),
+    top,
   }
 }
 
 // An open folder follows no link, so if a part is a link to another place in the folder, this
 // returns that place. Any other link is left to fail when it's used, since not every command needs
 // every part.
-fn find_part(folder: io.Folder, path: Path, name: Str, part: Path) -> Text {
-  if folder.stat(name)?.kind is not some(:link) { return name }
+fn find_part(top: io.Folder, path: Path, name: Str, part: Path) -> Text {
+  if top.stat(name)?.kind is not some(:link) { return name }
   target = io.real_path(part) catch _ { return name }
-  top = io.real_path(path)
+  real_top = io.real_path(path)
   is_same_folder =
-    io.stat(path) is some(now) and folder.stat() is some(opened) and now.is_same_file(opened)
+    io.stat(path) is some(now) and top.stat() is some(opened) and now.is_same_file(opened)
   if not is_same_folder { fail io.error(path, :changed) }
-  target.strip_prefix("{top}/") else name
+  target.strip_prefix("{real_top}/") else name
 }
 
 // Makes an empty catalog. It refuses a folder with other files, which may be a lost catalog's.
 pub fn create(dir: Dir) {
-  dir.folder.make_folders(dir.files)
-  dir.folder.make_folders(dir.incoming)
+  dir.top.make_folders(dir.files_path)
+  dir.top.make_folders(dir.incoming_path)
   _lock = lock(dir)
-  if dir.folder.exists(dir.catalog)
-      or not dir.folder.list_names(dir.files).is_empty()
-      or not dir.folder.list_names(dir.incoming).is_empty() {
+  if dir.top.exists(dir.catalog_path)
+      or not dir.top.list_names(dir.files_path).is_empty()
+      or not dir.top.list_names(dir.incoming_path).is_empty() {
     fail Problem.folder_in_use
   }
 
@@ -78,7 +78,7 @@ pub fn create(dir: Dir) {
 
 // This needs no lock, since the catalog is replaced in one step.
 pub fn load(dir: Dir) -> Catalog {
-  saved = dir.folder.read(dir.catalog) catch io.Error { reason: :missing, .. } {
+  saved = dir.top.read(dir.catalog_path) catch io.Error { reason: :missing, .. } {
     fail Problem.no_catalog
   }
 
@@ -118,7 +118,7 @@ pub fn change_with_file<T: Owned>(
   apply: fn(edit Catalog, Content) -> T fails Refusal,
 ) -> T {
   name = codec.hex(Random.bytes(16))
-  path = incoming_path(dir, name)
+  path = incoming_file_path(dir, name)
   file = create_incoming(dir, path)
   {
     content = receive(source, file)
@@ -140,7 +140,7 @@ pub fn reclaim(dir: Dir) {
   claim before sweep_files(_, swept) {
     last load(_) returned loaded
       and identical(loaded, swept)
-      and io.Folder.sync(dir.folder, "") returned _
+      and io.Folder.sync(dir.top, "") returned _
   }
 
   claim never uses files except [files.read, lock, io.Folder.sync, sweep_files, sweep_incoming]
@@ -148,9 +148,9 @@ pub fn reclaim(dir: Dir) {
   _lock = lock(dir)
   catalog = load(dir)
   sweep_incoming(dir) catch e { warn_of_spare_file(e) }
-  dir.folder.sync()
+  dir.top.sync()
   sweep_files(dir, catalog)
-  dir.folder.sync(dir.files)  // Otherwise a power cut could fill the disk again.
+  dir.top.sync(dir.files_path)  // Otherwise a power cut could fill the disk again.
 }
 
 // A group may have more files than a process can have open. This is enough for a month of them.
@@ -159,7 +159,7 @@ const max_open_files = 40
 // Stored files that stay readable even if they roll off meanwhile. The first are held open. If
 // there are more, a shared lock on files/ puts off the sweep, so that each can be opened in turn.
 pub type Opened {
-  folder: io.Folder,
+  files_folder: io.Folder,
   first: List<OpenedFile>,
   rest: List<(FileName, Content)>,
   _lock: io.Lock?,
@@ -177,21 +177,26 @@ pub fn inspect<T: Owned, E>(dir: Dir, look: fn(Catalog) -> T fails E | io.Error 
 // Call this only while the folder is locked, as it is inside `change` and `inspect`.
 pub fn open(dir: Dir, catalog: Catalog, names: [FileName]) -> Opened {
   files = names.map(name => (copy name, catalog.content(name)))
-  folder = dir.folder.subfolder(dir.files) catch io.Error { reason: :missing, .. } {
+  files_folder = dir.top.subfolder(dir.files_path) catch io.Error { reason: :missing, .. } {
     fail Problem.damaged_file(names[0])
   }
 
-  first =
-    files.first_items(max_open_files).map(((name, content)) => open_content(folder, name, content))
+  first = files.first_items(max_open_files)
+    .map(((name, content)) => open_content(files_folder, name, content))
   rest = copy files[first.size..]
-  Opened { first, rest, _lock: if rest.is_empty() { none } else { put_off_sweep(folder) }, folder }
+  Opened {
+    first,
+    rest,
+    _lock: if rest.is_empty() { none } else { put_off_sweep(files_folder) },
+    files_folder,
+  }
 }
 
-fn put_off_sweep(files: io.Folder) -> io.Lock { files.lock(shared: true) }
+fn put_off_sweep(files_folder: io.Folder) -> io.Lock { files_folder.lock(shared: true) }
 
 // Call this only while the folder is locked, so that no reader can begin before the sweep ends.
 fn is_sweep_put_off(dir: Dir) -> Bool {
-  _lock = dir.folder.subfolder(dir.files).lock(wait: 0s) catch io.Error { reason: :busy, .. } {
+  _lock = dir.top.subfolder(dir.files_path).lock(wait: 0s) catch io.Error { reason: :busy, .. } {
     return true
   }
 
@@ -215,14 +220,14 @@ pub fn find_damage(dir: Dir) -> List<Damage> {
 fn damaged_among(dir: Dir, files: [(FileName, Content)]) -> List<Damage> {
   claim succeeds  // Nothing that is wrong with one file can hide the others.
 
-  folder = dir.folder.subfolder(dir.files) catch error {
+  files_folder = dir.top.subfolder(dir.files_path) catch error {
     read_error = if error.reason is :missing { none } else { some(error) }
     return files.map(((file, _)) => Damage { file, read_error })
   }
 
   var damaged = List<Damage>()
   for (file, content) in files {
-    open_content(folder, file, content).check() catch e {
+    open_content(files_folder, file, content).check() catch e {
       damaged.push(Damage { file, read_error: if e is io.Error(error) { error } else { none } })
     }
   }
@@ -230,8 +235,8 @@ fn damaged_among(dir: Dir, files: [(FileName, Content)]) -> List<Damage> {
   damaged
 }
 
-fn open_content(folder: io.Folder, name: FileName, content: Content) -> OpenedFile {
-  file = folder.open(content_name(content)) catch io.Error { reason: :missing, .. } {
+fn open_content(files_folder: io.Folder, name: FileName, content: Content) -> OpenedFile {
+  file = files_folder.open(content_name(content)) catch io.Error { reason: :missing, .. } {
     fail Problem.damaged_file(name)
   }
 
@@ -246,7 +251,7 @@ pub fn Opened.print(self) {
 
 fn Opened.each_file(self, visit: fn(OpenedFile) fails io.Error | Problem) {
   for opened in @first { visit(opened) }
-  for (name, content) in @rest { visit(open_content(@folder, name, content)) }
+  for (name, content) in @rest { visit(open_content(@files_folder, name, content)) }
 }
 
 fn OpenedFile.check(self) {
@@ -255,12 +260,12 @@ fn OpenedFile.check(self) {
   if content_of(hash) != @content { fail Problem.damaged_file(@name) }
 }
 
-fn lock(dir: Dir) -> io.Lock { dir.folder.lock() }
+fn lock(dir: Dir) -> io.Lock { dir.top.lock() }
 
 fn save(dir: Dir, catalog: Catalog) {
   claim if succeeds { io.Folder.save(durable: true) returned _ }
 
-  dir.folder.save(dir.catalog, encode(catalog))
+  dir.top.save(dir.catalog_path, encode(catalog))
 }
 
 fn encode(catalog: Catalog) -> List<u8> {
@@ -277,7 +282,7 @@ fn decode(saved: [u8]) -> Catalog? {
 
 fn content_name(content: Content) -> Text { codec.hex(content.sha256) }
 
-fn incoming_path(dir: Dir, name: Str) -> Text { "{dir.incoming}/{name}" }
+fn incoming_file_path(dir: Dir, name: Str) -> Text { "{dir.incoming_path}/{name}" }
 
 fn is_hex(name: Str, digits: Int) -> Bool {
   name.size == digits and name.bytes.all(byte => byte is '0'..='9' | 'a'..='f')
@@ -288,11 +293,11 @@ fn content_of(hash: Sha256) -> Content { Content { size: hash.size(), sha256: ha
 // The folder's lock keeps a sweep from finding the new file before it has a lock of its own.
 fn create_incoming(dir: Dir, path: Str) -> io.File {
   _lock = lock(dir)
-  if not dir.folder.exists(dir.catalog) { fail Problem.no_catalog }
+  if not dir.top.exists(dir.catalog_path) { fail Problem.no_catalog }
 
   // This may be a killed writer's second try.
   sweep_incoming(dir) catch e { warn_of_spare_file(e) }
-  file = dir.folder.create_new(path, replacing: none)
+  file = dir.top.create_new(path, replacing: none)
   file.lock()
   file
 }
@@ -310,9 +315,9 @@ fn receive(source: Path?, file: io.File) -> Content {
 
 // This replaces a damaged copy, even if that is now an empty folder.
 fn move_into_place(dir: Dir, from: Str, content: Content) {
-  to = "{dir.files}/{content_name(content)}"
-  _ = dir.folder.remove_folder_if_empty(to, durable: false)
-  dir.folder.rename(from, to)
+  to = "{dir.files_path}/{content_name(content)}"
+  _ = dir.top.remove_folder_if_empty(to, durable: false)
+  dir.top.rename(from, to)
 }
 
 // Removes the files that have rolled off, and those that a crash left behind.
@@ -328,7 +333,7 @@ fn sweep_files(dir: Dir, catalog: Catalog) {
 
   if is_sweep_put_off(dir) { return }
   needed = Set.of(catalog.files_to_keep().map(((_, content)) => content_name(content)))
-  for name in dir.folder.list_names(dir.files) {
+  for name in dir.top.list_names(dir.files_path) {
     if needed.has(name) or not is_hex(name, 64) { continue }
     remove_content(dir, name) catch e { warn_of_spare_file(e) }
   }
@@ -337,14 +342,14 @@ fn sweep_files(dir: Dir, catalog: Catalog) {
 fn remove_content(dir: Dir, name: Str) {
   proved require is_hex(name, 64)  // Any other name is somebody else's.
 
-  dir.folder.remove("{dir.files}/{name}", durable: false)
+  dir.top.remove("{dir.files_path}/{name}", durable: false)
 }
 
 // Removes the incoming files whose writers have died.
 fn sweep_incoming(dir: Dir) {
   claim never uses files except [files.read, io.File.lock, remove_incoming]
 
-  for name in dir.folder.list_names(dir.incoming) {
+  for name in dir.top.list_names(dir.incoming_path) {
     if not is_hex(name, 32) { continue }
     remove_unless_locked(dir, name) catch e { warn_of_spare_file(e) }
   }
@@ -353,9 +358,9 @@ fn sweep_incoming(dir: Dir) {
 fn remove_unless_locked(dir: Dir, name: Str) {
   proved require is_hex(name, 32)
 
-  path = incoming_path(dir, name)
-  if dir.folder.stat(path)?.kind is some(:file) {
-    file = dir.folder.open(path) catch io.Error { reason: :missing, .. } { return }
+  path = incoming_file_path(dir, name)
+  if dir.top.stat(path)?.kind is some(:file) {
+    file = dir.top.open(path) catch io.Error { reason: :missing, .. } { return }
     file.lock(wait: 0s, shared: true) catch io.Error { reason: :busy, .. } { return }
   }
 
@@ -365,7 +370,7 @@ fn remove_unless_locked(dir: Dir, name: Str) {
 fn remove_incoming(dir: Dir, name: Str) {
   proved require is_hex(name, 32)  // Any other name is somebody else's.
 
-  dir.folder.remove(incoming_path(dir, name), durable: false)
+  dir.top.remove(incoming_file_path(dir, name), durable: false)
 }
 
 fn warn_of_spare_file(e: io.Error) { Log.line("gens: warning: couldn't remove a spare file: {e}") }
