@@ -52,9 +52,12 @@ pub fn open_dir(path: Path, creates: Bool) -> Dir {
 // An open folder follows no link, so if a part is a link to another place in the folder, this
 // returns that place. Any other link is left to fail when it's used, since not every command needs
 // every part.
-fn find_part(top: io.Folder, path: Path, name: Str, part: Path) -> Text {
+//
+// `part_path` is `name` inside `path`. The caller spells it out, since stet can't check a path that
+// is built here against the limits in package.stet.
+fn find_part(top: io.Folder, path: Path, name: Str, part_path: Path) -> Text {
   if top.stat(name)?.kind is not some(:link) { return name }
-  target = io.real_path(part) catch _ { return name }
+  target = io.real_path(part_path) catch _ { return name }
   real_top = io.real_path(path)
   is_same_folder =
     io.stat(path) is some(now) and top.stat() is some(opened) and now.is_same_file(opened)
@@ -117,7 +120,7 @@ pub fn change_with_file<T: Owned>(
   source: Path?,
   apply: fn(edit Catalog, Content) -> T fails Refusal,
 ) -> T {
-  name = codec.hex(Random.bytes(16))
+  name = new_incoming_name()
   path = incoming_file_path(dir, name)
   file = create_incoming(dir, path)
   {
@@ -280,7 +283,26 @@ fn decode(saved: [u8]) -> Catalog? {
   bytes.try_decode<Catalog>(body)
 }
 
-fn content_name(content: Content) -> Text { codec.hex(content.sha256) }
+// The store's own names have just this many lowercase hex digits, as README.md promises.
+const content_name_digits = 64
+const incoming_name_digits = 32
+
+// Returns the name that some bytes have in files/.
+fn content_name(content: Content) -> Text {
+  claim is_content_name(result)
+
+  codec.hex(content.sha256)
+}
+
+fn new_incoming_name() -> Text {
+  claim is_incoming_name(result)
+
+  codec.hex(Random.bytes(incoming_name_digits / 2))
+}
+
+fn is_content_name(name: Str) -> Bool { is_hex(name, content_name_digits) }
+
+fn is_incoming_name(name: Str) -> Bool { is_hex(name, incoming_name_digits) }
 
 fn incoming_file_path(dir: Dir, name: Str) -> Text { "{dir.incoming_path}/{name}" }
 
@@ -334,13 +356,13 @@ fn sweep_files(dir: Dir, catalog: Catalog) {
   if is_sweep_put_off(dir) { return }
   needed = Set.of(catalog.files_to_keep().map(((_, content)) => content_name(content)))
   for name in dir.top.list_names(dir.files_path) {
-    if needed.has(name) or not is_hex(name, 64) { continue }
+    if needed.has(name) or not is_content_name(name) { continue }
     remove_content(dir, name) catch e { warn_of_spare_file(e) }
   }
 }
 
 fn remove_content(dir: Dir, name: Str) {
-  proved require is_hex(name, 64)  // Any other name is somebody else's.
+  proved require is_content_name(name)  // Any other name is somebody else's.
 
   dir.top.remove("{dir.files_path}/{name}", durable: false)
 }
@@ -350,13 +372,13 @@ fn sweep_incoming(dir: Dir) {
   claim never uses files except [files.read, io.File.lock, remove_incoming]
 
   for name in dir.top.list_names(dir.incoming_path) {
-    if not is_hex(name, 32) { continue }
+    if not is_incoming_name(name) { continue }
     remove_unless_locked(dir, name) catch e { warn_of_spare_file(e) }
   }
 }
 
 fn remove_unless_locked(dir: Dir, name: Str) {
-  proved require is_hex(name, 32)
+  proved require is_incoming_name(name)
 
   path = incoming_file_path(dir, name)
   if dir.top.stat(path)?.kind is some(:file) {
@@ -368,7 +390,7 @@ fn remove_unless_locked(dir: Dir, name: Str) {
 }
 
 fn remove_incoming(dir: Dir, name: Str) {
-  proved require is_hex(name, 32)  // Any other name is somebody else's.
+  proved require is_incoming_name(name)  // Any other name is somebody else's.
 
   dir.top.remove(incoming_file_path(dir, name), durable: false)
 }
