@@ -147,9 +147,11 @@ fn put(dir: Dir, group: Name, source: Path?) {
 
 fn get(dir: Dir, reference: Reference) {
   input = store.inspect(dir, catalog => {
-    var found = open(dir, catalog, reference, catalog.resolve_files(reference))
-    found.warnings += reports.left_out(catalog, [reference], asking: none)
-    found
+    files = catalog.resolve_files(reference)
+    Input {
+      opened: store.open(dir, catalog, files),
+      warnings: reports.lookup_warnings(catalog, Map.of_pairs([(reference, files)]), asking: none),
+    }
   })
 
   input.print()
@@ -157,13 +159,6 @@ fn get(dir: Dir, reference: Reference) {
 
 // The files that a command is to print, once the folder is no longer locked.
 type Input { opened: store.Opened, warnings: List<Text> }
-
-fn open(dir: Dir, catalog: Catalog, reference: Reference, files: List<FileName>) -> Input {
-  Input {
-    opened: store.open(dir, catalog, files),
-    warnings: reports.warnings(catalog, Map.of_pairs([(reference, files)])),
-  }
-}
 
 fn Input.print(self) {
   warn(@warnings)
@@ -175,10 +170,7 @@ fn begin(dir: Dir, job: Name, start: fn(edit Catalog) fails Refusal) {
   (status, warnings) = store.change(dir, (edit catalog) => {
     start(edit catalog)
     pins = catalog.job(job).pins
-    (
-      reports.status(catalog, job),
-      reports.warnings(catalog, pins) + reports.left_out(catalog, pins.keys(), asking: job),
-    )
+    (reports.status(catalog, job), reports.lookup_warnings(catalog, pins, asking: job))
   })
 
   warn(warnings)
@@ -188,7 +180,10 @@ fn begin(dir: Dir, job: Name, start: fn(edit Catalog) fails Refusal) {
 fn read_input(dir: Dir, job: Name, step: Text, reference: Reference) {
   input = store.change(dir, (edit catalog) => {
     files = catalog.read(job, step, reference)
-    open(dir, catalog, reference, files)
+    Input {
+      opened: store.open(dir, catalog, files),
+      warnings: reports.taint_warnings(catalog, Map.of_pairs([(reference, files)])),
+    }
   })
 
   input.print()
@@ -210,7 +205,7 @@ fn mark_bad(dir: Dir, reference: Reference) {
     marked = catalog.mark_bad(reference)
     (
       reports.taint(catalog, marked) + reports.plan(catalog, catalog.plan()),
-      reports.unmarked_versions(catalog, marked[0].generation),
+      reports.unmarked_version_warnings(catalog, marked[0].generation),
     )
   })
 
@@ -228,7 +223,7 @@ fn show_plan(dir: Dir) -> u8 {
 fn restore(dir: Dir, reference: Reference, source: Path?) {
   (file, warnings) = store.change_with_file(dir, source, (edit catalog, content) => {
     restored = catalog.restore(reference, content)
-    (restored, reports.warnings(catalog, Map.of_pairs([(reference, [restored])])))
+    (restored, reports.taint_warnings(catalog, Map.of_pairs([(reference, [restored])])))
   })
 
   warn(warnings)
@@ -243,7 +238,7 @@ fn verify(dir: Dir) -> u8 {
   damaged = store.find_damage(dir)
   for damage in damaged {
     if damage.read_error is some(error) {
-      _ = report(exit_storage, "can't read {damage.file}: {error.unquoted()}")
+      print_error("can't read {damage.file}: {error.unquoted()}")
     }
 
     io.write_stdout("damaged {damage.file}\n")
@@ -256,8 +251,11 @@ fn warn(warnings: [Text]) {
   for warning in warnings { io.print_error("gens: warning: {warning}") }
 }
 
+fn print_error(message: Str) { Log.line("gens: {system.unquoted_line(message)}") }
+
 fn report(exit_code: u8, message: Str) -> u8 {
-  io.report(exit_code, "gens: {system.unquoted_line(message)}")
+  print_error(message)
+  exit_code
 }
 
 fn main() -> u8 {

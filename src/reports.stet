@@ -110,8 +110,18 @@ pub fn missing(catalog: Catalog, fetch: Fetch) -> Text {
   lines(files.sorted_by(file => (file.generation.group[..], file.generation.number)))
 }
 
+// Returns the warnings that come with looking up some names, for a job or for none: first of taint,
+// and then of what each `@all` leaves out.
+pub fn lookup_warnings(
+  catalog: Catalog,
+  meanings: Map<Reference, List<FileName>>,
+  asking: Name?,
+) -> List<Text> {
+  taint_warnings(catalog, meanings) + left_out_warnings(catalog, meanings.keys(), asking)
+}
+
 // Returns a warning for each bad or tainted file that one of these names means.
-pub fn warnings(catalog: Catalog, meanings: Map<Reference, List<FileName>>) -> List<Text> {
+pub fn taint_warnings(catalog: Catalog, meanings: Map<Reference, List<FileName>>) -> List<Text> {
   tainted = catalog.history.tainted()
   var texts = List<Text>()
   for reference, files in meanings {
@@ -126,7 +136,7 @@ pub fn warnings(catalog: Catalog, meanings: Map<Reference, List<FileName>>) -> L
 
 // Returns a warning for each generation that an `@all` among these names leaves out because a job
 // has still to seal it. The job that is `asking` isn't warned of its own.
-pub fn left_out(catalog: Catalog, references: [Reference], asking: Name?) -> List<Text> {
+fn left_out_warnings(catalog: Catalog, references: [Reference], asking: Name?) -> List<Text> {
   var texts = List<Text>()
   for reference in references {
     if reference.selector is not :all { continue }
@@ -141,7 +151,7 @@ pub fn left_out(catalog: Catalog, references: [Reference], asking: Name?) -> Lis
 
 // Returns a warning for each version of a generation that may repeat its bad data, and that no plan
 // will treat as bad.
-pub fn unmarked_versions(catalog: Catalog, generation: Generation) -> List<Text> {
+pub fn unmarked_version_warnings(catalog: Catalog, generation: Generation) -> List<Text> {
   tainted = catalog.history.tainted()
   var texts = catalog.history.versions(generation)
     .filter(file => not tainted.has(file))
