@@ -77,21 +77,58 @@ const exit_usage: u8 = 2
 const exit_blocked: u8 = 3
 const exit_storage: u8 = 4
 
-// A wrong name is a wrong command line, even if there's no catalog.
-fn Command.check_names(self) {
-  match self {
-    :get(name) | :read(_, _, name) => _ = parse_reference(name)
-    :start(_, names) => for name in names { _ = parse_reference(name) }
-    :write(_, _, name, _) | :lineage(name) | :mark_bad(name) | :restore(name, _) | :release(name) =>
-      _ = parse_single(name)
-    else => {}
+fn run(path: Path, command: Command) -> u8 {
+  // The path may come to lead to another catalog, so no command opens it twice.
+  claim store.open_dir.calls.size <= 1
+
+  match command {
+    :init => with_dir(path, dir => store.create(dir), creates: true)
+    :define(group, limit) => change(path, (edit catalog) => catalog.define(group, limit))
+    :limit(group, limit) => change(path, (edit catalog) => catalog.set_limit(group, limit))
+    :put(group, source) => put(path, group, source.path())
+    :get(name) => get(path, parse_reference(name))
+    :list => show(path, catalog => reports.listing(catalog))
+    :start(job, names) => {
+      references = Set.of(names.map(name => parse_reference(name)))
+      begin(path, job, (edit catalog) => catalog.start(job, references))
+    }
+    :restart(job) => begin(path, job, (edit catalog) => catalog.restart(job))
+    :read(job, step, name) => read_input(path, job, step, parse_reference(name))
+    :write(job, step, name, source) =>
+      write_output(path, job, step, parse_single(name), source.path())
+    :seal(job, step) => change_and_list(path, (edit catalog) => catalog.seal(job, step))
+    :finish(job) => change(path, (edit catalog) => catalog.finish(job))
+    :abandon(job) => change(path, (edit catalog) => catalog.abandon(job))
+    :status(job) => show(path, catalog => reports.status(catalog, job))
+    :jobs => show(path, catalog => reports.jobs(catalog))
+    :lineage(name) => show_lineage(path, parse_single(name))
+    :mark_bad(name) => mark_bad(path, parse_single(name))
+    :plan => return with_dir(path, show_plan)
+    :rerun(job, options) =>
+      begin(path, job, (edit catalog) => catalog.start_rerun(job, options.partial))
+    :missing(options) => {
+      fetch: Fetch = if options.sources { :sources } else { :nearest }
+      show(path, catalog => reports.missing(catalog, fetch))
+    }
+    :restore(name, source) => restore(path, parse_single(name), source.path())
+    :release(name) => release(path, parse_single(name))
+    :verify => return with_dir(path, verify)
   }
+
+  0
 }
 
-fn open_and_run(path: Path, command: Command) -> u8 {
-  command.check_names()
-  dir = store.open_dir(path, creates: command is :init)
-  run(dir, command) catch io.Error(error) {
+// Opens the catalog's folder for a command, which does all its work in this one call.
+//
+// A wrong name is a wrong command line, even if there's no catalog. So `work` isn't allowed to fail
+// with one, and a command has to parse its names first.
+fn with_dir<T: Owned>(
+  path: Path,
+  work: fn(Dir) -> T fails Refusal | store.Problem | io.Error,
+  creates: Bool = false,
+) -> T {
+  dir = store.open_dir(path, creates)
+  work(dir) catch io.Error(error) {
     // If this fails too, the full disk is still the thing to report.
     if error.reason is :full {
       store.reclaim(dir) catch _ {}
@@ -101,60 +138,42 @@ fn open_and_run(path: Path, command: Command) -> u8 {
   }
 }
 
-fn run(dir: Dir, command: Command) -> u8 {
-  match command {
-    :init => store.create(dir)
-    :define(group, limit) => store.change(dir, (edit catalog) => catalog.define(group, limit))
-    :limit(group, limit) => store.change(dir, (edit catalog) => catalog.set_limit(group, limit))
-    :put(group, source) => put(dir, group, source.path())
-    :get(name) => get(dir, parse_reference(name))
-    :list => io.write_stdout(reports.listing(store.load(dir)))
-    :start(job, names) => {
-      references = Set.of(names.map(name => parse_reference(name)))
-      begin(dir, job, (edit catalog) => catalog.start(job, references))
-    }
-    :restart(job) => begin(dir, job, (edit catalog) => catalog.restart(job))
-    :read(job, step, name) => read_input(dir, job, step, parse_reference(name))
-    :write(job, step, name, source) =>
-      write_output(dir, job, step, parse_single(name), source.path())
-    :seal(job, step) =>
-      io.write_stdout(reports.lines(store.change(dir, (edit catalog) => catalog.seal(job, step))))
-    :finish(job) => store.change(dir, (edit catalog) => catalog.finish(job))
-    :abandon(job) => store.change(dir, (edit catalog) => catalog.abandon(job))
-    :status(job) => io.write_stdout(reports.status(store.load(dir), job))
-    :jobs => io.write_stdout(reports.jobs(store.load(dir)))
-    :lineage(name) => show_lineage(dir, parse_single(name))
-    :mark_bad(name) => mark_bad(dir, parse_single(name))
-    :plan => return show_plan(dir)
-    :rerun(job, options) =>
-      begin(dir, job, (edit catalog) => catalog.start_rerun(job, options.partial))
-    :missing(options) => {
-      fetch: Fetch = if options.sources { :sources } else { :nearest }
-      io.write_stdout(reports.missing(store.load(dir), fetch))
-    }
-    :restore(name, source) => restore(dir, parse_single(name), source.path())
-    :release(name) => release(dir, parse_single(name))
-    :verify => return verify(dir)
-  }
-
-  0
+// Prints a report, and changes nothing.
+fn show(path: Path, describe: fn(Catalog) -> Text fails Refusal) {
+  with_dir(path, dir => io.write_stdout(describe(store.load(dir))))
 }
 
-fn put(dir: Dir, group: Name, source: Path?) {
-  file = store.change_with_file(dir, source, (edit catalog, content) => catalog.put(group, content))
-  io.write_stdout("{file}\n")
+// Makes a change, and prints nothing.
+fn change(path: Path, apply: fn(edit Catalog) fails Refusal) {
+  with_dir(path, dir => store.change(dir, apply))
 }
 
-fn get(dir: Dir, reference: Reference) {
-  input = store.inspect(dir, catalog => {
-    files = catalog.resolve_files(reference)
-    Input {
-      opened: store.open(dir, catalog, files),
-      warnings: reports.lookup_warnings(catalog, Map.of_pairs([(reference, files)]), asking: none),
-    }
+// Makes a change, and prints the names of the files that it returns.
+fn change_and_list(path: Path, apply: fn(edit Catalog) -> List<FileName> fails Refusal) {
+  with_dir(path, dir => {
+    files = store.change(dir, apply)
+    io.write_stdout(reports.lines(files))
   })
+}
 
-  input.print()
+fn put(path: Path, group: Name, source: Path?) {
+  with_dir(path, dir => {
+    file =
+      store.change_with_file(dir, source, (edit catalog, content) => catalog.put(group, content))
+    io.write_stdout("{file}\n")
+  })
+}
+
+fn get(path: Path, reference: Reference) {
+  with_dir(path, dir => {
+    input = store.inspect(dir, catalog => {
+      files = catalog.resolve_files(reference)
+      warnings = reports.lookup_warnings(catalog, Map.of_pairs([(reference, files)]), asking: none)
+      Input { opened: store.open(dir, catalog, files), warnings }
+    })
+
+    input.print()
+  })
 }
 
 // The files that a command is to print, once the folder is no longer locked.
@@ -166,51 +185,56 @@ fn Input.print(self) {
 }
 
 // Starts or restarts a job, and prints its status.
-fn begin(dir: Dir, job: Name, start: fn(edit Catalog) fails Refusal) {
-  (status, warnings) = store.change(dir, (edit catalog) => {
-    start(edit catalog)
-    pins = catalog.job(job).pins
-    (reports.status(catalog, job), reports.lookup_warnings(catalog, pins, asking: job))
-  })
+fn begin(path: Path, job: Name, start: fn(edit Catalog) fails Refusal) {
+  with_dir(path, dir => {
+    (status, warnings) = store.change(dir, (edit catalog) => {
+      start(edit catalog)
+      pins = catalog.job(job).pins
+      (reports.status(catalog, job), reports.lookup_warnings(catalog, pins, asking: job))
+    })
 
-  warn(warnings)
-  io.write_stdout(status)
-}
-
-fn read_input(dir: Dir, job: Name, step: Text, reference: Reference) {
-  input = store.change(dir, (edit catalog) => {
-    files = catalog.read(job, step, reference)
-    Input {
-      opened: store.open(dir, catalog, files),
-      warnings: reports.taint_warnings(catalog, Map.of_pairs([(reference, files)])),
-    }
-  })
-
-  input.print()
-}
-
-fn write_output(dir: Dir, job: Name, step: Text, reference: Reference, source: Path?) {
-  store.change_with_file(dir, source, (edit catalog, content) => {
-    catalog.write(job, step, reference, content)
+    warn(warnings)
+    io.write_stdout(status)
   })
 }
 
-fn show_lineage(dir: Dir, reference: Reference) {
-  catalog = store.load(dir)
-  io.write_stdout(reports.lineage(catalog, catalog.resolve(reference)))
+fn read_input(path: Path, job: Name, step: Text, reference: Reference) {
+  with_dir(path, dir => {
+    input = store.change(dir, (edit catalog) => {
+      files = catalog.read(job, step, reference)
+      warnings = reports.taint_warnings(catalog, Map.of_pairs([(reference, files)]))
+      Input { opened: store.open(dir, catalog, files), warnings }
+    })
+
+    input.print()
+  })
 }
 
-fn mark_bad(dir: Dir, reference: Reference) {
-  (text, warnings) = store.change(dir, (edit catalog) => {
-    marked = catalog.mark_bad(reference)
-    (
-      reports.taint(catalog, marked) + reports.plan(catalog, catalog.plan()),
-      reports.unmarked_version_warnings(catalog, marked[0].generation),
-    )
+fn write_output(path: Path, job: Name, step: Text, reference: Reference, source: Path?) {
+  with_dir(path, dir => {
+    store.change_with_file(dir, source, (edit catalog, content) => {
+      catalog.write(job, step, reference, content)
+    })
   })
+}
 
-  warn(warnings)
-  io.write_stdout(text)
+fn show_lineage(path: Path, reference: Reference) {
+  show(path, catalog => reports.lineage(catalog, catalog.resolve(reference)))
+}
+
+fn mark_bad(path: Path, reference: Reference) {
+  with_dir(path, dir => {
+    (text, warnings) = store.change(dir, (edit catalog) => {
+      marked = catalog.mark_bad(reference)
+      (
+        reports.taint(catalog, marked) + reports.plan(catalog, catalog.plan()),
+        reports.unmarked_version_warnings(catalog, marked[0].generation),
+      )
+    })
+
+    warn(warnings)
+    io.write_stdout(text)
+  })
 }
 
 fn show_plan(dir: Dir) -> u8 {
@@ -220,18 +244,20 @@ fn show_plan(dir: Dir) -> u8 {
   if plan.blocked.is_empty() { 0 } else { exit_blocked }
 }
 
-fn restore(dir: Dir, reference: Reference, source: Path?) {
-  (file, warnings) = store.change_with_file(dir, source, (edit catalog, content) => {
-    restored = catalog.restore(reference, content)
-    (restored, reports.taint_warnings(catalog, Map.of_pairs([(reference, [restored])])))
-  })
+fn restore(path: Path, reference: Reference, source: Path?) {
+  with_dir(path, dir => {
+    (file, warnings) = store.change_with_file(dir, source, (edit catalog, content) => {
+      restored = catalog.restore(reference, content)
+      (restored, reports.taint_warnings(catalog, Map.of_pairs([(reference, [restored])])))
+    })
 
-  warn(warnings)
-  io.write_stdout("{file}\n")
+    warn(warnings)
+    io.write_stdout("{file}\n")
+  })
 }
 
-fn release(dir: Dir, reference: Reference) {
-  io.write_stdout(reports.lines(store.change(dir, (edit catalog) => catalog.release(reference))))
+fn release(path: Path, reference: Reference) {
+  change_and_list(path, (edit catalog) => catalog.release(reference))
 }
 
 fn verify(dir: Dir) -> u8 {
@@ -260,7 +286,7 @@ fn report(exit_code: u8, message: Str) -> u8 {
 
 fn main() -> u8 {
   options = cli.read<Options>("gens") catch e { return cli.report(e) }
-  open_and_run(options.catalog.path(), options.command) catch e {
+  run(options.catalog.path(), options.command) catch e {
     match e {
       Refusal(refusal) => report(
         if refusal is :blocked(_, _) { exit_blocked } else { exit_refused },
