@@ -1,5 +1,6 @@
 // All that the engine knows, as one value, and every change to it. Nothing here touches the disk.
-part catalog_jobs, catalog_steps, catalog_recovery, catalog_restores, catalog_rules
+part catalog_jobs, catalog_steps, catalog_recovery, catalog_restores
+part catalog_rules, proofs/catalog_series
 
 import bytes { Bytes }
 import ./groups { Group }

@@ -171,26 +171,3 @@ fn check_complete(draft: Draft, action: Action) {
     if not draft.outputs.has(file) { fail Refusal.not_written(file) }
   }
 }
-
-// Marking any one of the files that a step read by a name taints all that the step made. Only the
-// prover uses this function, since a claim can't give a series of commands.
-pub fn marking_taints_reader(
-  take catalog: Catalog,
-  job: Name,
-  step: Text,
-  reference: Reference,
-  bad: FileName,
-) -> Bool {
-  claim if succeeds { result }
-
-  if not catalog.read(job, step, reference).has(bad) { return true }
-  prove not catalog.jobs[job].sealed.has(step)
-  spec id = catalog.jobs[job].planned.get(step)?.step else catalog.history.steps.size
-  outputs = catalog.seal(job, step)
-  spec runs = catalog.history.steps[id].runs
-  prove runs[runs.size - 1].inputs.has(bad) and runs[runs.size - 1].outputs == outputs
-  _ = catalog.mark_bad(bad.reference())
-  prove catalog.history.bad.has(bad)
-  tainted = catalog.history.tainted()
-  outputs.all(file => tainted.has(file))
-}

@@ -1,5 +1,6 @@
 // A rerun plan: the planner's verdicts on a history, with the files that each step is to use.
-part plans_rules, plans_proofs, plans_unblocking
+// plans_rules has the terms of its claims, and each part in proofs/ has one argument about them.
+part plans_rules, proofs/plans_obstacles, proofs/plans_roll_off, proofs/plans_unblocking
 
 import ./history { History, Run, Step, StepId }
 import ./names { Content, FileName, Generation }
