@@ -130,7 +130,7 @@ pub fn make(history: History, stored: Map<FileName, Content>) -> Plan {
 
     invariant every action in plan.actions { action.step < step and verdicts[action.step] is :run }
     invariant every at in 1..plan.actions.size { plan.actions[at - 1].step < plan.actions[at].step }
-    invariant every action in plan.actions { action.follows(history, verdicts) }
+    invariant every action in plan.actions { action.fits_verdicts(history, verdicts) }
     invariant every action in plan.actions {
       (action.kind == :supply) == action.inputs.is_empty()
         and (action.kind != :recreate) == nodes[action.step].is_tainted

@@ -70,7 +70,7 @@ pub spec fn Plan.leaves_latest(self, file: FileName, history: History) -> Bool {
 }
 
 // Whether an action reads the new version of just those generations whose makers are to run.
-spec fn Action.follows(self, history: History, verdicts: [Verdict]) -> Bool {
+spec fn Action.fits_verdicts(self, history: History, verdicts: [Verdict]) -> Bool {
   @repeats_step(history) and every file in @inputs {
     history.makers.get(file.generation) is some(maker)
       and file.version
@@ -80,6 +80,10 @@ spec fn Action.follows(self, history: History, verdicts: [Verdict]) -> Bool {
 
 // What a plan is made from.
 spec data Situation { history: History, stored: Map<FileName, Content>, tainted: Set<FileName> }
+
+spec fn Situation.differs_only_in_files(self, other: Situation) -> Bool {
+  identical(@history, other.history) and identical(@tainted, other.tainted)
+}
 
 // Whether a step's latest run read or made a tainted file.
 spec fn Situation.is_tainted(self, id: Int) -> Bool {

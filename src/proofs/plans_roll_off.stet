@@ -50,14 +50,12 @@ spec fn Plan.reads_latest(self, history: History) -> Bool {
 }
 
 // Whether this is an earlier situation, less some files that its plan doesn't read.
-spec fn Situation.follows(self, before: Situation, plan: Plan) -> Bool {
-  identical(@history, before.history)
-    and identical(@tainted, before.tainted)
-    and plan.is_spared(before.stored, @stored)
+spec fn Situation.is_rolled_off_from(self, before: Situation, plan: Plan) -> Bool {
+  @differs_only_in_files(before) and plan.is_spared(before.stored, @stored)
 }
 
 proof fn still_provides(plan: Plan, before: Situation, after: Situation) {
-  require plan.suits(before), after.follows(before, plan)
+  require plan.suits(before), after.is_rolled_off_from(before, plan)
   claim plan.provides(after)
 }
 
@@ -78,7 +76,7 @@ proof fn never_waits(plan: Plan, now: Situation, id: Int, missing: FileName) {
 // tainted step can't be blocked in just one, and a sound step runs for a later one that both run.
 proof fn runs_too(plan: Plan, now: Situation, other: Plan, other_now: Situation, id: Int) {
   require plan.suits(now), other.suits(other_now), other.runs(id)
-  require identical(now.history, other_now.history), identical(now.tainted, other_now.tainted)
+  require now.differs_only_in_files(other_now)
   require plan.provides(other_now), other.provides(now)
   decreases now.history.steps.size - id
   claim plan.runs(id)
@@ -107,7 +105,7 @@ proof fn reads_too(plan: Plan, other: Plan, history: History) {
 }
 
 proof fn same_work(plan: Plan, before: Situation, next: Plan, after: Situation) {
-  require plan.suits(before), next.suits(after), after.follows(before, plan)
+  require plan.suits(before), next.suits(after), after.is_rolled_off_from(before, plan)
   claim next.has_same_work(plan)
 
   still_provides(plan, before, after)

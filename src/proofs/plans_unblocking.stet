@@ -28,10 +28,6 @@ pub spec fn Plan.remakes(self, file: FileName, history: History) -> Bool {
   history.makers.get(file.generation) is some(maker) and @runs(maker)
 }
 
-spec fn Situation.differs_only_in_files(self, other: Situation) -> Bool {
-  identical(@history, other.history) and identical(@tainted, other.tainted)
-}
-
 // With more files at hand, a plan still runs the steps of the first, unless it has their outputs.
 proof fn still_runs(
   first: Plan,
