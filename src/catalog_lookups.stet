@@ -31,8 +31,9 @@ pub fn Catalog.resolve_files(self, reference: Reference) -> List<FileName> {
 
   // `@all` is refused only if it would have no file.
   claim every file: FileName {
-    is_included =
-      reference.selector is :all and file.generation.group == reference.group and @is_current(file)
+    is_included = reference.selector is :all
+      and file.generation.group == reference.group
+      and @is_active_file(file)
     if is_included or @means(reference, file) { succeeds }
   }
 

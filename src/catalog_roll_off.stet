@@ -3,18 +3,18 @@ part of catalog
 
 // Returns the latest version of each generation that is within its group's limit.
 pub fn Catalog.active_files(self) -> Set<FileName> {
-  claim every file: FileName { result.has(file) == @is_current(file) }
+  claim every file: FileName { result.has(file) == @is_active_file(file) }
 
   var files = Set<FileName>()
   for name, group in @groups {
-    invariant every file in files { @is_current(file) }
+    invariant every file in files { @is_active_file(file) }
     invariant every file: FileName {
-      if @is_current(file) and not _rest.has(file.generation.group) { files.has(file) }
+      if @is_active_file(file) and not _rest.has(file.generation.group) { files.has(file) }
     }
 
     spec earlier = files
     for at, number in group.active {
-      invariant every file in files { @is_current(file) }
+      invariant every file in files { @is_active_file(file) }
       invariant every file in earlier { files.has(file) }
       invariant every done in group.active[..at] {
         @history.latest(Generation { group: name, number: done }) is some(file) and files.has(file)
@@ -36,7 +36,7 @@ fn Catalog.roll_off(edit self) {
     is_needed =
       @restored.has(file) or is_held(@jobs, file) or plans.is_read(file, @history, old @stored)
     @stored.get(file)
-      == if (old self).is_current(file) or is_needed { (old @stored).get(file) } else { none }
+      == if (old self).is_active_file(file) or is_needed { (old @stored).get(file) } else { none }
   }
 
   claim @has_no_spare_file()

@@ -10,7 +10,8 @@ spec fn is_active(groups: Map<Name, Group>, generation: Generation) -> Bool {
   groups.get(generation.group) is some(group) and group.active.has(generation.number)
 }
 
-spec fn Catalog.is_current(self, file: FileName) -> Bool {
+// Whether a file is the latest version of a generation that is within its group's limit.
+spec fn Catalog.is_active_file(self, file: FileName) -> Bool {
   is_active(@groups, file.generation) and @history.latest(file.generation) == file
 }
 
@@ -20,7 +21,7 @@ spec fn is_held(jobs: Map<Name, Job>, file: FileName) -> Bool {
 
 spec fn Catalog.has_no_spare_file(self) -> Bool {
   every file, _ in @stored {
-    @is_current(file)
+    @is_active_file(file)
       or @restored.has(file)
       or is_held(@jobs, file)
       or plans.is_read(file, @history, @stored)
@@ -75,7 +76,7 @@ spec fn Catalog.means(self, reference: Reference, file: FileName) -> Bool {
   file.generation.group == reference.group
     and @groups.get(reference.group) is some(group)
     and match reference.selector {
-      :back(count) => @is_current(file) and group.active.count(other => other > number) == count
+      :back(count) => @is_active_file(file) and group.active.count(other => other > number) == count
       :ahead(_) | :all => false
       :numbered(wanted) => number == wanted and @history.latest(file.generation) == file
       :exact(wanted, version) =>
@@ -83,7 +84,7 @@ spec fn Catalog.means(self, reference: Reference, file: FileName) -> Bool {
     }
 }
 
-// Whether a reference means just these files now. `@all` has each current file of its group once,
+// Whether a reference means just these files now. `@all` has each active file of its group once,
 // oldest first.
 spec fn Catalog.means_files(self, reference: Reference, files: [FileName]) -> Bool {
   if reference.selector is not :all { return files is [file] and @means(reference, file) }
@@ -92,7 +93,7 @@ spec fn Catalog.means_files(self, reference: Reference, files: [FileName]) -> Bo
       files[at - 1].generation.number < files[at].generation.number
     })
     and every file: FileName {
-      files.has(file) == (file.generation.group == reference.group and @is_current(file))
+      files.has(file) == (file.generation.group == reference.group and @is_active_file(file))
     }
 }
 
