@@ -24,21 +24,96 @@ pub type Catalog {
   // What each file held when it rolled off. Early versions of the program didn't keep this.
   expired: Map<FileName, Content> = Map(),
 }
+  // ---- Every command ----
+  // A refused command changes nothing.
+  claim every method {
+    if fails { identical(self, old self) }
+  }
+
+  // ---- Rolling off and restoring ----
   // Only sealed files are stored.
   claim every file, _ in @stored { @history.was_sealed(file) }
+
+  // A file is stored only if it's active, it's restored, an unfinished job holds it or the plan
+  // reads it. A new catalog starts out that way. It would be slow to test this of each catalog that
+  // is loaded.
+  claim every pub method {
+    if (old self).has_no_spare_file() { @has_no_spare_file() }
+  }
+
+  // Rolling off never blocks a step: the plan is what it would have been had no file gone.
+  claim every method {
+    (every file, _ in old @stored { @stored.has(file) })
+      or plans.is_as_if_kept(@history, old @stored, @stored)
+  }
+
+  // A file that has rolled off only comes back by being restored.
+  claim every method except [restore] {
+    every file, _ in @stored {
+      (old @stored).has(file) or not (old @history).was_sealed(file)
+    }
+  }
 
   // Each restored file is stored, and only an operator changes which those are.
   claim every file in @restored { @stored.has(file) }
   claim every method except [restore, release] { identical(@restored, old @restored) }
 
+  // ---- Contents and history ----
+  // A stored file never gets other contents.
+  claim every method {
+    every file, content in old @stored { not @stored.has(file) or @stored.get(file) == content }
+  }
+
+  // A file's name means the bytes that were sealed, whether or not it's stored.
+  claim every method {
+    every file: FileName {
+      if (old @history).was_sealed(file) {
+        @sealed_content(file) == (old self).sealed_content(file)
+      }
+    }
+  }
+
+  // No recorded run or bad mark is ever changed or lost.
+  claim every method { @history.extends(old @history) }
+
+  // Only sealing a file records a run, and only an operator marks one as bad.
+  claim every method except [put, seal, publish] { @history.steps == old @history.steps }
+  claim every method except [mark_bad] { identical(@history.bad, old @history.bad) }
+
+  // ---- Groups ----
+  // A group stays, and only an operator changes its limit.
+  claim every method {
+    every name, group in old @groups {
+      @groups.get(name) is some(now) and now.last_number >= group.last_number
+    }
+  }
+
+  claim every method except [set_limit] {
+    every name, group in old @groups { @groups.get(name) is some(now) and now.limit == group.limit }
+  }
+
   // A group has given out the number of each generation that was sealed, so a new one is unused.
   claim every generation, _ in @history.makers { is_given_out(@groups, generation) }
+
+  // A generation comes within its group's limit only as it's first sealed, and leaves only for a
+  // full set of newer ones.
+  claim every method { @keeps_newest_since(old self) }
 
   // Each generation that is within its group's limit is stored, in its latest version.
   // allow(slow-guard): the loops are nested, but look at each generation once.
   claim every name, group in @groups {
     every number in group.active {
       @history.latest(Generation { group: name, number }) is some(file) and @stored.has(file)
+    }
+  }
+
+  // ---- Jobs ----
+  // Nothing changes what a job's names mean.
+  claim every method {
+    every name, job in old @jobs {
+      @jobs.get(name) is some(now)
+        and identical(now.pins, job.pins)
+        and identical(now.planned, job.planned)
     }
   }
 
@@ -51,64 +126,6 @@ pub type Catalog {
         is_given_out(@groups, file.generation)
           and (@stored.has(file) or not @history.was_sealed(file))
       }
-    }
-  }
-
-  // An unfinished job has pinned all that its steps are planned to use, and all that they have
-  // used.
-  // allow(slow-guard): it finds each file that a step has read by a lookup or a binary search.
-  claim every _, job in @jobs {
-    job.state != :running or (job.pins_plan() and job.pins_drafts() and job.pins_earlier_reads())
-  }
-
-  // Each file that an unfinished rerun has pinned is stored, or one of its own steps is to write
-  // it.
-  // allow(slow-guard): the loops are nested, but look at each pin once.
-  claim every _, job in @jobs {
-    not job.is_running_rerun() or every _, files in job.pins {
-      every file in files { @stored.has(file) or job.is_to_write(file, @history) }
-    }
-  }
-
-  // Each step that it has still to seal is to write the next version of that step's generations.
-  // allow(slow-guard): the loops are nested, but look at each planned step once.
-  claim every _, job in @jobs { not job.is_running_rerun() or job.is_on_course(@history) }
-
-  // One rerun runs at a time.
-  // allow(slow-guard): the inner loop runs once, since only one job passes the test.
-  claim every name, job in @jobs {
-    not job.is_running_rerun()
-      or every other, rival in @jobs { other == name or not rival.is_running_rerun() }
-  }
-
-  // Nothing else is stored, unless it's restored, an unfinished job holds it or the plan reads it.
-  // A new catalog starts out that way. It would be slow to test this of each catalog that is
-  // loaded.
-  claim every pub method {
-    if (old self).has_no_spare_file() { @has_no_spare_file() }
-  }
-
-  // A generation comes within its group's limit only as it's first sealed, and leaves only for a
-  // full set of newer ones.
-  claim every method { @keeps_newest_since(old self) }
-
-  // A group stays, and only an operator changes its limit.
-  claim every method {
-    every name, group in old @groups {
-      @groups.get(name) is some(now) and now.last_number >= group.last_number
-    }
-  }
-
-  claim every method except [set_limit] {
-    every name, group in old @groups { @groups.get(name) is some(now) and now.limit == group.limit }
-  }
-
-  // Nothing changes what a job's names mean.
-  claim every method {
-    every name, job in old @jobs {
-      @jobs.get(name) is some(now)
-        and identical(now.pins, job.pins)
-        and identical(now.planned, job.planned)
     }
   }
 
@@ -125,44 +142,23 @@ pub type Catalog {
     }
   }
 
-  // Rolling off never blocks a step: the plan is what it would have been had no file gone.
-  claim every method {
-    (every file, _ in old @stored { @stored.has(file) })
-      or plans.is_as_if_kept(@history, old @stored, @stored)
-  }
-
-  // A stored file never gets other contents.
-  claim every method {
-    every file, content in old @stored { not @stored.has(file) or @stored.get(file) == content }
-  }
-
-  // A file's name means the bytes that were sealed, whether or not it's stored.
-  claim every method {
-    every file: FileName {
-      if (old @history).was_sealed(file) {
-        @sealed_content(file) == (old self).sealed_content(file)
-      }
-    }
-  }
-
-  // A file that has rolled off only comes back by being restored.
-  claim every method except [restore] {
-    every file, _ in @stored {
-      (old @stored).has(file) or not (old @history).was_sealed(file)
-    }
-  }
-
   // A job only stops being unfinished by `finish` or `abandon`.
   claim every method except [finish, abandon, end] {
     every name, job in old @jobs { @jobs.get(name) is some(now) and now.state == job.state }
   }
 
-  // No recorded run or bad mark is ever changed or lost.
-  claim every method { @history.extends(old @history) }
+  // A job's commands each claim to leave the other jobs alone. The rest leave them all alone.
+  claim every method except [start, start_rerun, restart, read, write, seal, finish, abandon, end] {
+    identical(@jobs, old @jobs)
+  }
 
-  // Only sealing a file records a run, and only an operator marks one as bad.
-  claim every method except [put, seal, publish] { @history.steps == old @history.steps }
-  claim every method except [mark_bad] { identical(@history.bad, old @history.bad) }
+  // ---- Steps ----
+  // An unfinished job has pinned all that its steps are planned to use, and all that they have
+  // used.
+  // allow(slow-guard): it finds each file that a step has read by a lookup or a binary search.
+  claim every _, job in @jobs {
+    job.state != :running or (job.pins_plan() and job.pins_drafts() and job.pins_earlier_reads())
+  }
 
   // Only a step's own reads and writes open it, or change what it has done.
   claim every method except [read, write] {
@@ -209,14 +205,25 @@ pub type Catalog {
     }
   }
 
-  // A job's commands each claim to leave the other jobs alone. The rest leave them all alone.
-  claim every method except [start, start_rerun, restart, read, write, seal, finish, abandon, end] {
-    identical(@jobs, old @jobs)
+  // ---- Reruns ----
+  // Each file that an unfinished rerun has pinned is stored, or one of its own steps is to write
+  // it.
+  // allow(slow-guard): the loops are nested, but look at each pin once.
+  claim every _, job in @jobs {
+    not job.is_running_rerun() or every _, files in job.pins {
+      every file in files { @stored.has(file) or job.is_to_write(file, @history) }
+    }
   }
 
-  // A refused command changes nothing.
-  claim every method {
-    if fails { identical(self, old self) }
+  // Each step that it has still to seal is to write the next version of that step's generations.
+  // allow(slow-guard): the loops are nested, but look at each planned step once.
+  claim every _, job in @jobs { not job.is_running_rerun() or job.is_on_course(@history) }
+
+  // One rerun runs at a time.
+  // allow(slow-guard): the inner loop runs once, since only one job passes the test.
+  claim every name, job in @jobs {
+    not job.is_running_rerun()
+      or every other, rival in @jobs { other == name or not rival.is_running_rerun() }
   }
 
 pub Catalog is Bytes { is_saved = true }
