@@ -59,12 +59,8 @@ pub type Catalog {
   claim every method except [restore, release] { identical(@restored, old @restored) }
 
   // ---- Contents and history ----
-  // A stored file never gets other contents.
-  claim every method {
-    every file, content in old @stored { not @stored.has(file) or @stored.get(file) == content }
-  }
-
-  // A file's name means the bytes that were sealed, whether or not it's stored.
+  // A file's name means the bytes that were sealed, whether or not it's stored. By the claim of
+  // `sealed_content`, a stored file therefore never gets other contents.
   claim every method {
     every file: FileName {
       if (old @history).was_sealed(file) {
