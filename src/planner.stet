@@ -71,6 +71,11 @@ spec fn is_clear(needs: [Need], nodes: [Node], obstacles: [FileName?]) -> Bool {
   }
 }
 
+// Whether a step could make its files again, given all that it needs. One that needs nothing got
+// its data from outside, so it can't. But if that data was bad, the operator is asked for a
+// correction. The claims check this against `is_irreplaceable`, so keep the two apart.
+fn can_remake(maker: Node) -> Bool { not maker.needs.is_empty() or maker.is_tainted }
+
 // Returns a verdict for each step. The steps that are to run can do so in the order given.
 pub fn decide(nodes: [Node]) -> List<Verdict> {
   proved require is_in_order(nodes)
@@ -139,11 +144,7 @@ fn find_obstacles(nodes: [Node]) -> List<FileName?> {
 fn first_obstacle(needs: [Need], nodes: [Node], obstacles: [FileName?]) -> FileName? {
   for need in needs {
     if need.is_ready { continue }
-
-    // A step that needs nothing got its data from outside, so it can't make the same file again.
-    // But if that data was bad, the operator is asked for a correction.
-    maker = nodes[need.maker]
-    if maker.needs.is_empty() and not maker.is_tainted { return need.file }
+    if not can_remake(nodes[need.maker]) { return need.file }
     if obstacles[need.maker] is some(missing) { return missing }
   }
 
@@ -245,7 +246,7 @@ fn nearest_missing(nodes: [Node]) -> Set<FileName> {
 
       maker = nodes[need.maker]
       if need.is_ready or maker.is_tainted { continue }
-      if maker.needs.is_empty() or obstacles[need.maker] is not none { files.add(need.file) }
+      if not can_remake(maker) or obstacles[need.maker] is not none { files.add(need.file) }
     }
   }
 
@@ -303,9 +304,6 @@ fn add_irreplaceable(needs: [Need], nodes: [Node], edit files: Set<FileName>) {
   }
 
   for need in needs {
-    maker = nodes[need.maker]
-    if not need.is_ready and maker.needs.is_empty() and not maker.is_tainted {
-      files.add(need.file)
-    }
+    if not need.is_ready and not can_remake(nodes[need.maker]) { files.add(need.file) }
   }
 }
