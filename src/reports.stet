@@ -10,9 +10,7 @@ pub fn listing(catalog: Catalog) -> Text {
   active = catalog.active_files()
   holders = catalog.holders()
   tainted = catalog.history.tainted()
-
-  // Any file but a restored one is the plan's if nothing else keeps it, which is quicker to tell.
-  planned = if catalog.restored.is_empty() { Set<FileName>() } else { catalog.plan().inputs() }
+  restored_inputs = restored_plan_inputs(catalog)
   var text = ""
   for name in catalog.groups.keys().sorted() {
     group = catalog.groups[name]
@@ -28,7 +26,7 @@ pub fn listing(catalog: Catalog) -> Text {
         offset -= 1
       } else if holders.get(file) is some(names) {
         text.add(", held by {names.join(" ")}")
-      } else if not is_restored or planned.has(file) {
+      } else if is_held_for_plan(file, is_restored, restored_inputs) {
         text.add(", held for the plan")
       }
 
@@ -37,6 +35,19 @@ pub fn listing(catalog: Catalog) -> Text {
   }
 
   text
+}
+
+// Whether the plan reads a stored file that isn't active, and that no job holds. Only the plan or a
+// restore can keep such a file (see `Catalog.has_no_spare_file`), so if it isn't restored, the plan
+// must read it.
+fn is_held_for_plan(file: FileName, is_restored: Bool, restored_inputs: Set<FileName>) -> Bool {
+  not is_restored or restored_inputs.has(file)
+}
+
+// Returns the restored files that the plan reads.
+fn restored_plan_inputs(catalog: Catalog) -> Set<FileName> {
+  if catalog.restored.is_empty() { return Set() }  // This saves working out the plan.
+  catalog.restored.intersection(catalog.plan().inputs())
 }
 
 pub fn jobs(catalog: Catalog) -> Text {
