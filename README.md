@@ -1,30 +1,58 @@
 # gens: generations for batch jobs
 
-A catalog of numbered, immutable file generations, kept in a folder. It fixes names such as "the
-current generation" when a job starts, records what each step read, and works out what has to be
-rerun after a bad input. It doesn't run your programs: your scripts call it to read and write files.
+Overnight jobs refer to their files as "the current trades" or "the next report". gens keeps those
+files in a folder, called a *catalog*, and fixes what such names mean when a job starts, so that a
+restarted job sees the same files. It also records what each file was made from. When an input turns
+out to be bad, gens tells you what has to be rerun, and in which order.
 
-Build it with `stet build`, and put tmp/main on your PATH as `gens`. `gens --help` lists the commands.
+It doesn't run your programs. Your scripts call it to read and write their files.
+
+Build it with `stet build`, and put tmp/main on your PATH as `gens`. Every command begins with the
+catalog's folder, and `gens --help` lists them all. [NOTES.md](NOTES.md) has the rarer cases.
+
+## The words that gens uses
+- A **group** is a series of files, such as each day's trades. Each is a numbered **generation**.
+- A group has a **limit** on how many generations it keeps. An older one **rolls off**, which means
+  that its bytes are deleted, though the catalog remembers it.
+- A **job** is one run of a batch, such as Monday night's. When it starts, it **pins** the names
+  that it will use. Each then means the same file, which can't roll off, until the job ends.
+- A **step** is a part of a job that reads some files and writes others. When its work is done, you
+  **seal** it, which publishes its outputs and records what they were made from.
+- A sealed file never changes. If its step is rerun, that makes a new **version** of the generation.
+- A file is **tainted** if you have marked it bad, or if it was made from a tainted file. Otherwise
+  it's **sound**. A step is tainted if its latest run read or made a tainted file.
 
 | Name | Means |
 |-|-|
 | `trades@0`, `trades@-1` | the current generation of the group `trades`, and the one before it |
 | `trades@+1` | the next generation, which the job will write |
-| `trades@all` | every generation that has a relative name, oldest first, each in its latest version |
+| `trades@all` | every generation within the group's limit, oldest first, each in its latest version |
 | `trades#3` | generation 3, in its latest version |
-| `trades#3v1` | one file that never changes. A rerun makes `trades#3v2` |
+| `trades#3v1` | the first version of generation 3 |
 
 ## A night
+You can paste these examples into one shell, in order, in an empty folder. What each prints is shown
+below it.
+
+First make a catalog in the folder `bank`, and define four groups with their limits. Then use `put`
+to add the files that come from outside. A `-` in place of a file means standard input.
 ```sh
 gens bank init
-gens bank define trades 5    # keeps five generations
+gens bank define trades 5
 gens bank define rates 5
 gens bank define sorted 1
 gens bank define report 5
 printf '30\n10\n' | gens bank put trades -
 echo 900 | gens bank put rates -
-
-# Each step reads, writes and then seals. Seal only if the work succeeded.
+```
+```text
+trades#1v1
+rates#1v1
+```
+Monday's job has two steps. One sorts the trades, and the other prices them. Each reads, writes, and
+seals only if its work succeeded. They take the job's and the step's names as arguments, so that a
+rerun can use them too.
+```sh
 sort_step() {
   gens bank read $1 $2 trades@0 > in && sort -n in > out &&
     gens bank write $1 $2 sorted@+1 out && gens bank seal $1 $2
@@ -39,139 +67,171 @@ gens bank start mon trades@0 rates@0 sorted@+1 report@+1
 sort_step mon sort
 price_step mon price
 gens bank finish mon
-echo 20 | gens bank put sorted -    # a newer generation rolls sorted#1 off
+gens bank get report@0
 ```
-Have a step write every one of its outputs each time, even one that is empty, such as a file of
-rejects. Its rerun has to use the same files, so it can't add one that the first run left out.
+```text
+mon running
+pin trades@0 trades#1v1
+pin rates@0 rates#1v1
+pin sorted@+1 sorted#1v1
+pin report@+1 report#1v1
+sorted#1v1
+report#1v1
+9000
+27000
+```
+Have a step write all of its outputs each time, even an empty file of rejects, because its rerun
+can't add one that the first run left out.
 
-If a job fails, `gens bank restart JOB`, or the same `start` again, prints the same names and the
-steps that are already sealed. Run the others again from their beginning. The restart discards what
-they wrote, but a step's record has all that it read in any try. So a bad file taints the step even
-if only a failed try read it, and a rerun of the step has to read that file too.
-
-Make sure that the first try has stopped, since the catalog can't tell two tries apart. If they
-overlap, no read is lost, but:
-- The first try can seal a step without the outputs that it wrote before the restart.
-- The last write of each output wins, so a step can be sealed with some outputs from each try.
-- Either try can seal a step, or finish the job, while the other is still at work. The other's reads
-  and writes are then refused, though its `seal` of a sealed step succeeds.
-- Whatever a step does outside the catalog, such as sending a payment, is done twice.
+If a job fails, first make sure that it has stopped, since gens can't tell two tries apart. Then run
+`gens bank restart JOB`, or the same `start` again. That prints the same pins, and the steps that
+are already sealed. Run the other steps again from their beginning, or give up with `abandon`.
 
 ## A bad input
+Say that the rate should have been 9, and that by the time you notice, a newer file has rolled
+sorted#1 off. Mark the rate as bad.
 ```sh
+echo 20 | gens bank put sorted -
 gens bank mark-bad 'rates#1'
 ```
 ```text
+sorted#2v1
 bad rates#1v1
 tainted report#1v1
 supply rates#1 writes rates#1v2
 recreate mon/sort reads trades#1v1 writes sorted#1v2
 rerun mon/price reads rates#1v2 sorted#1v2 writes report#1v2
 ```
-The plan can wait while the nights go on. A stored file stays for as long as a `rerun` or `recreate`
-line reads it, and if that keeps it past its limit, `list` says `held for the plan`.
+The last three lines are the **plan**, which `gens bank plan` prints again. It asks you to `supply`
+a corrected rate, to `recreate` the sorted file by running its sound step again, and to `rerun` the
+tainted step. The plan can wait while the nights go on, since a stored file stays for as long as one
+of its lines reads it. If that keeps a file past its limit, `list` says `held for the plan`.
 
-`plan` prints that plan again, and `rerun` starts a job that carries it out. Each step there has the
-name that the plan gives it, and its relative names mean the same generations as the first time.
+Meanwhile `start`, `get` and `read` still accept a tainted file and exit with 0, but they warn on
+standard error, as in `gens: warning: report@0 is report#1v1, which is tainted`.
+
+The `rerun` command starts a job that carries out the plan. Each step there has the name that the
+plan gives it, and names such as `trades@0` mean the same generations as the first time.
 ```sh
-gens bank rerun fix
-echo 9 | gens bank write fix 'rates#1' 'rates#1' -
+gens bank rerun fix > /dev/null    # This would print the job's pins, and the steps to do.
+echo 9 | gens bank write fix 'rates#1' 'rates#1' -    # The step has the same name as its file.
 gens bank seal fix 'rates#1'
 sort_step fix mon/sort
 price_step fix mon/price
 gens bank finish fix
-gens bank get report@0    # 90 and 270
+gens bank get report@0
 ```
-`mark-bad` marks every version of the generation that you name, since a recreated file has the same
-faults as the first. To mark just one, name it, as in `sorted#1v2`. It then warns of any other that
-still counts as sound.
-
-`start`, `get` and `read` still accept a bad or tainted file, and exit with 0. But they warn on
-standard error, as in `gens: warning: report@0 is report#1v1, which is tainted`. Each such file of
-`@all` gets its own, as in `gens: warning: report@all includes report#1v1, which is tainted`.
-
-Had trades#1 rolled off before the mark, the plan would say `blocked mon/price missing trades#1v1`.
-Then `rerun --partial` does just the steps that can run, or you can restore the file from an archive.
-Do that soon, since a blocked step holds no files, not even a correction.
+```text
+rates#1v2
+sorted#1v2
+report#1v2
+90
+270
+```
+Don't repeat `mark-bad 'rates#1'` after the rerun. It marks every version of the generation, so it
+would condemn the correction too, and a mark can't be taken back.
 
 ## A blocked plan
-Say that `feed` and `bal` keep one generation each, and that on each of three nights a job has made
-the next balance from the last one and a feed. Then feed#3 is marked bad, and the third job's step
-is blocked, since the balance that it read has rolled off. `missing` says what to fetch.
+A step is **blocked** if it needs a file that has rolled off and can't be recreated. In this
+catalog, each night's job adds a feed to a balance. Only the newest of each is kept, but the job
+also copies each new balance to an archive. After three nights, the last feed turns out to be bad.
 ```sh
-gens bank missing              # bal#3v1
-gens bank missing --sources    # bal#1v1, feed#1v1 and feed#2v1, each on its own line
-gens bank missing | while read -r file; do gens bank restore "$file" "archive/$file"; done
-gens bank plan
+mkdir archive
+gens books init
+gens books define feed 1
+gens books define bal 1
+echo 0 | gens books put bal - > /dev/null
+for job in n1 n2 n3; do
+  echo 10 | gens books put feed -
+  gens books start $job feed@0 bal@0 bal@+1
+  feed=$(gens books read $job post feed@0)
+  bal=$(gens books read $job post bal@0)
+  echo $((bal + feed)) | gens books write $job post bal@+1 -
+  file=$(gens books seal $job post)
+  gens books get "$file" > "archive/$file"
+  gens books finish $job
+done > /dev/null
+gens books mark-bad 'feed#3'
 ```
 ```text
+bad feed#3v1
+tainted bal#4v1
 supply feed#3 writes feed#3v2
-rerun n3/s reads feed#3v2 bal#3v1 writes bal#4v2
+blocked n3/post missing feed#2v1
 ```
-`missing` prints the nearest files that would unblock the plan. If your archive keeps only what came
-from outside, restore what `missing --sources` prints, and the plan recreates the rest.
+The third night read bal#3, which has rolled off, and it can't be recreated without feed#2. The
+`missing` command prints the nearest files that would unblock the plan, and `restore` takes each
+back from your archive. Do that soon, since a blocked step holds no files, not even a correction.
+```sh
+gens books missing | while read -r file; do gens books restore "$file" "archive/$file"; done
+gens books plan
+```
+```text
+bal#3v1
+supply feed#3 writes feed#3v2
+rerun n3/post reads feed#3v2 bal#3v1 writes bal#4v2
+```
+You can now rerun as before. `restore` accepts only the bytes that were sealed, and the file then
+stays, whatever its group's limit, until you run `gens books release 'bal#3'`.
 
-`restore NAME FILE` accepts only the bytes that were sealed, and FILE may be `-`. It makes no new
-version, and a bad or tainted file stays so, with a warning. Restoring a file that is still stored
-repairs a copy that `verify` calls damaged. If a folder has taken the copy's place, empty it first.
-
-A restored file stays whatever its group's limit, even if a rerun replaces it, and `list` says
-`restored`. It gains no relative name, so get or pin it by number. When you're done with it, run
-`gens bank release 'bal#3'`, which covers every version unless you name one. The file then stays or
-rolls off by the usual rules, and can be restored again.
-
-**A file that rolled off before this program had `restore` can't be restored,** since its checksum
-wasn't kept. `missing` still lists it. If it came from outside and you have it, mark it bad as well.
-The plan then asks you to supply it, and reruns all that was made from it. The files that an old
-catalog still stores can be restored later. Once this version has changed a catalog, earlier ones
-refuse to open it.
+If your archive has only what came from outside, restore what `missing --sources` prints, and the
+plan recreates the rest. With no archive, `rerun JOB --partial` does just the steps that can run.
 
 ## A month's end
-```sh
-gens bank start month trades@all report@+1
-gens bank read month total trades@all > in
-```
 `get` and `read` print the files of `@all` one after another, with nothing between them, and `read`
-records each one. The job's status has a line for each, as in `pin trades@all trades#1v1`. A restart
-or a rerun gets the same generations, whatever has been added since.
-
-A file that is past the group's limit is left out, even if it's restored or held, so set the limit
-to cover the month. A group with no generation has no `@all`. `write`, `lineage`, `mark-bad`,
-`restore` and `release` treat the name as a wrong command line.
-
-`@all` also leaves out a generation that another job has reserved and not yet sealed. `get`, `start`
-and `restart` still exit with 0, but warn of each, lowest number first, after any warning of taint:
-```text
-gens: warning: day@all leaves out day#2, which tue has still to seal
+records each one. A restart or a rerun gets the same generations, whatever has been added since.
+```sh
+echo 5 | gens bank put trades - > /dev/null
+gens bank start month trades@all report@+1
+gens bank read month total trades@all
 ```
-A job's pins never change, so to include that day, wait for its seal and start a new job.
+```text
+month running
+pin trades@all trades#1v1
+pin trades@all trades#2v1
+pin report@+1 report#2v1
+30
+10
+5
+```
+`@all` leaves out any generation that is past the group's limit, so set the limit to cover the
+month. It also leaves out one that another job has still to seal, and then `get`, `start` and
+`restart` warn you. A job's pins never change, so to include that generation, wait for its seal and
+start a new job.
 
-## The catalog's folder
-A command opens the folder once, and keeps to it until it ends. So you can go over to a standby
-catalog at any time, by switching any link in the path or by renaming the folder. A command that is
-under way finishes on the old catalog, or fails with exit code 4. A job's next command goes to the
-new one.
+## Looking after a catalog
+**Check a feed before you put it.** `put` stores whatever arrives, even from a pipe that failed or a
+feed that is half written. It may also have added its generation though it exits with 4, so look at
+`list` before you try again, or you may add it twice.
 
-| In | gens names its own files with | They hold |
-|-|-|-|
-| files/ | exactly 64 of `0`-`9` and `a`-`f` | the stored bytes, under their SHA-256 |
-| incoming/ | exactly 32 of `0`-`9` and `a`-`f` | bytes that are still arriving |
+**Back up the whole folder, while it's idle.** If you put back only an older `catalog` file, the
+next change deletes the newer files.
 
-A change removes each entry of that form that it doesn't need, whoever made it, and warns of any
-that it can't. It leaves every other entry alone, so you can `put` a feed from either folder. But
-`init` refuses a folder that has anything in either.
+**Run `verify` to find damage.** It prints a line such as `damaged trades#2v1` for each stored file
+that is lost, damaged or unreadable, and then exits with 4. Restoring such a file repairs it.
 
-`verify` prints a line such as `damaged g#2v1` for each stored file that is lost, damaged or
-unreadable, and then exits with 4. If the file is there but can't be opened or read, standard error
-also says why, as in `gens: can't read g#2v1: bank/files/0263…813f: it's a folder`.
+**You can switch to a standby catalog at any time,** by changing any link in its path or renaming
+the folder. A command that is under way finishes on the old catalog, or fails with exit code 4. A
+job's next command goes to the new one.
 
-**Exit codes:** 1 if the catalog refuses the command, 2 for a wrong command line, 3 if `plan` or
-`rerun` finds a blocked step, and 4 if the catalog or a file can't be read or written.
+**Don't give your own files the names that gens uses.** It names its files with exactly 64 lowercase
+hex digits in the catalog's files/, and exactly 32 in incoming/. A change removes each such entry
+that it doesn't need, whoever made it, and leaves every other entry alone.
+
+| Exit code | Means |
+|-|-|
+| 1 | The catalog refused the command. |
+| 2 | The command line is wrong. |
+| 3 | `plan` or `rerun` found a blocked step. |
+| 4 | The catalog or a file can't be read or written. |
 
 ## How sure it is
-**Proved of the catalog's records,** for any command that doesn't panic. Here "stored" means that
-the catalog counts a file as stored. Keeping its bytes on the disk and printing them are only
-tested, apart from what is proved of the store below.
+In short, the main rules about pins, rolling off, taint and plans are proved. What gens prints,
+and most of what it does on the disk, is only tested.
+
+### What is proved
+These rules are proved of the catalog's records, for any command that doesn't panic (stop on an
+internal error). Here "stored" means that the catalog counts a file as stored.
 - *Names.* A new job's names are pinned to the stored files that they mean then, with `@-1` the
   second newest within the limit. Its `@+1` is a generation that doesn't exist, and that no other
   unfinished job has pinned. No command changes a job's pins.
@@ -214,37 +274,40 @@ tested, apart from what is proved of the store below.
   written by one of them. A step is sealed only when it has read and written all that its plan
   lists, and the job finishes only when all its steps are sealed. One runs at a time.
 
-**Proved of the store:** a change succeeds only after a catalog has been saved to the disk. That the
-saved catalog has the change, and loads again, is only tested. The folder files/ is cleared of spare
-files only after the catalog is safely on the disk, and never of a stored file or an open step's
-output. Clearing up, there or in incoming/, removes only names of the forms above. Those proofs
-don't cover the lock, what the disk does, keeping to one folder, or sparing a file that is still
-arriving. No error in opening or reading a stored file stops `verify`. That it then names the right
-files is only tested.
+A few rules are proved of the disk too. They don't cover the locks, or what the disk itself does.
+- A change succeeds only after a catalog has been saved. That the saved catalog has the change, and
+  loads again, is only tested.
+- Spare files are removed from files/ only after the catalog is safely on the disk, and never
+  include a stored file or an open step's output.
+- Clearing up, there or in incoming/, removes only names of the forms above. That it spares a file
+  that is still arriving is only tested.
+- No error in opening or reading a stored file stops `verify`. That it then names the right files is
+  only tested.
 
-**Checked on every call:**
+### What is checked on every call
 - A seal makes only new generations, or the next version of all its step's own, from what earlier
-  steps made. No two steps of a rerun have the same label. The proofs rely on these checks, which
+  steps made. No two steps of a rerun have the same name. The proofs rely on these checks, which
   would stop the command before it saved.
 - A file matches its checksum before `get` or `read` prints it. `start`, `seal` and `plan` don't
   look at a file's bytes, so use `verify` to find damage sooner.
-- A catalog matches its checksum when it's loaded. It's also tested against the claims about its
+- A catalog matches its checksum when it's loaded. It's also checked against the rules about its
   state, apart from the one that it stores no spare file.
 
-**Only tested:**
-- That no command panics, that a valid `start`, `rerun`, `write`, `seal` or `finish` is accepted,
-  and that following a plan clears the taint. Random histories are compared with a slow model, and
-  after a run of random commands, right or wrong, every job has to be completed.
-- The other refusals, such as of two jobs that would update one group.
-- The command line, and all that is printed. That includes printing the files of `@all` whole and in
-  order, the order of a plan's lines, and which files get a warning, such as those that `@all`
-  leaves out.
-- The rest of what happens on disk, such as working out a checksum and repairing a copy. A
+### What is only tested
+- No command panics, a valid `start`, `rerun`, `write`, `seal` or `finish` is accepted, and
+  following a plan clears the taint. Random histories are compared with a slow model, and after a
+  run of random commands, right or wrong, every job has to be completed.
+- The other refusals are right, such as that of two jobs that would update one group.
+- The command line is understood, and the right things are printed. That includes the files of
+  `@all`, whole and in order, the order of a plan's lines, and which files get a warning.
+- A file's bytes stay on the disk, checksums are right, and a damaged copy can be repaired. A
   simulation kills commands, cuts the power and fails the disk at each file operation, and runs
-  pairs of commands at once. It also switches a link to the catalog, and renames its folder, before
-  each file operation. Scripts run the built program, and a catalog that the first version saved has
-  to load.
+  pairs of commands at once.
+- A command keeps to one catalog. The simulation switches a link to it, and renames its folder,
+  before each file operation.
+- A catalog that the first version saved still loads, and the built program runs the examples above.
 
+## Size and speed
 Files are streamed, so memory doesn't limit their size. But a command reads the whole catalog, which
 keeps all history and every file's checksum, and a change rewrites it. After a year of 50 jobs a
 night, that was about 16 MB. A look at it took about 0.06 s, and a change about 0.1 s. Each `read`,
@@ -252,3 +315,15 @@ night, that was about 16 MB. A look at it took about 0.06 s, and a change about 
 rerun. While any step is tainted, a command that may roll files off also works out the plan, which
 adds about 0.03 s. So does `list`, if any file is restored. Printing 25,000 small files by `@all`
 took about 0.2 s.
+
+## Where the code is
+| In src/ | You'll find |
+|-|-|
+| main.stet, reports.stet, refusals.stet | the command line, and the text that it prints |
+| catalog\*.stet, with groups, history, jobs and names | the records and each change to them, with no use of the disk |
+| plans\*.stet, planner.stet | the rerun plan |
+| store\*.stet | the catalog's folder |
+| proofs/ | the longer proofs. The terms that claims use are in the two \*_rules.stet files |
+| scenes/ | tests of the whole program on a simulated machine, with a file for each subject |
+
+To check a change, run `stet prove --thorough` and then `stet test --thorough --scripts`.
