@@ -2,8 +2,7 @@
 // that is claimed to return true. Only the prover uses them.
 part of catalog
 
-// Marking any one of the files that a step read by a name taints all that the step made. Only the
-// prover uses this function, since a claim can't give a series of commands.
+// Marking any one of the files that a step read by a name taints all that the step made.
 pub fn marking_taints_reader(
   take catalog: Catalog,
   job: Name,
